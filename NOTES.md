@@ -1,0 +1,15 @@
+# Notes
+
+## Open questions
+SPEC.md is a short brief, so these were decided without the owner.
+- **Which message goes next?** The brief only orders the messages on one link. Here the oldest message of all goes next, so "repeating" means that the run never ends under that timing. Another timing may settle, and the user can try one by delivering a link's next message early.
+- **When is a run undecided?** After 5,000 steps since the last change, with no repeat. The user can carry on from there.
+- **How many destinations are there?** One for each scenario, since routes to different destinations don't affect each other.
+
+## What must always hold
+1. A network never accepts a path that already contains itself.
+2. A network never announces a path that its policy forbids.
+3. Messages on a link arrive in the order that they were sent, one in each step.
+4. A network always uses the best of its offers, by its own preferences.
+5. A run is called repeating only when its entire state, including the queued messages, is exactly what it was at an earlier step. It's called settled only when no message is left.
+6. The probe shows where traffic would really go at that instant, hop by hop, even when that isn't the path that was announced.
