@@ -1,0 +1,198 @@
+// A scenario, and the text that describes one. README.md has the format.
+import ./network { Export, Group, Id, Network, Pattern, Ranking, Relation, connect }
+
+pub data Scenario {
+  title: Text,
+  note: Text,
+  networks: List<Network>,
+  // The network that every route leads to.
+  origin: Id,
+  // The network that the probe starts from.
+  probe: Id,
+}
+
+pub fn Scenario.name(self, id: Id) -> Str { @networks[id].name }
+
+pub fn Scenario.find(self, name: Str) -> Id? { @networks.find_where(each => each.name == name) }
+
+// Why a text isn't a scenario. Something that's missing has no line.
+pub data Invalid { line: Int? = none, message: Text }
+
+pub fn Invalid.describe(self) -> Text {
+  if @line is some(number) { "line {number}: {@message}" } else { @message }
+}
+
+const keywords: List<Text> = [
+  "title",
+  "note",
+  "networks",
+  "origin",
+  "probe",
+  "then",
+  "everyone",
+  "customers",
+  "peers",
+  "providers",
+]
+
+type Line { number: Int, words: List<Str> }
+
+// Names are read first, then the links, and then the rules that are checked against both. So the
+// lines can come in any order.
+fn Line.stage(self) -> Int {
+  match @words {
+    ["title" | "note" | "networks", ..] => 0
+    ["origin", ..] | [_, "provides" | "peers", ..] => 1
+    else => 2
+  }
+}
+
+type Draft {
+  title: Text? = none,
+  notes: List<Text> = [],
+  networks: List<Network> = [],
+  origin: Id? = none,
+  probe: Id? = none,
+}
+
+pub fn parse(text: Str) -> Scenario {
+  var lines = List<Line>(), draft = Draft {}
+  for index, line in text.trim_prefix("\u{feff}").lines() {
+    words = line.cut('#').0.words().list()
+    if not words.is_empty() { lines.push(Line { number: index + 1, words }) }
+  }
+
+  for line in lines.sorted_by(each => each.stage()) {
+    draft.read_line(line.words) catch e { fail Invalid { ..e, line: line.number } }
+  }
+
+  origin = draft.origin else fail invalid("expected a line such as `origin NAME`")
+  Scenario {
+    title: draft.title else "Routes to {draft.networks[origin].name}",
+    note: draft.notes.join(" "),
+    origin,
+    probe: draft.probe else if origin == 0 { draft.networks.size - 1 } else { 0 },
+    networks: draft.networks,
+  }
+}
+
+fn invalid(message: Str) -> Invalid { Invalid { message } }
+
+fn Draft.read_line(edit self, words: [Str]) {
+  match words {
+    ["title", _, ..] => set_once(edit @title, "title", words[1..].join(" "))
+    ["note", _, ..] => @notes.push(words[1..].join(" "))
+    ["networks", _, ..] => for name in words[1..] { @add_network(name) }
+    ["origin", name] => set_once(edit @origin, "origin", @id(name))
+    ["probe", name] => set_once(edit @probe, "probe", @id(name))
+    ["title" | "note", ..] => fail invalid("expected some text after `{words[0]}`")
+    ["networks", ..] => fail invalid("expected `networks NAME...`")
+    ["origin" | "probe", ..] => fail invalid("expected `{words[0]} NAME`")
+    [name, "provides", _, ..] => for other in words[2..] { @add_link(name, other, :customer) }
+    [name, "peers", _, ..] => for other in words[2..] { @add_link(name, other, :peer) }
+    else => @add_rule(@id(words[0]), words[1..])
+  }
+}
+
+fn set_once<T: Owned>(edit setting: T?, keyword: Str, take value: T) {
+  if setting is not none { fail invalid("there's already a line for `{keyword}`") }
+  setting = value
+}
+
+fn Draft.id(self, name: Str) -> Id {
+  @networks.find_where(each => each.name == name)
+    else fail invalid("no `networks` line has the name {name}")
+}
+
+fn Draft.neighbor(self, id: Id, name: Str) -> Id {
+  other = @id(name)
+  if not @networks[id].neighbors.has(other) {
+    fail invalid("{@networks[id].name} has no link to {name}")
+  }
+
+  other
+}
+
+fn Draft.add_network(edit self, name: Str) {
+  if keywords.has(name) { fail invalid("`{name}` is a keyword, so it can't be a name") }
+  if @networks.any(each => each.name == name) { fail invalid("{name} is named twice") }
+  @networks.push(Network { name })
+}
+
+fn Draft.add_link(edit self, name: Str, other_name: Str, relation: Relation) {
+  (id, other) = (@id(name), @id(other_name))
+  if id == other { fail invalid("{name} can't have a link to itself") }
+  if @networks[id].neighbors.has(other) {
+    fail invalid("{name} already has a link to {other_name}")
+  }
+
+  connect(edit @networks, id, other, relation)
+}
+
+fn Draft.add_rule(edit self, id: Id, words: [Str]) {
+  match words {
+    ["ranks", .., "at", number] => {
+      routes = @pattern(id, words[1..words.size - 2])
+      preference = number.to_u64() else fail invalid(bad_preference)
+      @networks[id].rankings.push(Ranking {
+        routes,
+        preference: u32.of(preference) else fail invalid(bad_preference),
+      })
+    }
+    ["rejects", ..] => @networks[id].rejects.push(@pattern(id, words[1..]))
+    ["shares", .., "with", _] => @networks[id].shares.push(@export(id, words))
+    ["hides", .., "from", _] => @networks[id].hides.push(@export(id, words))
+    ["ranks", ..] => fail invalid("expected `ranks ROUTES at NUMBER`")
+    ["shares", ..] => fail invalid("expected `shares ROUTES with WHO`")
+    ["hides", ..] => fail invalid("expected `hides ROUTES from WHO`")
+    ["provides" | "peers"] => fail invalid("expected `{words[0]} NAME...`")
+    else => fail invalid("expected provides, peers, ranks, rejects, shares or hides after the name")
+  }
+}
+
+const bad_preference = "a preference is a whole number from 0 to 4294967295"
+
+// Reads the four parts of `shares ROUTES with WHO` or `hides ROUTES from WHO`.
+fn Draft.export(self, id: Id, words: [Str]) -> Export {
+  Export {
+    routes: @pattern(id, words[1..words.size - 2]),
+    audience: @group(id, words[words.size - 1]),
+  }
+}
+
+fn Draft.group(self, id: Id, word: Str) -> Group {
+  match word {
+    "everyone" => :everyone
+    "customers" => :role(:customer)
+    "peers" => :role(:peer)
+    "providers" => :role(:provider)
+    else => :one(@neighbor(id, word))
+  }
+}
+
+// A name or a path that could never match is refused, since the rule would silently do nothing.
+fn Draft.pattern(self, id: Id, words: [Str]) -> Pattern {
+  match words {
+    ["all"] => :every_route
+    ["from", who] => :from(@group(id, who))
+    ["via", name] if @id(name) == id => fail invalid("{name} has no routes via itself")
+    ["via", name] => :via(@id(name))
+    ["path", _, ..] => :exactly(@path(id, words[1..]))
+    else => fail invalid("expected routes: `all`, `from WHO`, `via NAME` or `path NAME...`")
+  }
+}
+
+fn Draft.path(self, id: Id, names: [Str]) -> List<Id> {
+  var path = List<Id>()
+  for name in names {
+    hop = @id(name)
+    if hop == id or path.has(hop) { fail invalid("the path comes back to {name}") }
+    path.push(@neighbor(path.last() else id, name))
+  }
+
+  if @origin is some(origin) and path.last() != some(origin) {
+    fail invalid("a path has to end at the origin, {@networks[origin].name}")
+  }
+
+  path
+}

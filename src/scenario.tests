@@ -1,0 +1,101 @@
+const triangle = """
+  networks Ash Birch Cove Home
+  origin Home
+  Ash provides Birch Home
+  Birch provides Home
+  Ash peers Cove
+  """
+
+// Returns what's wrong with a line that's added below the triangle.
+fn problem(line: Str) -> Text {
+  _ = parse("{triangle}\n{line}") catch e { return e.describe() }
+  "nothing"
+}
+
+test "networks and links" {
+  scenario = parse(triangle)
+  expect scenario.networks.map(each => each.name) == ["Ash", "Birch", "Cove", "Home"]
+  expect scenario.origin == 3 and scenario.find("Cove") == 2 and scenario.name(1) == "Birch"
+  expect scenario.networks[0].neighbors.keys() == [1, 3, 2]
+  expect scenario.networks[0].neighbors.values() == [:customer, :customer, :peer]
+  expect scenario.networks[3].neighbors.values() == [:provider, :provider]
+}
+
+test "the title, the note and the probe are optional" {
+  plain = parse(triangle)
+  expect plain.title == "Routes to Home" and plain.note == "" and plain.probe == 0
+  expect parse("networks Home Ash\norigin Home").probe == 1
+
+  full = parse("title Two  peers\nnote One peers\nnote and two.\nprobe Cove\n{triangle}")
+  expect full.title == "Two peers" and full.note == "One peers and two." and full.probe == 2
+}
+
+test "each kind of rule" {
+  rules = """
+    Ash ranks path Birch Home at 400
+    Ash ranks from customers at 0
+    Ash rejects via Cove
+    Ash shares from Cove with everyone
+    Ash hides all from providers
+    Ash hides from peers from Birch
+    """
+  ash = parse("{triangle}\n{rules}").networks[0]
+  expect ash.rankings == [
+    Ranking { routes: :exactly([1, 3]), preference: 400 },
+    Ranking { routes: :from(:role(:customer)), preference: 0 },
+  ]
+  expect ash.rejects == [:via(2)]
+  expect ash.shares == [Export { routes: :from(:one(2)), audience: :everyone }]
+  expect ash.hides == [
+    Export { routes: :every_route, audience: :role(:provider) },
+    Export { routes: :from(:role(:peer)), audience: :one(1) },
+  ]
+}
+
+test "lines can come in any order, with comments, CR LF and a byte-order mark" {
+  text = "\u{feff}A rejects path B # never\r\n\r\nA peers B\r\n\torigin B\r\nnetworks A B\r\n"
+  expect parse(text).networks[0].rejects == [:exactly([1])]
+}
+
+test problem {
+  "networks Ash"                   => "line 6: Ash is named twice"
+  "networks peers"                 => "line 6: `peers` is a keyword, so it can't be a name"
+  "networks"                       => "line 6: expected `networks NAME...`"
+  "origin Ash"                     => "line 6: there's already a line for `origin`"
+  "probe Ash Cove"                 => "line 6: expected `probe NAME`"
+  "title"                          => "line 6: expected some text after `title`"
+  "Ash peers Elm"                  => "line 6: no `networks` line has the name Elm"
+  "Ash peers"                      => "line 6: expected `peers NAME...`"
+  "Ash peers Ash"                  => "line 6: Ash can't have a link to itself"
+  "Birch provides Ash"             => "line 6: Birch already has a link to Ash"
+  "Cove rejects from Home"         => "line 6: Cove has no link to Home"
+  "Cove rejects via Cove"          => "line 6: Cove has no routes via itself"
+  "Ash rejects path Cove Home"     => "line 6: Cove has no link to Home"
+  "Ash rejects path Birch"         => "line 6: a path has to end at the origin, Home"
+  "Ash rejects path Cove Ash Home" => "line 6: the path comes back to Ash"
+  "Ash ranks all"                  => "line 6: expected `ranks ROUTES at NUMBER`"
+  "Ash ranks all at -1"            => "line 6: {bad_preference}"
+  "Ash ranks all at 4294967296"    => "line 6: {bad_preference}"
+  "Ash ranks all at 4294967295"    => "nothing"
+  "Ash shares all"                 => "line 6: expected `shares ROUTES with WHO`"
+  "Ash hides all"                  => "line 6: expected `hides ROUTES from WHO`"
+}
+
+test "a rule needs a verb and routes" {
+  expect problem("Ash likes Cove").starts_with("line 6: expected provides, peers, ranks")
+  expect problem("Ash hides from Cove").starts_with("line 6: expected routes")
+}
+
+test "a scenario needs an origin" {
+  expect parse("") fails Invalid { line: none, .. }
+  expect parse("networks Ash") fails Invalid { line: none, .. }
+}
+
+const vocabulary =
+  "Ash Birch Home provides peers ranks rejects shares hides all from via path at with 7 origin then"
+
+test "any line of known words is either read or refused" (picks: List<u8>) {
+  words = vocabulary.words().list()
+  answer = problem(picks.first_items(7).map(pick => words[pick % words.size]).join(" "))
+  expect answer == "nothing" or answer.starts_with("line 6: ")
+}
