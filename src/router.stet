@@ -1,0 +1,140 @@
+// What one network knows during a run: the offers that it holds, which of them it uses, and what
+// it has told each neighbor.
+import ./network { Id, Network }
+
+// An announcement of a path, which begins with the sender, or a withdrawal if there's no path.
+pub data Message { from: Id, to: Id, path: List<Id>? }
+
+// One end of a link.
+pub data Session {
+  neighbor: Id,
+  is_up: Bool = true,
+  offer: List<Id>? = none,
+  sent: List<Id>? = none,
+}
+
+pub type Router {
+  pub readonly id: Id,
+  pub readonly network: Frozen<Network>,
+  pub readonly is_origin: Bool,
+  pub readonly sessions: List<Session>,
+}
+  // A network never holds a path that contains itself, or one that its policy rejects.
+  claim every session in @sessions {
+    if session.offer is some(path) { not path.has(@id) and not @network.is_rejected(path) }
+  }
+
+pub fn Router.new(id: Id, network: Network, is_origin: Bool) -> Router {
+  sessions = network.neighbors.map((neighbor, _) => Session { neighbor })
+  Router { id, network: Frozen.of(network), is_origin, sessions }
+}
+
+pub fn Router.session_index(self, neighbor: Id) -> Size {
+  @sessions.find_where(session => session.neighbor == neighbor)
+    else panic("only neighbors have a link")
+}
+
+// What a network made of a message.
+pub type Reception = accepted | withdrawn | contains_itself | rejected_by_policy
+
+// Each message replaces the sender's last offer, so one that's refused leaves no offer at all.
+pub fn Router.receive(edit self, message: Message) -> Reception {
+  claim (result == :accepted)
+    == (message.path is some(path) and not path.has(@id) and not @network.is_rejected(path))
+  claim @sessions[(old self).session_index(message.from)].offer
+    == if result == :accepted { message.path } else { none }
+
+  reception: Reception = match message.path {
+    none => :withdrawn
+    some(path) if path.has(@id) => :contains_itself
+    some(path) if @network.is_rejected(path) => :rejected_by_policy
+    else => :accepted
+  }
+
+  at = @session_index(message.from)
+  @sessions[at].offer = if reception is :accepted { message.path } else { none }
+  reception
+}
+
+// How good an offer is. No two neighbors' offers are equally good.
+pub data Rank { preference: u32, length: Size, neighbor: Id }
+
+pub fn Rank.beats(self, other: Rank) -> Bool {
+  if @preference != other.preference { return @preference > other.preference }
+  if @length != other.length { return @length < other.length }
+  @neighbor < other.neighbor
+}
+
+pub fn Router.rank(self, neighbor: Id, path: [Id]) -> Rank {
+  Rank { preference: @network.preference(path), length: path.size, neighbor }
+}
+
+spec fn Router.is_unbeaten(self, rank: Rank, rivals: [Session]) -> Bool {
+  every rival in rivals {
+    if rival.offer is some(path) { not @rank(rival.neighbor, path).beats(rank) }
+  }
+}
+
+// Returns the position of the session that has the best offer, if any has one.
+pub fn Router.choice(self) -> Size? {
+  claim (result is none) == @sessions.all(session => session.offer is none)
+  claim if result is some(at) {
+    at < @sessions.size
+      and @sessions[at].offer is some(path)
+      and @is_unbeaten(@rank(@sessions[at].neighbor, path), @sessions)
+  }
+
+  var best: (Size, Rank)? = none
+  for at, session in @sessions {
+    invariant (best is none) == @sessions[..at].all(each => each.offer is none)
+    invariant if best is some((best_at, leader)) {
+      best_at < at
+        and @sessions[best_at].offer is some(offer)
+        and leader == @rank(@sessions[best_at].neighbor, offer)
+        and @is_unbeaten(leader, @sessions[..at])
+    }
+
+    path = session.offer else continue
+    rank = @rank(session.neighbor, path)
+    if best is some((_, leader)) and not rank.beats(leader) { continue }
+    best = (at, rank)
+  }
+
+  (try best).0
+}
+
+pub fn Router.route(self) -> List<Id>? {
+  if @is_origin { return [] }
+  @sessions[try @choice()].offer
+}
+
+// Whether a network's policy lets it send this message. It may always withdraw.
+pub spec fn is_allowed(sender: Network, message: Message) -> Bool {
+  if message.path is some(path) {
+    path.size > 0 and path[0] == message.from and sender.may_announce(path[1..], message.to)
+  }
+}
+
+// Returns a message for each neighbor that has been told something other than what's now true.
+pub fn Router.send_updates(edit self) -> List<Message> {
+  claim every message in result { message.from == @id and is_allowed(@network.value, message) }
+
+  route = @route()
+  var messages = List<Message>()
+  for edit session in @sessions {
+    path = announcement(@id, @network.value, route, session.neighbor)
+    if session.is_up and path != session.sent {
+      session.sent = path
+      messages.push(Message { from: @id, to: session.neighbor, path })
+    }
+  }
+
+  messages
+}
+
+// A route isn't offered back to its own next hop, which could only refuse it.
+fn announcement(id: Id, network: Network, route: List<Id>?, to: Id) -> List<Id>? {
+  hops = try route
+  if hops.first() == some(to) or not network.may_announce(hops, to) { return none }
+  [id] + hops
+}
