@@ -18,6 +18,8 @@ pub type Router {
   pub readonly network: Frozen<Network>,
   pub readonly is_origin: Bool,
   pub readonly sessions: List<Session>,
+  // A neighbor whose offer beats all others, for trying out a preference during a run.
+  pub readonly favorite: Id? = none,
 }
   // A network never holds a path that contains itself, or one that its policy rejects.
   claim every session in @sessions {
@@ -33,6 +35,16 @@ pub fn Router.session_index(self, neighbor: Id) -> Size {
   @sessions.find_where(session => session.neighbor == neighbor)
     else panic("only neighbors have a link")
 }
+
+pub fn Router.is_link_up(self, neighbor: Id) -> Bool { @sessions[@session_index(neighbor)].is_up }
+
+// A link that goes down or comes up has forgotten all that was said on it.
+pub fn Router.set_link(edit self, neighbor: Id, is_up: Bool) {
+  at = @session_index(neighbor)
+  if @sessions[at].is_up != is_up { @sessions[at] = Session { neighbor, is_up } }
+}
+
+pub fn Router.favor(edit self, neighbor: Id?) { @favorite = neighbor }
 
 // What a network made of a message.
 pub type Reception = accepted | withdrawn | contains_itself | rejected_by_policy
@@ -57,16 +69,22 @@ pub fn Router.receive(edit self, message: Message) -> Reception {
 }
 
 // How good an offer is. No two neighbors' offers are equally good.
-pub data Rank { preference: u32, length: Size, neighbor: Id }
+pub data Rank { is_favorite: Bool, preference: u32, length: Size, neighbor: Id }
 
 pub fn Rank.beats(self, other: Rank) -> Bool {
+  if @is_favorite != other.is_favorite { return @is_favorite }
   if @preference != other.preference { return @preference > other.preference }
   if @length != other.length { return @length < other.length }
   @neighbor < other.neighbor
 }
 
 pub fn Router.rank(self, neighbor: Id, path: [Id]) -> Rank {
-  Rank { preference: @network.preference(path), length: path.size, neighbor }
+  Rank {
+    is_favorite: @favorite == some(neighbor),
+    preference: @network.preference(path),
+    length: path.size,
+    neighbor,
+  }
 }
 
 spec fn Router.is_unbeaten(self, rank: Rank, rivals: [Session]) -> Bool {

@@ -1,5 +1,6 @@
 // A scenario, and the text that describes one. README.md has the format.
 import ./network { Export, Group, Id, Network, Pattern, Ranking, Relation, connect }
+import ./world { Change }
 
 pub data Scenario {
   title: Text,
@@ -9,6 +10,8 @@ pub data Scenario {
   origin: Id,
   // The network that the probe starts from.
   probe: Id,
+  // The changes to rehearse, in order.
+  plan: List<Change>,
 }
 
 pub fn Scenario.name(self, id: Id) -> Str { @networks[id].name }
@@ -53,6 +56,7 @@ type Draft {
   networks: List<Network> = [],
   origin: Id? = none,
   probe: Id? = none,
+  plan: List<Change> = [],
 }
 
 pub fn parse(text: Str) -> Scenario {
@@ -73,6 +77,7 @@ pub fn parse(text: Str) -> Scenario {
     origin,
     probe: draft.probe else if origin == 0 { draft.networks.size - 1 } else { 0 },
     networks: draft.networks,
+    plan: draft.plan,
   }
 }
 
@@ -85,6 +90,7 @@ fn Draft.read_line(edit self, words: [Str]) {
     ["networks", _, ..] => for name in words[1..] { @add_network(name) }
     ["origin", name] => set_once(edit @origin, "origin", @id(name))
     ["probe", name] => set_once(edit @probe, "probe", @id(name))
+    ["then", ..] => @plan.push(@change(words[1..]))
     ["title" | "note", ..] => fail invalid("expected some text after `{words[0]}`")
     ["networks", ..] => fail invalid("expected `networks NAME...`")
     ["origin" | "probe", ..] => fail invalid("expected `{words[0]} NAME`")
@@ -127,6 +133,15 @@ fn Draft.add_link(edit self, name: Str, other_name: Str, relation: Relation) {
   }
 
   connect(edit @networks, id, other, relation)
+}
+
+fn Draft.change(self, words: [Str]) -> Change {
+  match words {
+    [name, "favors", other] => :favor(@id(name), @neighbor(@id(name), other))
+    ["fail", name, other] => :fail_link(@id(name), @neighbor(@id(name), other))
+    ["restore", name, other] => :restore_link(@id(name), @neighbor(@id(name), other))
+    else => fail invalid("expected `fail NAME NAME`, `restore NAME NAME` or `NAME favors NAME`")
+  }
 }
 
 fn Draft.add_rule(edit self, id: Id, words: [Str]) {

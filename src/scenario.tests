@@ -52,6 +52,13 @@ test "each kind of rule" {
   ]
 }
 
+test "a plan keeps its order" {
+  plan = "then fail Ash Home\nthen Ash favors Cove\nthen restore Home Ash"
+  expect parse("{plan}\n{triangle}").plan == [:fail_link(0, 3), :favor(0, 2), :restore_link(3, 0)]
+  expect problem("then fail Cove Home") == "line 6: Cove has no link to Home"
+  expect problem("then fail Cove").starts_with("line 6: expected `fail NAME NAME`")
+}
+
 test "lines can come in any order, with comments, CR LF and a byte-order mark" {
   text = "\u{feff}A rejects path B # never\r\n\r\nA peers B\r\n\torigin B\r\nnetworks A B\r\n"
   expect parse(text).networks[0].rejects == [:exactly([1])]
@@ -91,8 +98,7 @@ test "a scenario needs an origin" {
   expect parse("networks Ash") fails Invalid { line: none, .. }
 }
 
-const vocabulary =
-  "Ash Birch Home provides peers ranks rejects shares hides all from via path at with 7 origin then"
+const vocabulary = "Ash Birch Home provides peers ranks rejects shares hides all from via path at with 7 origin then fail favors"
 
 test "any line of known words is either read or refused" (picks: List<u8>) {
   words = vocabulary.words().list()

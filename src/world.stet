@@ -53,3 +53,115 @@ pub fn World.deliver(edit self) -> Delivery {
   sent = @send_updates(message.to)
   Delivery { message, reception, old_route, sent }
 }
+
+// What can be done to a run from outside. Each names a network and one of its neighbors.
+pub type Change =
+  | fail_link(Id, Id)
+  | restore_link(Id, Id)
+  // The network puts this neighbor first, or goes back to its own preferences.
+  | favor(Id, Id?)
+  // The next message on this link goes ahead of those on other links.
+  | hurry(from: Id, to: Id)
+
+spec fn on_link(queue: [Message], from: Id, to: Id) -> [Message] {
+  queue.filter(message => message.from == from and message.to == to)
+}
+
+pub fn World.apply(edit self, change: Change) {
+  // No change reorders or loses the messages on a link, unless that link is the one that fails.
+  claim every from: Id {
+    every to: Id {
+      change == :fail_link(from, to)
+        or change == :fail_link(to, from)
+        or on_link((old @queue).items(), from, to).is_prefix_of(on_link(@queue.items(), from, to))
+    }
+  }
+
+  match change {
+    :fail_link(id, other) => {
+      drop_messages(edit @queue, id, other)
+      @set_link(id, other, false)
+    }
+    :restore_link(id, other) => @set_link(id, other, true)
+    :favor(id, neighbor) => @favor(id, neighbor)
+    :hurry(from, to) => hurry(edit @queue, from, to)
+  }
+}
+
+// Both ends notice at once.
+fn World.set_link(edit self, id: Id, other: Id, is_up: Bool) {
+  claim keeps_order((old @queue).items(), @queue.items())
+
+  @routers[id].set_link(other, is_up)
+  @routers[other].set_link(id, is_up)
+  first = @send_updates(id)
+  second = @send_updates(other)
+  proof appending_keeps_order((old @queue).items(), first + second)
+}
+
+fn World.favor(edit self, id: Id, neighbor: Id?) {
+  claim keeps_order((old @queue).items(), @queue.items())
+
+  @routers[id].favor(neighbor)
+  sent = @send_updates(id)
+  proof appending_keeps_order((old @queue).items(), sent)
+}
+
+spec fn keeps_order(before: [Message], after: [Message]) -> Bool {
+  every from: Id {
+    every to: Id {
+      on_link(before, from, to).is_prefix_of(on_link(after, from, to))
+    }
+  }
+}
+
+proof fn appending_keeps_order(queue: [Message], sent: [Message]) {
+  claim keeps_order(queue, queue + sent)
+}
+
+pub fn is_between(message: Message, id: Id, other: Id) -> Bool {
+  (message.from, message.to) == (id, other) or (message.from, message.to) == (other, id)
+}
+
+fn drop_messages(edit queue: Deque<Message>, id: Id, other: Id) {
+  claim every message in queue.items() { (old queue).items().has(message) }
+  claim every from: Id {
+    every to: Id {
+      (from, to) == (id, other)
+        or (from, to) == (other, id)
+        or on_link(queue.items(), from, to) == on_link((old queue).items(), from, to)
+    }
+  }
+
+  queue.retain(message => not is_between(message, id, other))
+  prove queue.items() == off_link((old queue).items(), id, other)
+}
+
+spec fn off_link(queue: [Message], id: Id, other: Id) -> [Message] {
+  queue.filter(message => not is_between(message, id, other))
+}
+
+proof fn other_links_are_kept(queue: [Message], id: Id, other: Id, from: Id, to: Id) {
+  about on_link(off_link(queue, id, other), from, to)
+  claim (from, to) == (id, other)
+    or (from, to) == (other, id)
+    or on_link(off_link(queue, id, other), from, to) == on_link(queue, from, to)
+}
+
+fn hurry(edit queue: Deque<Message>, sender: Id, receiver: Id) {
+  claim every message in queue.items() { (old queue).items().has(message) }
+  claim every from: Id {
+    every to: Id {
+      on_link(queue.items(), from, to) == on_link((old queue).items(), from, to)
+    }
+  }
+
+  for at in 0..queue.size {
+    invariant on_link(queue.items()[..at], sender, receiver).is_empty()
+
+    if queue[at].from == sender and queue[at].to == receiver {
+      first = queue.remove(at)
+      return queue.push_front(first)
+    }
+  }
+}

@@ -61,3 +61,64 @@ test "policies change where they settle" {
   world.settle()
   expect world.routes() == [[home], [home], none, []]
 }
+
+fn settled() -> World {
+  var world = start("")
+  world.settle()
+  world
+}
+
+test "both ends of a failed link choose again at once, and the rest hear later" {
+  var world = settled()
+  world.apply(:fail_link(home, birch))
+  expect world.routes() == [[home], [ash, home], [birch, home], []]
+  world.settle()
+  expect world.routes() == [[home], [ash, home], [birch, ash, home], []]
+}
+
+test "a failed link loses its messages in both directions, and carries no more" {
+  var world = start("")
+  _ = world.deliver()
+  _ = world.deliver()
+  expect world.queue.count(message => is_between(message, ash, birch)) == 2
+  world.apply(:fail_link(ash, birch))
+  world.apply(:fail_link(ash, home))
+  expect world.queue.into_list() == [Message { from: birch, to: cove, path: [birch, home] }]
+}
+
+test "a restored link starts afresh, and one that never failed is left alone" {
+  var world = settled()
+  world.apply(:restore_link(home, birch))
+  expect world == settled()
+
+  world.apply(:fail_link(home, birch))
+  world.apply(:restore_link(birch, home))
+  world.settle()
+  expect world == settled()
+}
+
+test "a favorite beats every preference, until it's dropped" {
+  var world = settled()
+  world.apply(:favor(birch, ash))
+  world.settle()
+  expect world.routes() == [[home], [ash, home], [birch, ash, home], []]
+  world.apply(:favor(birch, none))
+  world.settle()
+  expect world == settled()
+}
+
+test "a hurried link delivers its oldest message first" {
+  var world = settled()
+  world.apply(:fail_link(home, birch))
+  world.apply(:fail_link(ash, birch))
+  world.apply(:hurry(cove, birch))
+  expect world.queue.size == 2
+
+  world.apply(:fail_link(home, ash))
+  world.apply(:restore_link(home, ash))
+  world.apply(:hurry(home, ash))
+  expect world.deliver().message == Message { from: home, to: ash, path: [home] }
+  world.apply(:hurry(birch, cove))
+  expect world.deliver().message.path == [birch, ash, home]
+  expect world.deliver().message.path is none
+}
