@@ -23,6 +23,8 @@ pub fn World.new(networks: [Network], origin: Id) -> World {
   world
 }
 
+pub fn World.routes(self) -> List<List<Id>?> { @routers.map(each => each.route()) }
+
 fn World.send_updates(edit self, id: Id) -> List<Message> {
   claim @queue.items() == (old @queue).items() + result
 

@@ -22,8 +22,6 @@ fn World.settle(edit self) {
   while not @queue.is_empty() { _ = @deliver() }
 }
 
-fn World.routes(self) -> List<List<Id>?> { @routers.map(each => each.route()) }
-
 test "a run begins with the origin's announcements" {
   world = start("")
   expect world.routes() == [none, none, none, []]
