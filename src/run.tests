@@ -1,7 +1,13 @@
+import random
+import ./generate
+import ./model { Model, Snapshot }
+import ./network { Network }
 import ./scenario
+import ./world { Change }
 
 const standoff: [u8] = embed "../examples/3-standoff.routes"
 const carousel: [u8] = embed "../examples/4-carousel.routes"
+const storm: [u8] = embed "../examples/5-storm.routes"
 
 fn start(text: [u8]) -> World {
   parsed = scenario.parse(text.utf8_lossy())
@@ -44,6 +50,20 @@ test "a carousel repeats, and settles once a link fails" {
   expect finished(world).verdict == :settled
 }
 
+test "a queue that keeps growing is undecided, though the routers' own states come back" {
+  set_time_limit(120s)
+  run = finished(start(storm))
+  expect run.verdict == :undecided and run.steps() == 5000 and run.world.queue.size > 100
+
+  var earlier = start(storm), returns = 0
+  for _ in 0..5000 {
+    if earlier.routers == run.world.routers { returns += 1 }
+    _ = earlier.deliver()
+  }
+
+  expect returns > 0
+}
+
 test "equal routers and equal fingerprints aren't a repeat if the queues differ" {
   earlier = replay(start(standoff), 2)
   var reordered = copy earlier
@@ -64,5 +84,101 @@ test "stepping back undoes each step exactly" {
   while earlier.pop() is some(expected) {
     run.step_back()
     expect run == expected
+  }
+}
+
+fn snapshot(world: World) -> Snapshot {
+  var offers = Map<(Id, Id), List<Id>>()
+  for router in world.routers {
+    for session in router.sessions {
+      if session.offer is some(path) { offers[(session.neighbor, router.id)] = path }
+    }
+  }
+
+  Snapshot { offers, mail: world.queue.map(message => (message.from, message.to, message.path)) }
+}
+
+fn random_change(edit rng: random.Rng, networks: [Network], world: World) -> Change {
+  (id, other) = generate.link(edit rng, networks)
+  match rng.below(6) {
+    0 => :fail_link(id, other)
+    1 => :restore_link(id, other)
+    2 => :favor(id, other)
+    3 => :favor(id, none)
+    _ if world.queue.get(rng.below(4)) is some(message) => :hurry(message.from, message.to)
+    else => :hurry(id, other)
+  }
+}
+
+// Makes the same changes and steps in a run and in the model, and returns the verdicts reached.
+fn compare_with_model(seed: Int) -> List<Verdict> {
+  var rng = random.new(seed), verdicts = List<Verdict>()
+  networks = generate.tangle(edit rng, rng.between(2, 6))
+  var world = World.new(networks, 0), model = Model.new(networks, 0)
+  for _ in 0..6 {
+    var run = Run.new(world), history = List<Snapshot>()
+    for _ in 0..if rng.chance(0.5) { 80 } else { 4 } {
+      now = model.snapshot()
+      expect snapshot(run.world) == now
+      expect run.world.routes() == List.filled_by(networks.size, id => model.route(id))
+      expect run.verdict == match history.find(now) {
+        _ if now.mail.is_empty() => Verdict.settled
+        some(step) => Verdict.repeating(step)
+        none => Verdict.running
+      }
+
+      if run.verdict != :running { break }
+      history.push(now)
+      run.step()
+      model.deliver()
+    }
+
+    verdicts.push(run.verdict)
+    world = run.world
+    change = random_change(edit rng, networks, world)
+    world.apply(change)
+    match change {
+      :fail_link(id, other) => model.set_link(id, other, false)
+      :restore_link(id, other) => model.set_link(id, other, true)
+      :favor(id, neighbor) => model.favor(id, neighbor)
+      :hurry(from, to) => model.hurry(from, to)
+    }
+  }
+
+  verdicts
+}
+
+test "a run agrees with the plain model at every step" (seed: Int) { _ = compare_with_model(seed) }
+
+test "such runs both settle and repeat" {
+  set_time_limit(120s)
+  verdicts = List.filled_by(200, seed => compare_with_model(seed)).flat_map(each => each)
+  expect verdicts.count(verdict => verdict is :settled) >= 100
+  expect verdicts.count(verdict => verdict is :repeating(_)) >= 10
+}
+
+// This is Gao and Rexford's theorem, so it checks the rules themselves against an outside result.
+test "with the usual policies, routing always settles, and no path has a valley" (seed: Int) {
+  var rng = random.new(seed)
+  networks = generate.hierarchy(edit rng, 12)
+  var world = World.new(networks, 0)
+  for _ in 0..3 {
+    run = finished(world)
+    expect run.verdict == :settled
+    for id, route in run.world.routes() {
+      hops = [id] + (route else [])
+      if hops.size > 1 {
+        expect run.world.routers[hops[1]].route() == some(copy hops[2..])
+      }
+
+      turns = List.filled_by(hops.size - 1, at => networks[hops[at]].relation_to(hops[at + 1]))
+
+      // Up through providers, across at most one peering, and down through customers.
+      for at in 1..turns.size { expect turns[at - 1] == :provider or turns[at] == :customer }
+    }
+
+    world = run.world
+    (id, other) = generate.link(edit rng, networks)
+    world.apply(:fail_link(id, other))
   }
 }

@@ -1,0 +1,75 @@
+// Invented networks for tests. Network 0 is the origin.
+import random { Rng }
+import ./network { Export, Group, Id, Network, Pattern, Ranking, Relation, connect }
+
+// Networks with no rules of their own, in which a provider always comes after its customers.
+pub fn hierarchy(edit rng: Rng, count: Size) -> List<Network> {
+  var networks = List.filled_by(count, id => Network { name: "N{id}" })
+  for id in 1..count {
+    for other in 0..id {
+      if other == id - 1 or rng.chance(0.5) {
+        connect(
+          edit networks,
+          id,
+          other,
+          if other > 0 and rng.chance(0.4) { :peer } else { :customer },
+        )
+      }
+    }
+  }
+
+  networks
+}
+
+// The same with rules of every kind, many of which prefer a detour.
+pub fn tangle(edit rng: Rng, count: Size) -> List<Network> {
+  var networks = hierarchy(edit rng, count)
+  for edit each in networks {
+    for neighbor in each.neighbors.keys() {
+      each.rankings.push(Ranking { routes: :exactly([neighbor, 0]), preference: 400 })
+    }
+
+    rng.shuffle(edit each.rankings)
+    each.rankings.truncate(rng.below(4))
+    for _ in 0..rng.below(3) {
+      preference = u32(100 * rng.below(6))
+      each.rankings.push(Ranking { routes: pattern(edit rng, count), preference })
+    }
+
+    if rng.chance(0.1) { each.rejects.push(pattern(edit rng, count)) }
+    if rng.chance(0.2) { each.hides.push(export(edit rng, count)) }
+    if rng.chance(0.3) { each.shares.push(export(edit rng, count)) }
+    if rng.chance(0.6) {
+      each.shares.push(Export { routes: :every_route, audience: :everyone })
+    }
+  }
+
+  networks
+}
+
+// Returns a network and one of its neighbors.
+pub fn link(edit rng: Rng, networks: [Network]) -> (Id, Id) {
+  id = rng.below(networks.size)
+  (id, rng.choice(networks[id].neighbors.keys()) else panic("every network has a link"))
+}
+
+fn group(edit rng: Rng, count: Size) -> Group {
+  match rng.below(3) {
+    0 => :everyone
+    1 => :role(Relation.all[rng.below(3)])
+    else => :one(rng.below(count))
+  }
+}
+
+fn pattern(edit rng: Rng, count: Size) -> Pattern {
+  match rng.below(6) {
+    0 => :every_route
+    1 => :via(rng.below(count))
+    2 => :exactly([rng.below(count), 0])
+    else => :from(group(edit rng, count))
+  }
+}
+
+fn export(edit rng: Rng, count: Size) -> Export {
+  Export { routes: pattern(edit rng, count), audience: group(edit rng, count) }
+}
