@@ -10,6 +10,8 @@ pub data Scenario {
   origin: Id,
   // The network that the probe starts from.
   probe: Id,
+  // The links that are down at the start.
+  down: List<(Id, Id)>,
   // The changes to rehearse, in order.
   plan: List<Change>,
 }
@@ -31,6 +33,7 @@ const keywords: List<Text> = [
   "networks",
   "origin",
   "probe",
+  "down",
   "then",
   "everyone",
   "customers",
@@ -56,6 +59,7 @@ type Draft {
   networks: List<Network> = [],
   origin: Id? = none,
   probe: Id? = none,
+  down: List<(Id, Id)> = [],
   plan: List<Change> = [],
 }
 
@@ -77,6 +81,7 @@ pub fn parse(text: Str) -> Scenario {
     origin,
     probe: draft.probe else if origin == 0 { draft.networks.size - 1 } else { 0 },
     networks: draft.networks,
+    down: draft.down,
     plan: draft.plan,
   }
 }
@@ -90,8 +95,10 @@ fn Draft.read_line(edit self, words: [Str]) {
     ["networks", _, ..] => for name in words[1..] { @add_network(name) }
     ["origin", name] => set_once(edit @origin, "origin", @id(name))
     ["probe", name] => set_once(edit @probe, "probe", @id(name))
+    ["down", name, other] => @down.push((@id(name), @neighbor(@id(name), other)))
     ["then", ..] => @plan.push(@change(words[1..]))
     ["title" | "note", ..] => fail invalid("expected some text after `{words[0]}`")
+    ["down", ..] => fail invalid("expected `down NAME NAME`")
     ["networks", ..] => fail invalid("expected `networks NAME...`")
     ["origin" | "probe", ..] => fail invalid("expected `{words[0]} NAME`")
     [name, "provides", _, ..] => for other in words[2..] { @add_link(name, other, :customer) }

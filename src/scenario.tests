@@ -59,6 +59,12 @@ test "a plan keeps its order" {
   expect problem("then fail Cove").starts_with("line 6: expected `fail NAME NAME`")
 }
 
+test "a link can start out down" {
+  expect parse("down Home Ash\n{triangle}").down == [(3, 0)]
+  expect problem("down Cove Home") == "line 6: Cove has no link to Home"
+  expect problem("down Cove") == "line 6: expected `down NAME NAME`"
+}
+
 test "lines can come in any order, with comments, CR LF and a byte-order mark" {
   text = "\u{feff}A rejects path B # never\r\n\r\nA peers B\r\n\torigin B\r\nnetworks A B\r\n"
   expect parse(text).networks[0].rejects == [:exactly([1])]

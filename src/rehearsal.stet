@@ -1,0 +1,139 @@
+// A scenario being played: its steps and changes so far, and what they did to everyone's traffic.
+import ./network { Id }
+import ./probe { Trace }
+import ./run { Run }
+import ./scenario { Scenario }
+import ./world { Change, World }
+
+// A change, and the run that follows it. A state from before a change says nothing about what
+// comes after, so each act looks for a repeat by itself.
+pub data Act {
+  // The first act has none.
+  change: Change? = none,
+  run: Run,
+  earlier_steps: Size = 0,
+  // How many of the scenario's planned changes have been made.
+  planned: Size = 0,
+  // Where traffic went when routing first settled, if that was before this act.
+  usual: List<Trace>? = none,
+}
+
+// What becomes of a network's traffic. A detour arrives, but not by its usual path.
+pub type Fate = arrives | detour | loops | dropped
+
+pub data Mark { fate: Fate, is_rerouted: Bool }
+
+// One instant of the timeline, with a mark for each network.
+pub data Column { change: Change?, marks: List<Mark> }
+
+pub type Rehearsal {
+  pub readonly scenario: Frozen<Scenario>,
+  pub readonly act: Act,
+  earlier_acts: List<Frozen<Act>> = [],
+  // Where each network's traffic goes now.
+  pub readonly traces: List<Trace>,
+  // A column for the start, and one for each step and change since.
+  pub readonly timeline: List<Frozen<Column>> = [],
+}
+
+pub fn Rehearsal.new(take scenario: Scenario) -> Rehearsal {
+  var start = World.new(scenario.networks, scenario.origin)
+  for (id, other) in scenario.down { start.apply(:fail_link(id, other)) }
+  var rehearsal = Rehearsal {
+    scenario: Frozen.of(scenario),
+    traces: probe.follow_all(start.routes()),
+    act: Act { run: Run.new(start) },
+  }
+
+  rehearsal.record(none)
+  rehearsal
+}
+
+pub fn Rehearsal.steps(self) -> Size { @act.earlier_steps + @act.run.steps() }
+
+pub fn Rehearsal.can_step(self) -> Bool { @act.run.verdict != :settled }
+
+pub fn Rehearsal.step(edit self) {
+  @act.run.step()
+  @record(none)
+}
+
+pub fn Rehearsal.apply(edit self, change: Change) {
+  var changed = @act.run.world
+  changed.apply(change)
+  next = Act {
+    change,
+    run: Run.new(changed),
+    earlier_steps: @steps(),
+    planned: @act.planned,
+    usual: if @act.usual is none and not @can_step() { some(@traces) } else { @act.usual },
+  }
+
+  @earlier_acts.push(Frozen.of(replace(edit @act, next)))
+  @record(change)
+}
+
+pub fn Rehearsal.next_planned(self) -> Change? { @scenario.plan.get(@act.planned) }
+
+pub fn Rehearsal.apply_planned(edit self) {
+  @apply(@next_planned() else return)
+  @act.planned += 1
+}
+
+// Undoes the last step or change, if there is one.
+pub fn Rehearsal.undo(edit self) {
+  if @act.run.steps() > 0 {
+    @act.run.step_back()
+  } else {
+    @act = (@earlier_acts.pop() else return).into_owned()
+  }
+
+  @timeline.pop()
+  @traces = probe.follow_all(@act.run.world.routes())
+}
+
+fn Rehearsal.record(edit self, change: Change?) {
+  before = replace(edit @traces, probe.follow_all(@act.run.world.routes()))
+  marks = List.filled_by(before.size, id => Mark {
+    fate: @fate(id),
+    is_rerouted: @traces[id] != before[id],
+  })
+
+  @timeline.push(Frozen.of(Column { change, marks }))
+}
+
+// The path that a network's traffic took when routing first settled, if it arrived then.
+pub fn Rehearsal.usual_hops(self, id: Id) -> List<Id>? {
+  usual = (try @act.usual)[id]
+  if usual.ending is :arrives { usual.hops } else { none }
+}
+
+pub fn Rehearsal.fate(self, id: Id) -> Fate {
+  match @traces[id].ending {
+    :arrives if @usual_hops(id) is some(usual) and usual != @traces[id].hops => :detour
+    :arrives => :arrives
+    :loops => :loops
+    :dropped => :dropped
+  }
+}
+
+// How many steps began with a network's traffic being lost.
+pub data Losses { looped: Size = 0, dropped: Size = 0 }
+
+// Counts from the last change to a link or a preference. A hurry only alters the timing.
+pub fn Rehearsal.losses(self, id: Id) -> Losses {
+  var losses = Losses {}
+  for at in reverse 1..@timeline.size {
+    match @timeline[at].change {
+      some(:hurry(_, _)) => continue
+      some(_) => break
+      none => {}
+    }
+
+    fate = @timeline[at - 1].marks[id].fate
+    if fate is :loops { losses.looped += 1 }
+    if fate is :dropped { losses.dropped += 1 }
+  }
+
+  losses
+}

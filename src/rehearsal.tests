@@ -1,0 +1,92 @@
+const outage: [u8] = embed "../examples/1-outage.routes"
+const wedged: [u8] = embed "../examples/2-wedged.routes"
+const standoff: [u8] = embed "../examples/3-standoff.routes"
+
+fn start(text: [u8]) -> Rehearsal { Rehearsal.new(scenario.parse(text.utf8_lossy())) }
+
+fn Rehearsal.finish(edit self) {
+  while @act.run.verdict is :running { @step() }
+}
+
+fn Rehearsal.probed(self) -> Text {
+  @traces[@scenario.probe].hops.map(hop => @scenario.name(hop)).join(" ")
+}
+
+test "an outage drops traffic, loops it and then sends it on a detour" {
+  var rehearsal = start(outage)
+  juno = rehearsal.scenario.probe
+  rehearsal.finish()
+  expect rehearsal.probed() == "Juno Delta Haven Home" and rehearsal.fate(juno) == :arrives
+
+  rehearsal.apply_planned()
+  expect rehearsal.probed() == "Juno Delta Haven"
+  var fates = List<Fate>()
+  while rehearsal.can_step() {
+    fates.push(rehearsal.fate(juno))
+    rehearsal.step()
+  }
+
+  expect fates[0] == :dropped and fates.has(:loops) and rehearsal.fate(juno) == :detour
+  expect rehearsal.probed() == "Juno Delta Apex Crest Grove Inlet Home"
+  expect rehearsal.losses(juno) == Losses {
+    looped: fates.count(fate => fate is :loops),
+    dropped: fates.count(fate => fate is :dropped),
+  }
+}
+
+test "a wedged backup shows as a detour, with every link up, until it's reset" {
+  var rehearsal = start(wedged), outcomes = List<(Text, Fate)>()
+  rehearsal.finish()
+  while rehearsal.next_planned() is not none {
+    rehearsal.apply_planned()
+    rehearsal.finish()
+    expect rehearsal.act.run.verdict == :settled
+    outcomes.push((rehearsal.probed(), rehearsal.fate(rehearsal.scenario.probe)))
+  }
+
+  usual: (Text, Fate) = ("Upper Main Home", :arrives)
+  backup: (Text, Fate) = ("Upper Spare Home", :detour)
+  expect outcomes == [usual, backup, backup, usual, usual]
+}
+
+test "a state from before a change doesn't count as a repeat" {
+  var rehearsal = start(standoff)
+  rehearsal.finish()
+  rehearsal.apply(:favor(0, 2))
+  rehearsal.apply(:favor(0, none))
+  expect rehearsal.act.run.verdict == :running and rehearsal.steps() == 11
+}
+
+test "a hurry doesn't restart the count of losses" {
+  var rehearsal = start(outage)
+  rehearsal.step()
+  rehearsal.apply(:hurry(0, 1))
+  rehearsal.step()
+  expect rehearsal.losses(rehearsal.scenario.probe) == Losses { dropped: 2 }
+}
+
+type Move = step | finish | planned | favor | hurry
+
+test "undo retraces every step and change exactly" (moves: List<Move>) {
+  var rehearsal = start(wedged), earlier = List<Rehearsal>()
+  for move in moves.first_items(12) {
+    before = copy rehearsal
+    match move {
+      :step => if rehearsal.can_step() { rehearsal.step() }
+      :finish => rehearsal.finish()
+      :planned => rehearsal.apply_planned()
+      :favor => rehearsal.apply(:favor(0, 1))
+      :hurry => rehearsal.apply(:hurry(2, 0))
+    }
+
+    earlier.push(before)
+  }
+
+  while earlier.pop() is some(expected) {
+    while rehearsal.timeline.size > expected.timeline.size { rehearsal.undo() }
+    expect rehearsal == expected
+  }
+
+  rehearsal.undo()
+  expect rehearsal == start(wedged)
+}
