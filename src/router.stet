@@ -126,6 +126,22 @@ pub fn Router.route(self) -> List<Id>? {
   @sessions[try @choice()].offer
 }
 
+// What puts the best offer ahead of the next best.
+pub type Reason = only_offer | favorite | preference | length | tie
+
+pub fn Router.reason(self) -> Reason? {
+  var ranks = @sessions.filter_map(session => @rank(session.neighbor, try session.offer))
+  ranks.sort_with((a, b) => a.beats(b))
+  match ranks {
+    [] => none
+    [_] => :only_offer
+    [best, ..] if best.is_favorite => :favorite
+    [best, next, ..] if best.preference != next.preference => :preference
+    [best, next, ..] if best.length != next.length => :length
+    else => :tie
+  }
+}
+
 // Whether a network's policy lets it send this message. It may always withdraw.
 pub spec fn is_allowed(sender: Network, message: Message) -> Bool {
   if message.path is some(path) {
