@@ -49,7 +49,7 @@ pub fn Run.step_back(edit self) {
   require @steps() > 0
 
   if @steps() == 1 {
-    self = Run.new(@start.value)
+    self = Run.new(copy @start.value)
     return
   }
 
