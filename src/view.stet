@@ -3,10 +3,12 @@ import extra/term_ui as ui
 import extra/tui { Run, Style }
 import ./app { App }
 import ./look { accent, badge, faint, span, strong }
+import ./map
 import ./panels
 import ./story
 
 const play_interval = 400ms
+const max_side_width = 52
 
 const common_keys = [
   ("space", "step"),
@@ -21,16 +23,23 @@ pub fn show(edit app: App) {
   handle_keys(edit app)
   ui.label(app.scenario().title, style: strong)
   ui.styled_text(verdict_line(app), wraps: false)
-  ui.with_size((_, rows) => {
-    panels.offers(edit app, max(rows / 2, 1))
-    panels.queue(app)
-  })
+  ui.with_size((columns, rows) => networks(edit app, columns, rows))
 
   narration(app)
   ui.styled_text(probe_line(app))
   hints =
     common_keys[..].flat_map(((key, action)) => [span(key, accent), span(" {action}  ", faint)])
   ui.styled_text(hints, wraps: false)
+}
+
+fn networks(edit app: App, columns: Size, rows: Size) {
+  ui.row(height: :fill, () => {
+    ui.panel("Map", width: :fill, () => ui.canvas((edit frame) => map.draw(edit frame, app)))
+    ui.column(width: :fixed(min(columns / 2, max_side_width)), () => {
+      panels.offers(edit app, max(rows - 6, 1))
+      panels.queue(app)
+    })
+  })
 }
 
 fn is_typed(letter: Char) -> Bool { ui.is_pressed(:char(letter)) }

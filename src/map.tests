@@ -1,0 +1,40 @@
+import ./scenario
+
+fn drawn(app: App, size: (Int, Int)) -> Text {
+  var frame = Frame.new(size)
+  draw(edit frame, app)
+  frame.text()
+}
+
+fn app_for(links: Str) -> App {
+  App.new(scenario.parse("networks Ash Birch Home\norigin Home\n{links}"))
+}
+
+test "a link shows a waiting message, then the traffic's direction, or that it's down" {
+  var app = app_for("Ash provides Home\nBirch provides Ash\ndown Ash Birch")
+  before = drawn(app, (11, 9))
+  expect before.count("•") == 1 and before.count("×") == 1 and not before.contains("↓")
+
+  app.step()
+  after = drawn(app, (11, 9))
+  expect after.count("↓") == 1 and not after.contains("•")
+}
+
+test "a loop between peers has an arrow each way" {
+  var app = app_for("Ash provides Home\nBirch provides Home\nAsh peers Birch")
+  app.run_to_verdict()
+  app.rehearsal.apply(:favor(0, 1))
+  app.rehearsal.apply(:favor(1, 0))
+  peers = drawn(app, (40, 5)).lines()[0]
+  expect peers.contains("Ash") and peers.contains("→") and peers.contains("←")
+}
+
+test "a link bends around a network that's between its ends" {
+  app = app_for("Ash provides Birch Home\nBirch provides Home")
+  middle = drawn(app, (21, 9)).lines()[4].trim()
+  expect middle.contains("Birch") and middle != "Birch"
+}
+
+test "a map that doesn't fit says so" {
+  expect drawn(app_for("Ash provides Birch\nBirch provides Home"), (40, 4)).contains("no room")
+}
