@@ -1,9 +1,10 @@
 // The state of the interface, and what the user can do to it.
 import ./network { Id }
 import ./rehearsal { Rehearsal }
-import ./router { Router }
+import ./router { Router, Session }
 import ./run { patience }
 import ./scenario { Scenario }
+import ./world { Change }
 
 pub data App {
   rehearsal: Rehearsal,
@@ -13,6 +14,8 @@ pub data App {
   // The network that the probe starts from.
   probe: Id,
   is_playing: Bool = false,
+  // Why the last key did nothing, or an empty text.
+  notice: Text = "",
 }
 
 pub fn App.new(take scenario: Scenario) -> App {
@@ -39,16 +42,26 @@ fn App.select_link(edit self, id: Id, neighbor: Id) {
   @session = @router().session_index(neighbor)
 }
 
-// Shows the receiver of the last message, and the link that it came by.
-fn App.follow_delivery(edit self) {
-  message = copy (@rehearsal.act.run.last_delivery else return).message
-  @select_link(message.to, message.from)
+// Selects the link that the last step or change was about, as its receiver sees it.
+fn App.follow_latest(edit self) {
+  if @rehearsal.act.run.last_delivery is some(delivery) {
+    return @select_link(delivery.message.to, delivery.message.from)
+  }
+
+  change = @rehearsal.act.change else return
+  match change {
+    :fail_link(id, other) | :restore_link(id, other) | :favor(id, some(other)) => {
+      @select_link(id, other)
+    }
+    :hurry(from, to) => @select_link(to, from)
+    :favor(id, none) => @select(id)
+  }
 }
 
 pub fn App.step(edit self) {
   if not @rehearsal.can_step() { return }
   @rehearsal.step()
-  @follow_delivery()
+  @follow_latest()
 }
 
 // An undecided run gets the same number of steps again.
@@ -82,7 +95,51 @@ pub fn App.play_step(edit self) {
 pub fn App.undo(edit self) {
   @is_playing = false
   @rehearsal.undo()
-  @follow_delivery()
+  @follow_latest()
 }
 
 pub fn App.restart(edit self) { self = App { ..App.new(@scenario()), probe: @probe } }
+
+pub fn App.apply_planned(edit self) {
+  if @rehearsal.next_planned() is none { return @refuse("The scenario plans no more changes.") }
+  @rehearsal.apply_planned()
+  @follow_latest()
+}
+
+fn App.refuse(edit self, why: Str) { @notice = why }
+
+fn App.selected_link(edit self) -> Session? {
+  link = copy @router().sessions.get(@session)
+  if link is none { @refuse("{@scenario().name(@selected)} has no links.") }
+  link
+}
+
+pub fn App.toggle_link(edit self) {
+  link = @selected_link() else return
+  change: Change = if link.is_up {
+    :fail_link(@selected, link.neighbor)
+  } else {
+    :restore_link(@selected, link.neighbor)
+  }
+
+  @rehearsal.apply(change)
+}
+
+pub fn App.toggle_favorite(edit self) {
+  link = @selected_link() else return
+  if @router().is_origin { return @refuse("The origin has no routes to choose among.") }
+  is_favorite = @router().favorite == some(link.neighbor)
+  @rehearsal.apply(:favor(@selected, if is_favorite { none } else { some(link.neighbor) }))
+}
+
+pub fn App.hurry(edit self) {
+  link = @selected_link() else return
+  (from, to) = (link.neighbor, @selected)
+  if not @rehearsal.act.run.world.queue.any(each => each.from == from and each.to == to) {
+    return @refuse(
+      "No message is on its way from {@scenario().name(from)} to {@scenario().name(to)}."
+    )
+  }
+
+  @rehearsal.apply(:hurry(from, to))
+}

@@ -30,7 +30,7 @@ pub fn offers(edit app: App, max_rows: Size) {
     })
 
     if app.router().reason() is some(reason) {
-      ui.label("▶ {story.reason_text(reason)}", style: faint)
+      ui.label("Why: {story.reason_text(reason)}", style: faint)
     }
   })
 }

@@ -14,19 +14,25 @@ const common_keys = [
   ("space", "step"),
   ("b", "back"),
   ("enter", "run"),
-  ("←→", "network"),
+  ("←→↑↓", "select"),
+  ("f", "fail link"),
   ("q", "quit"),
 ]
 
 // This runs again after every key or timer, so it changes the state only inside a handler.
 pub fn show(edit app: App) {
   handle_keys(edit app)
-  ui.label(app.scenario().title, style: strong)
+  title_line(app)
   ui.styled_text(verdict_line(app), wraps: false)
   ui.with_size((columns, rows) => networks(edit app, columns, rows))
 
   narration(app)
   ui.styled_text(probe_line(app))
+  footer(app)
+}
+
+fn footer(app: App) {
+  if not app.notice.is_empty() { return ui.text(app.notice, style: look.alarm) }
   hints =
     common_keys[..].flat_map(((key, action)) => [span(key, accent), span(" {action}  ", faint)])
   ui.styled_text(hints, wraps: false)
@@ -45,6 +51,12 @@ fn networks(edit app: App, columns: Size, rows: Size) {
 fn is_typed(letter: Char) -> Bool { ui.is_pressed(:char(letter)) }
 
 fn handle_keys(edit app: App) {
+  // A notice lasts until the next key, which then does its usual job.
+  ui.intercept_keys(_ => {
+    app.notice.clear()
+    false
+  })
+
   if is_typed(' ') {
     app.is_playing = false
     app.step()
@@ -62,7 +74,21 @@ fn handle_keys(edit app: App) {
   if ui.is_pressed(:left) { app.select_by(-1) }
   if ui.is_pressed(:right) { app.select_by(1) }
   if is_typed('t') { app.probe = app.selected }
+  if is_typed('n') { app.apply_planned() }
+  if is_typed('f') { app.toggle_link() }
+  if is_typed('p') { app.toggle_favorite() }
+  if is_typed('h') { app.hurry() }
   if is_typed('q') { ui.quit() }
+}
+
+fn title_line(app: App) {
+  ui.row(gap: 2, () => {
+    ui.label(app.scenario().title, style: strong, width: :fill)
+    if app.rehearsal.next_planned() is some(change) {
+      plan = story.change_text(app.scenario(), change)
+      ui.styled_text([span("n", accent), span(" next: {plan}")], wraps: false)
+    }
+  })
 }
 
 fn verdict_line(app: App) -> List<Run> {

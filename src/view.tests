@@ -6,6 +6,8 @@ const standoff: [u8] = embed "../examples/3-standoff.routes"
 const storm: [u8] = embed "../examples/5-storm.routes"
 
 const right = "\x1b[C"
+const up = "\x1b[A"
+const down = "\x1b[B"
 const left = "\x1b[D"
 
 type Screen { app: App, session: ui.Session }
@@ -84,4 +86,42 @@ test "a plays until it's pressed again, or the run settles" {
 test "the arrows choose a network, and t probes from it" {
   expect screen_after(standoff, left).contains("Home, the origin")
   expect screen_after(standoff, "  {left}{right}t").contains("ARRIVES  Birch → Home")
+}
+
+test "n makes each planned change in turn" {
+  var screen = open(outage)
+  expect screen.press("\r").contains("n next: link Haven–Home fails")
+  failed = screen.press("n")
+  expect failed.contains("Offers to Haven") and failed.contains("Home (link down)")
+  expect failed.contains("n next: Fjord favors Grove")
+  expect screen.press("\r").contains("DETOUR  Juno → Delta → Apex → Crest → Grove → Inlet → Home")
+  expect screen.press("n\rn\rn").contains("The scenario plans no more changes.")
+  expect not screen.press("t").contains("no more changes")
+}
+
+test "f fails the selected link, and then restores it" {
+  var screen = open(standoff)
+  expect screen.press("{down}f").contains("link Ash–Birch fails")
+  expect screen.press("f").contains("link Ash–Birch comes up")
+  expect screen.press("f\r").contains("SETTLED")
+}
+
+test "p favors the selected neighbor, which can end a standoff" {
+  var screen = open(standoff)
+  expect screen.press(" p").contains("▶ cust fav Home")
+  expect screen.press("p").contains("Ash goes back to its own preferences")
+  expect screen.press("b\r").contains("SETTLED")
+  expect screen_after(standoff, "{left}p").contains("The origin has no routes to choose among.")
+}
+
+test "h hurries the selected neighbor's next message, which can too" {
+  var screen = open(standoff)
+  expect screen.press("{down}h").contains("No message is on its way from Birch to Ash.")
+  expect screen.press(" {right}{down}h ").contains("Ash announces [Ash Home] to Birch.")
+  expect screen.press("\r").contains("SETTLED")
+}
+
+test "a network with no links has none to change" {
+  screen = screen_after("networks Lone Home\norigin Home", "{down}{up}{each("f", "p", "h")}")
+  expect screen.contains("Lone has no links.")
 }
