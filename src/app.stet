@@ -14,6 +14,8 @@ pub data App {
   // The network that the probe starts from.
   probe: Id,
   is_playing: Bool = false,
+  // Whether the timeline takes the place of the map and the offers.
+  shows_timeline: Bool = false,
   // Why the last key did nothing, or an empty text.
   notice: Text = "",
 }
@@ -98,7 +100,9 @@ pub fn App.undo(edit self) {
   @follow_latest()
 }
 
-pub fn App.restart(edit self) { self = App { ..App.new(@scenario()), probe: @probe } }
+pub fn App.restart(edit self) {
+  self = App { ..App.new(@scenario()), probe: @probe, shows_timeline: @shows_timeline }
+}
 
 pub fn App.apply_planned(edit self) {
   if @rehearsal.next_planned() is none { return @refuse("The scenario plans no more changes.") }

@@ -6,9 +6,11 @@ import ./look { accent, badge, faint, span, strong }
 import ./map
 import ./panels
 import ./story
+import ./timeline
 
 const play_interval = 400ms
 const max_side_width = 52
+const min_map_rows = 17
 
 const common_keys = [
   ("space", "step"),
@@ -16,6 +18,7 @@ const common_keys = [
   ("enter", "run"),
   ("←→↑↓", "select"),
   ("f", "fail link"),
+  ("v", "timeline"),
   ("q", "quit"),
 ]
 
@@ -24,7 +27,7 @@ pub fn show(edit app: App) {
   handle_keys(edit app)
   title_line(app)
   ui.styled_text(verdict_line(app), wraps: false)
-  ui.with_size((columns, rows) => networks(edit app, columns, rows))
+  ui.with_size((columns, rows) => body(edit app, columns, rows))
 
   narration(app)
   ui.styled_text(probe_line(app))
@@ -38,7 +41,16 @@ fn footer(app: App) {
   ui.styled_text(hints, wraps: false)
 }
 
-fn networks(edit app: App, columns: Size, rows: Size) {
+// A tall screen has room for the timeline below the map.
+fn body(edit app: App, columns: Size, rows: Size) {
+  if app.shows_timeline { return timeline.show(edit app, columns, :fill) }
+  timeline_rows = app.scenario().networks.size + timeline.extra_rows
+  if rows < min_map_rows + timeline_rows { return map_and_offers(edit app, columns, rows) }
+  map_and_offers(edit app, columns, rows - timeline_rows)
+  timeline.show(edit app, columns, :fixed(timeline_rows))
+}
+
+fn map_and_offers(edit app: App, columns: Size, rows: Size) {
   ui.row(height: :fill, () => {
     ui.panel("Map", width: :fill, () => ui.canvas((edit frame) => map.draw(edit frame, app)))
     ui.column(width: :fixed(min(columns / 2, max_side_width)), () => {
@@ -75,10 +87,16 @@ fn handle_keys(edit app: App) {
   if ui.is_pressed(:right) { app.select_by(1) }
   if is_typed('t') { app.probe = app.selected }
   if is_typed('n') { app.apply_planned() }
-  if is_typed('f') { app.toggle_link() }
-  if is_typed('p') { app.toggle_favorite() }
-  if is_typed('h') { app.hurry() }
+  if is_typed('v') { app.shows_timeline = not app.shows_timeline }
+  if is_typed('f') and can_see_link(edit app) { app.toggle_link() }
+  if is_typed('p') and can_see_link(edit app) { app.toggle_favorite() }
+  if is_typed('h') and can_see_link(edit app) { app.hurry() }
   if is_typed('q') { ui.quit() }
+}
+
+fn can_see_link(edit app: App) -> Bool {
+  if app.shows_timeline { app.notice = "Press v to choose a link among the offers." }
+  not app.shows_timeline
 }
 
 fn title_line(app: App) {

@@ -125,3 +125,30 @@ test "a network with no links has none to change" {
   screen = screen_after("networks Lone Home\norigin Home", "{down}{up}{each("f", "p", "h")}")
   expect screen.contains("Lone has no links.")
 }
+
+fn row_of(screen: Str, name: Str) -> Text {
+  screen.lines().first_where(line => line.starts_with("│{name} ")) else ""
+}
+
+test "the timeline shows what a failure did to each network's traffic" {
+  var screen = open(outage, (160, 24))
+  after = screen.press("\rn\rv")
+  juno = row_of(after, "Juno")
+  expect juno.contains("━·") and juno.contains("o") and juno.contains("┃≈")
+  expect juno.contains("Delta Apex Crest Grove Inlet Home")
+  expect row_of(after, "Inlet").words().list()[2..5] == ["0", "0", "Home"]
+  expect screen.press("rv\rn\rv").contains("×")
+}
+
+test "there the arrows choose a network, and no unseen link can be changed" {
+  var screen = open(outage)
+  expect screen.press("\rnv{up}").contains("Usually Juno → Delta → Haven → Home")
+  expect screen.press("f").contains("Press v to choose a link")
+  expect screen.app.rehearsal.act.change == :fail_link(8, 11)
+}
+
+test "a tall screen shows the timeline below the map" {
+  var screen = open(outage, (100, 45))
+  both = screen.press("\rn{up}")
+  expect both.contains("Offers to Haven") and both.contains("Traffic to Home")
+}
