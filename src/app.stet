@@ -6,6 +6,8 @@ import ./run { patience }
 import ./scenario { Scenario }
 import ./world { Change }
 
+pub type Dialog = help | examples(selected: Size)
+
 pub data App {
   rehearsal: Rehearsal,
   // The network whose offers are shown, and the position of one of its sessions.
@@ -16,12 +18,23 @@ pub data App {
   is_playing: Bool = false,
   // Whether the timeline takes the place of the map and the offers.
   shows_timeline: Bool = false,
+  dialog: Dialog? = none,
   // Why the last key did nothing, or an empty text.
   notice: Text = "",
 }
 
 pub fn App.new(take scenario: Scenario) -> App {
   App { selected: scenario.probe, probe: scenario.probe, rehearsal: Rehearsal.new(scenario) }
+}
+
+// Starts a scenario from its beginning, in the view that's showing.
+pub fn App.open(edit self, take scenario: Scenario) {
+  self = App { ..App.new(scenario), shows_timeline: @shows_timeline }
+}
+
+pub fn App.show_dialog(edit self, dialog: Dialog) {
+  @is_playing = false
+  @dialog = dialog
 }
 
 pub fn App.scenario(self) -> read Scenario { @rehearsal.scenario.value }
@@ -101,7 +114,9 @@ pub fn App.undo(edit self) {
 }
 
 pub fn App.restart(edit self) {
-  self = App { ..App.new(@scenario()), probe: @probe, shows_timeline: @shows_timeline }
+  probe = @probe
+  @open(copy @scenario())
+  @probe = probe
 }
 
 pub fn App.apply_planned(edit self) {

@@ -8,6 +8,7 @@ import system
 import terminal
 import extra/term_ui as ui
 import ./app { App }
+import ./examples
 import ./scenario { Invalid, Scenario }
 import ./view
 
@@ -19,17 +20,26 @@ Options is cli.Cli { file as "FILE" }
 // How long the program has to finish after a signal such as SIGTERM.
 const time_to_stop = 5s
 
-const first_example: [u8] = embed "../examples/1-outage.routes"
-
 fn load(file: cli.File) -> Scenario fails Invalid {
   text = io.read_text(file.path()) catch e { fail Invalid { message: "{e.unquoted()}" } }
   scenario.parse(text) catch e { fail Invalid { message: "{file.text()}: {e.describe()}" } }
 }
 
+// A mistake in the file leaves the rehearsal as it was.
+fn reload(edit app: App, file: cli.File?) {
+  named = file else {
+    app.notice = "There's no file to load. Name one when you start the program."
+    return
+  }
+
+  app.open(load(named)) catch e { app.notice = e.message }
+}
+
 // Takes over the terminal, runs the view until it ends, and then puts the terminal back.
-fn run_on_screen(edit app: App) -> ui.Ending {
+fn run_on_screen(edit app: App, file: cli.File?) -> ui.Ending {
   (ending, received) = terminal.full_screen(time_to_stop, screen => with ScreenIo = screen.io() {
     ui.run(edit app, (edit draft, edit provider) => with ui.View = edit provider {
+      if ui.is_pressed(:char('l')) { reload(edit draft, file) }
       view.show(edit draft)
     })
   })
@@ -41,16 +51,12 @@ fn run_on_screen(edit app: App) -> ui.Ending {
 
 fn main() -> u8 {
   options = cli.read<Options>("routes") catch e { return cli.report(e) }
-  first = (if options.file is some(file) {
-    load(file)
-  } else {
-    scenario.parse(first_example.utf8_lossy())
-  }) catch e {
+  first = (if options.file is some(file) { load(file) } else { examples.all()[0] }) catch e {
     return io.report(1, "routes: {system.unquoted_line(e.message)}")
   }
 
   var app = App.new(first)
-  ending = run_on_screen(edit app) catch e {
+  ending = run_on_screen(edit app, options.file) catch e {
     return io.report(1, "routes: can't use the terminal: {e}")
   }
 

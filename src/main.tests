@@ -62,3 +62,24 @@ test "so is a file that's missing" {
   Env.arguments = ["gone.routes"]
   expect main() == 1 and Log.lines == ["routes: gone.routes: no such file or folder"]
 }
+
+test "l loads the file again, and a mistake in it is shown without ending the program" {
+  run_as_written()
+  give_file("networks Home\norigin Home")
+  var app = App.new(examples.all()[0])
+  file = cli.read<Options>("routes").file
+  reload(edit app, file)
+  expect app.scenario().title == "Routes to Home" and app.notice.is_empty()
+
+  give_file("networks Home")
+  reload(edit app, file)
+  expect app.scenario().title == "Routes to Home"
+  expect app.notice == "mine.routes: expected a line such as `origin NAME`"
+}
+
+test "l says so if no file was named" {
+  run_as_written()
+  Stdin.after(1s, "l")
+  Stdin.after(2s, "q")
+  expect main() == 0 and Stdout.out.contains("no file to load")
+}

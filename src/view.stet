@@ -2,6 +2,7 @@
 import extra/term_ui as ui
 import extra/tui { Run, Style }
 import ./app { App }
+import ./dialogs
 import ./look { accent, badge, faint, span, strong }
 import ./map
 import ./panels
@@ -16,9 +17,10 @@ const common_keys = [
   ("space", "step"),
   ("b", "back"),
   ("enter", "run"),
-  ("←→↑↓", "select"),
-  ("f", "fail link"),
+  ("←→", "select"),
   ("v", "timeline"),
+  ("e", "examples"),
+  ("?", "keys"),
   ("q", "quit"),
 ]
 
@@ -32,6 +34,7 @@ pub fn show(edit app: App) {
   narration(app)
   ui.styled_text(probe_line(app))
   footer(app)
+  dialogs.show(edit app)
 }
 
 fn footer(app: App) {
@@ -91,6 +94,8 @@ fn handle_keys(edit app: App) {
   if is_typed('f') and can_see_link(edit app) { app.toggle_link() }
   if is_typed('p') and can_see_link(edit app) { app.toggle_favorite() }
   if is_typed('h') and can_see_link(edit app) { app.hurry() }
+  if is_typed('e') { app.show_dialog(:examples(0)) }
+  if is_typed('?') { app.show_dialog(:help) }
   if is_typed('q') { ui.quit() }
 }
 

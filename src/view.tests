@@ -152,3 +152,33 @@ test "a tall screen shows the timeline below the map" {
   both = screen.press("\rn{up}")
   expect both.contains("Offers to Haven") and both.contains("Traffic to Home")
 }
+
+test "e opens an example, and Esc leaves the rehearsal as it was" {
+  expect screen_after(outage, "e{down}").contains("Home adds a backup link")
+  expect screen_after(outage, "  e{down}{down}\r") == screen_after(standoff, "")
+  expect screen_after(outage, "  e{down} \x1b") == screen_after(outage, "  ")
+}
+
+test "? lists the keys, and all of them fit on a small screen" {
+  help = screen_after(outage, "?")
+  expect help.contains("deliver the next message") and help.contains("a failed link.")
+  expect screen_after(outage, "??") == screen_after(outage, "")
+  expect screen_after(outage, "").contains("? keys  q quit")
+}
+
+test "no keys or clicks select something that isn't there" (choices: List<u8>) {
+  var screen = open(outage, (100, 45))
+  _ = screen.press("")
+  for choice in choices.first_items(40) {
+    events = screen.session.active_events()
+    screen.session.send_event(events[choice % events.size])
+    _ = screen.press("")
+    expect screen.app.session < screen.app.router().sessions.size
+    expect screen.app.probe < screen.app.scenario().networks.size
+  }
+}
+
+test "a screen of any size can be drawn" (columns: u8, rows: u8) {
+  var screen = open(outage, (Int(columns), Int(rows)))
+  for keys in ["\rn  ", "v", "?", "?e"] { _ = screen.press(keys) }
+}
