@@ -1,0 +1,69 @@
+#!/usr/bin/env python3
+"""Runs large scenarios to their verdicts in the built program, $PROGRAM, on a pseudo-terminal."""
+import fcntl
+import os
+import pty
+import random
+import select
+import struct
+import subprocess
+import termios
+import time
+
+
+def dozen_quarreling_peers():
+    """Every network peers with every other, passes on everything and prefers a detour."""
+    rng = random.Random(1)
+    names = [f"N{number}" for number in range(11)]
+    lines = ["networks Home " + " ".join(names), "origin Home"]
+    for at, name in enumerate(names):
+        lines += [f"{name} provides Home", f"{name} shares all with everyone"]
+        lines += [f"{name} peers {other}" for other in names[:at]]
+        others = [other for other in names if other != name]
+        lines += [f"{name} ranks from {other} at {rng.randrange(400, 500)}" for other in others]
+    return lines
+
+
+def hierarchy(count):
+    """Each network buys from up to two earlier ones."""
+    rng = random.Random(1)
+    lines = ["networks " + " ".join(f"N{number}" for number in range(count))]
+    lines.append(f"origin N{count - 1}")
+    for number in range(1, count):
+        providers = rng.sample(range(number), min(number, 2))
+        lines += [f"N{provider} provides N{number}" for provider in providers]
+    return lines
+
+
+def play(lines, exchanges):
+    """Types each group of keys, and waits for the word that should then be drawn."""
+    with open("large.routes", "w") as file:
+        file.write("\n".join(lines))
+
+    keyboard, terminal = pty.openpty()
+    fcntl.ioctl(terminal, termios.TIOCSWINSZ, struct.pack("4H", 50, 160, 0, 0))
+    command = [os.environ["PROGRAM"], "large.routes"]
+    program = subprocess.Popen(command, stdin=terminal, stdout=terminal)
+    os.close(terminal)
+    try:
+        for keys, word in exchanges:
+            began, drawn = time.monotonic(), b""
+            os.write(keyboard, keys)
+            while word not in drawn:
+                assert select.select([keyboard], [], [], 60)[0], f"it didn't show {word}"
+                drawn += os.read(keyboard, 65536)
+            print(f"{word.decode()} after {time.monotonic() - began:.2f} s")
+
+        os.write(keyboard, b"q")
+        try:
+            while os.read(keyboard, 65536):
+                pass
+        except OSError:
+            pass  # This is how Linux says that the program has closed the terminal.
+        assert program.wait() == 0
+    finally:
+        program.kill()
+
+
+play(dozen_quarreling_peers(), [(b"", b"RUNNING"), (b"\r", b"UNDECIDED"), (b"b", b"RUNNING")])
+play(hierarchy(500), [(b"", b"RUNNING"), (b"\r", b"SETTLED"), (b"b", b"RUNNING")])
