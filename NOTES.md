@@ -13,3 +13,16 @@ SPEC.md is a short brief, so these were decided without the owner.
 4. A network always uses the best of its offers, by its own preferences.
 5. A run is called repeating only when its entire state, including the queued messages, is exactly what it was at an earlier step. It's called settled only when no message is left.
 6. The probe shows where traffic would really go at that instant, hop by hop, even when that isn't the path that was announced.
+
+## Other rules that a user would notice
+- A path that's refused also removes the sender's earlier offer.
+- A network doesn't offer its route back to that route's next hop. If it had offered that neighbor another route, it withdraws it.
+- Both ends of a link notice at once when it fails, and the messages on it are lost. When it comes up, both ends announce afresh.
+- Only the states since the last change count toward a repeat, and a hurry is a change. A repeating or undecided run can still be stepped.
+- A planned change is made when the user asks for it, whether or not routing has settled.
+- A network has at most one favorite, and that doesn't alter what it rejects or whom its policy lets it tell.
+- A detour is traffic that arrives by another path than it did at the first change that was made to settled routing.
+- The timeline's Loop and Drop count steps, since the last change to a link or a favorite.
+- A rule that names an unknown network, a neighbor that isn't one, or a path that can't exist is refused with its line number.
+- A file that can't be loaded ends the program with code 1 at the start. Later, with `l`, it only shows the reason.
+- Nothing is saved.
