@@ -64,10 +64,10 @@ Proved, for any networks, steps and changes:
 - A network never holds a path that contains itself or that its policy rejects, and it accepts every other path that it's sent.
 - No announcement is ever queued that its sender's policy forbids. That means never against a `hides` rule, and never from one peer or provider to another without a `shares` rule.
 - A step takes just the front message off the queue, and new ones wait behind the rest. No change reorders the messages on a link, or loses any unless that link fails.
-- A network that has offers chooses one that none of the others outranks.
+- A network that has offers uses one that none of the others outranks.
 - A run is called settled exactly when no message is left, and undecided only after 5,000 steps.
 - The probe follows each network's next hop. It says that traffic arrives, is dropped or loops only if it reaches a network that needs no next hop, one with no route, or one that it has already crossed.
 
 Checked at run time, on every call: before a run is called repeating, it's replayed to the earlier step, and the two entire states are compared.
 
-Only tested: which routes and neighbors a rule matches, how two offers rank, that every update that's due is sent, and that a repeat is noticed the first time. For those, generated networks are compared step by step with a separate, plain model. Reading scenarios, going back, the timeline and the screen are only tested too.
+Only tested: which routes and neighbors a rule matches, how two offers rank, that every update that's due is sent, and that a repeat is noticed the first time. For those, generated networks are compared step by step with a separate, plain model. Reading scenarios, giving the probe the current routes, going back, the timeline and the screen are only tested too.

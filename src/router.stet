@@ -122,6 +122,16 @@ pub fn Router.choice(self) -> Size? {
 }
 
 pub fn Router.route(self) -> List<Id>? {
+  // The route that a network uses is one of its offers, and no other offer beats it.
+  claim if not @is_origin {
+    match result {
+      none => @sessions.all(session => session.offer is none)
+      some(path) => any session in @sessions {
+        session.offer == some(path) and @is_unbeaten(@rank(session.neighbor, path), @sessions)
+      }
+    }
+  }
+
   if @is_origin { return [] }
   @sessions[try @choice()].offer
 }
