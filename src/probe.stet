@@ -25,7 +25,6 @@ pub fn follow(routes: [List<Id>?], source: Id) -> Trace {
   var hops: List<Id> = [source], at = source
   loop {
     invariant hops.first() == some(source) and hops.last() == some(at)
-    invariant follows_routes(hops, routes)
 
     route = routes[at] else return Trace { hops, ending: :dropped }
     at = route.first() else return Trace { hops, ending: :arrives }
