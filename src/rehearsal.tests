@@ -90,3 +90,10 @@ test "undo retraces every step and change exactly" (moves: List<Move>) {
   rehearsal.undo()
   expect rehearsal == start(wedged)
 }
+
+test "traffic that never arrived before isn't on a detour" {
+  var rehearsal = start("networks Ash Home\norigin Home\nAsh provides Home\ndown Ash Home")
+  rehearsal.apply(:restore_link(0, 1))
+  rehearsal.finish()
+  expect rehearsal.fate(0) == :arrives and rehearsal.usual_hops(0) is none
+}

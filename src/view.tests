@@ -182,3 +182,17 @@ test "a screen of any size can be drawn" (columns: u8, rows: u8) {
   var screen = open(outage, (Int(columns), Int(rows)))
   for keys in ["\rn  ", "v", "?", "?e"] { _ = screen.press(keys) }
 }
+
+test "going back to a change selects what it was about" {
+  expect screen_after(standoff, " {right}{down}h{left}  bb").contains("Offers to Birch")
+  expect screen_after(standoff, " pp b").contains("Offers to Ash")
+}
+
+test "long, wide and unprintable names are drawn" {
+  long = "Long".repeat(30)
+  text =
+    "networks 東京 {long} \x07 Home\norigin Home\n東京 provides {long} \x07\n\x07 provides Home"
+  var screen = open(text)
+  expect screen.press("\r").contains("ARRIVES  東京 → ? → Home")
+  expect screen.press("v").contains("LongLong")
+}
