@@ -3,6 +3,7 @@
 ## Open questions
 SPEC.md is a short brief, so these were decided without the owner.
 - **Which message goes next?** The brief only orders the messages on one link. Here the oldest message of all goes next, so "repeating" means that the run never ends under that timing. Another timing may settle, and the user can try one by delivering a link's next message early.
+- **Which neighbor is told first?** The brief doesn't say. Here it's the order of the file's link lines. That's part of the timing, so reordering those lines alone changes the Loop and Drop counts.
 - **When is a run undecided?** After 5,000 steps since the last change, with no repeat. The user can carry on from there.
 - **How many destinations are there?** One for each scenario, since routes to different destinations don't affect each other.
 
@@ -17,7 +18,7 @@ SPEC.md is a short brief, so these were decided without the owner.
 ## Other rules that a user would notice
 - A path that's refused also removes the sender's earlier offer.
 - A network doesn't offer its route back to that route's next hop. If it had offered that neighbor another route, it withdraws it.
-- Both ends of a link notice at once when it fails, and the messages on it are lost. When it comes up, both ends announce afresh.
+- Both ends of a link notice at once when it fails, and the messages on it are lost. When it comes up, both ends announce afresh. Either way, the end that was named first, or selected, speaks first.
 - Only the states since the last change count toward a repeat, and a hurry is a change. A repeating or undecided run can still be stepped.
 - A planned change is made when the user asks for it, whether or not routing has settled.
 - A network has at most one favorite, and that doesn't alter what it rejects or whom its policy lets it tell.

@@ -58,6 +58,8 @@ ROUTES is `all`, `from WHO`, `via NAME`, or `path NAME...` from the next hop to 
 
 A network uses its favorite neighbor's offer if it has one. Otherwise it takes the highest preference, then the shortest path, then the neighbor that comes first in `networks`. Without a rule, a customer's route has preference 300, a peer's 200 and a provider's 100. A network passes on only the route that it uses: its own or a customer's to every neighbor, and any other only to its customers.
 
+**The order of the link lines matters.** A network tells its neighbors in the order that the `provides` and `peers` lines link them to it, from the top and from left to right. That sets the timing, so a count on the timeline is for one timing among many. In the first example, Juno's traffic loops for 10 steps, but for 4 if `Ember provides Haven` is the first link.
+
 ## What's proved, checked and tested
 
 Proved, for any networks, steps and changes:

@@ -31,6 +31,7 @@ pub data Export { routes: Pattern, audience: Group }
 
 pub data Network {
   name: Text,
+  // In the order that they were linked, which is the order that they're told any news in.
   neighbors: Map<Id, Relation> = Map(),
   rankings: List<Ranking> = [],
   rejects: List<Pattern> = [],

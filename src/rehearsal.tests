@@ -34,6 +34,23 @@ test "an outage drops traffic, loops it and then sends it on a detour" {
   }
 }
 
+// Returns the steps that Juno's traffic loops for, and its path afterward.
+fn outage_with_first_line(line: Str) -> (Size, Text) {
+  others = outage.utf8_lossy().lines().filter(each => each != line).join("\n")
+  var rehearsal = start("{line}\n{others}")
+  rehearsal.finish()
+  rehearsal.apply_planned()
+  rehearsal.finish()
+  (rehearsal.losses(rehearsal.scenario.probe).looped, rehearsal.probed())
+}
+
+test "the order of the link lines sets the timing, and so how long traffic loops" {
+  detour: Text = "Juno Delta Apex Crest Grove Inlet Home"
+  expect outage_with_first_line("Apex peers Bolt Crest") == (10, detour)
+  expect outage_with_first_line("Ember provides Haven") == (4, detour)
+  expect outage_with_first_line("Apex provides Delta Ember") == (14, detour)
+}
+
 test "a wedged backup shows as a detour, with every link up, until it's reset" {
   var rehearsal = start(wedged), outcomes = List<(Text, Fate)>()
   rehearsal.finish()

@@ -43,8 +43,8 @@ const keywords: List<Text> = [
 
 type Line { number: Int, words: List<Str> }
 
-// Names are read first, then the links, and then the rules that are checked against both. So the
-// lines can come in any order.
+// Names are read first, then the links, and then the rules that are checked against both. So a
+// line can use what a later one declares. Within a stage the file's order is kept, and it matters.
 fn Line.stage(self) -> Int {
   match @words {
     ["title" | "note" | "networks", ..] => 0

@@ -31,6 +31,16 @@ test "a run begins with the origin's announcements" {
   ]
 }
 
+test "a network tells its neighbors in the order that the file links them" {
+  (links, told): (Str, List<Id>) = each(
+    ("Ash provides Home\nBirch provides Home\nCove peers Home", [ash, birch, cove]),
+    ("Cove peers Home\nAsh provides Home\nBirch provides Home", [cove, ash, birch]),
+    ("Home provides Birch Cove Ash", [birch, cove, ash]),
+  )
+  networks = scenario.parse("networks Ash Birch Cove Home\norigin Home\n{links}").networks
+  expect World.new(networks, home).queue.map(message => message.to) == told
+}
+
 test "a step delivers the oldest message, and queues the receiver's own behind the rest" {
   var world = start("")
   passed_on = Message { from: ash, to: birch, path: [ash, home] }
@@ -93,6 +103,14 @@ test "a restored link starts afresh, and one that never failed is left alone" {
   world.apply(:restore_link(birch, home))
   world.settle()
   expect world == settled()
+}
+
+test "the end of a link that's named first speaks first" {
+  (first, second) = each((ash, birch), (birch, ash))
+  var world = settled()
+  world.apply(:fail_link(ash, birch))
+  world.apply(:restore_link(first, second))
+  expect world.queue.map(message => message.from) == [first, second]
 }
 
 test "a favorite beats every preference, until it's dropped" {
