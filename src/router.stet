@@ -26,6 +26,15 @@ pub type Router {
     if session.offer is some(path) { not path.has(@id) and not @network.is_rejected(path) }
   }
 
+  // An offer begins with the neighbor that made it, which is where the probe goes next.
+  claim every session in @sessions {
+    if session.offer is some(path) { path.first() == some(session.neighbor) }
+  }
+
+  // There's one session for each neighbor, in the same order.
+  claim @sessions.size == @network.neighbors.size
+  claim every at, session in @sessions { session.neighbor == @network.neighbors.keys()[at] }
+
 pub fn Router.new(id: Id, network: Network, is_origin: Bool) -> Router {
   sessions = network.neighbors.map((neighbor, _) => Session { neighbor })
   Router { id, network: Frozen.of(network), is_origin, sessions }
@@ -51,6 +60,8 @@ pub type Reception = accepted | withdrawn | contains_itself | rejected_by_policy
 
 // Each message replaces the sender's last offer, so one that's refused leaves no offer at all.
 pub fn Router.receive(edit self, message: Message) -> Reception {
+  proved require if message.path is some(path) { path.first() == some(message.from) }
+
   claim (result == :accepted)
     == (message.path is some(path) and not path.has(@id) and not @network.is_rejected(path))
   claim @sessions[(old self).session_index(message.from)].offer
@@ -121,7 +132,34 @@ pub fn Router.choice(self) -> Size? {
   (try best).0
 }
 
+spec fn Router.is_best(self, session: Session) -> Bool {
+  session.offer is some(path) and @is_unbeaten(@rank(session.neighbor, path), @sessions)
+}
+
+// The route that a network ought to be using.
+pub spec fn Router.best_route(self) -> List<Id>? {
+  opaque
+  if @is_origin { return [] }
+  (try @sessions.first_where(session => @is_best(session))).offer
+}
+
+spec fn Router.has_same_choices(self, other: Router) -> Bool {
+  identical(@network, other.network)
+    and (@is_origin, @favorite, @sessions.size)
+      == (other.is_origin, other.favorite, other.sessions.size)
+    and every at, session in @sessions {
+      session.neighbor == other.sessions[at].neighbor and session.offer == other.sessions[at].offer
+    }
+}
+
+proof fn same_choices_give_same_route(one: Router, other: Router) {
+  require one.has_same_choices(other)
+  claim one.best_route() == other.best_route()
+}
+
 pub fn Router.route(self) -> List<Id>? {
+  claim result == @best_route()
+
   // The route that a network uses is one of its offers, and no other offer beats it.
   claim if not @is_origin {
     match result {
@@ -159,13 +197,28 @@ pub spec fn is_allowed(sender: Network, message: Message) -> Bool {
   }
 }
 
+// What a network has to say to a neighbor now: the route that it's using, with itself in front, if
+// its policy allows, and otherwise nothing.
+pub spec fn Router.due_to(self, to: Id) -> [Id]? { due(@id, @network.value, @best_route(), to) }
+
+spec fn due(id: Id, network: Network, route: List<Id>?, to: Id) -> [Id]? {
+  hops = try route
+  if hops.first() != some(to) and network.may_announce(hops, to) { [id] + hops } else { none }
+}
+
 // Returns a message for each neighbor that has been told something other than what's now true.
 pub fn Router.send_updates(edit self) -> List<Message> {
   claim every message in result { message.from == @id and is_allowed(@network.value, message) }
+  claim every message in result { message.path == @due_to(message.to) }
+  claim @best_route() == (old self).best_route()
 
   route = @route()
   var messages = List<Message>()
   for edit session in @sessions {
+    invariant every message in messages {
+      message.path == due(@id, @network.value, route, message.to)
+    }
+
     path = announcement(@id, @network.value, route, session.neighbor)
     if session.is_up and path != session.sent {
       session.sent = path
@@ -173,11 +226,15 @@ pub fn Router.send_updates(edit self) -> List<Message> {
     }
   }
 
+  proof same_choices_give_same_route(self, old self)
+  prove route == @best_route()
   messages
 }
 
 // A route isn't offered back to its own next hop, which could only refuse it.
 fn announcement(id: Id, network: Network, route: List<Id>?, to: Id) -> List<Id>? {
+  claim result == due(id, network, route, to)
+
   hops = try route
   if hops.first() == some(to) or not network.may_announce(hops, to) { return none }
   [id] + hops

@@ -25,6 +25,11 @@ pub fn World.new(networks: [Network], origin: Id) -> World {
 
 pub fn World.routes(self) -> List<List<Id>?> { @routers.map(each => each.route()) }
 
+// Whether a message says what its sender has to say now.
+spec fn World.is_current(self, message: Message) -> Bool {
+  message.from < @routers.size and message.path == @routers[message.from].due_to(message.to)
+}
+
 fn World.send_updates(edit self, id: Id) -> List<Message> {
   claim @queue.items() == (old @queue).items() + result
 
@@ -48,6 +53,9 @@ pub fn World.deliver(edit self) -> Delivery {
 
   // Exactly that message leaves the queue, and new ones wait behind all the rest.
   claim [result.message] + @queue.items() == (old @queue).items() + result.sent
+
+  // The receiver announces only the route that it's now using.
+  claim every message in result.sent { message.from == result.message.to and @is_current(message) }
 
   message = @queue.remove(0)
   old_route = @routers[message.to].route()
@@ -77,6 +85,11 @@ pub fn World.apply(edit self, change: Change) {
         or change == :fail_link(to, from)
         or on_link((old @queue).items(), from, to).is_prefix_of(on_link(@queue.items(), from, to))
     }
+  }
+
+  // Whatever a change makes a network announce is the route that it's now using.
+  claim every message in @queue.items() {
+    (old @queue).items().has(message) or @is_current(message)
   }
 
   match change {
