@@ -47,6 +47,15 @@ pub fn connect(edit networks: [Network], id: Id, other: Id, relation: Relation) 
   networks[other].neighbors[id] = relation.opposite()
 }
 
+// Whether every link joins two different networks, and both of them know of it.
+pub fn are_wired(networks: [Network]) -> Bool {
+  every id, network in networks {
+    network.neighbors.all((other, _) => {
+      other != id and other < networks.size and networks[other].neighbors.has(id)
+    })
+  }
+}
+
 pub fn Network.relation_to(self, neighbor: Id) -> Relation {
   @neighbors.get(neighbor) else panic("only neighbors exchange routes")
 }

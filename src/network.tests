@@ -25,6 +25,16 @@ test "a link has a relation at each end" {
   expect networks[0].relation_to(2) == :peer and networks[2].relation_to(0) == :peer
 }
 
+test "networks are wired only if each link has two ends" {
+  var networks = List.filled(3, Network { name: "Ash" })
+  connect(edit networks, 0, 1, :customer)
+  expect are_wired(networks) and are_wired([])
+
+  // This is itself, one that doesn't know of the link, or one that doesn't exist.
+  networks[0].neighbors[each(0, 2, 3)] = :peer
+  expect not are_wired(networks)
+}
+
 test "customers come before peers, and peers before providers" {
   expect plain().preference([customer, origin]) == 300
   expect plain().preference([peer, origin]) == 200

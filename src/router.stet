@@ -31,13 +31,42 @@ pub type Router {
     if session.offer is some(path) { path.first() == some(session.neighbor) }
   }
 
+  // Nothing that was said on a link outlasts its failure.
+  claim every session in @sessions {
+    session.is_up or (session.offer is none and session.sent is none)
+  }
+
   // There's one session for each neighbor, in the same order.
   claim @sessions.size == @network.neighbors.size
   claim every at, session in @sessions { session.neighbor == @network.neighbors.keys()[at] }
 
 pub fn Router.new(id: Id, network: Network, is_origin: Bool) -> Router {
+  claim result.id == id
+    and result.is_origin == is_origin
+    and identical(result.network.value, network)
+  claim every neighbor: Id {
+    result.session(neighbor)
+      == if network.neighbors.has(neighbor) { some(Session { neighbor }) } else { none }
+  }
+
   sessions = network.neighbors.map((neighbor, _) => Session { neighbor })
   Router { id, network: Frozen.of(network), is_origin, sessions }
+}
+
+// This network's end of its link to a neighbor, or none if they have no link.
+pub spec fn Router.session(self, neighbor: Id) -> Session? {
+  opaque
+
+  claim if result is some(session) { session.neighbor == neighbor and @sessions.has(session) }
+  claim every session in @sessions {
+    if session.neighbor == neighbor { result == some(session) }
+  }
+
+  @sessions.first_where(session => session.neighbor == neighbor)
+}
+
+pub spec fn Router.is_linked_to(self, neighbor: Id) -> Bool {
+  @session(neighbor) is some(session) and session.is_up
 }
 
 pub fn Router.session_index(self, neighbor: Id) -> Size {
@@ -49,11 +78,23 @@ pub fn Router.is_link_up(self, neighbor: Id) -> Bool { @sessions[@session_index(
 
 // A link that goes down or comes up has forgotten all that was said on it.
 pub fn Router.set_link(edit self, neighbor: Id, is_up: Bool) {
+  claim (old self).session(neighbor) is some(before)
+    and @session(neighbor)
+      == some(if before.is_up == is_up { before } else { Session { neighbor, is_up } })
+  claim every other: Id {
+    other == neighbor or @session(other) == (old self).session(other)
+  }
+
   at = @session_index(neighbor)
   if @sessions[at].is_up != is_up { @sessions[at] = Session { neighbor, is_up } }
 }
 
-pub fn Router.favor(edit self, neighbor: Id?) { @favorite = neighbor }
+pub fn Router.favor(edit self, neighbor: Id?) {
+  claim @favorite == neighbor
+  claim every other: Id { @session(other) == (old self).session(other) }
+
+  @favorite = neighbor
+}
 
 // What a network made of a message.
 pub type Reception = accepted | withdrawn | contains_itself | rejected_by_policy
@@ -61,11 +102,16 @@ pub type Reception = accepted | withdrawn | contains_itself | rejected_by_policy
 // Each message replaces the sender's last offer, so one that's refused leaves no offer at all.
 pub fn Router.receive(edit self, message: Message) -> Reception {
   proved require if message.path is some(path) { path.first() == some(message.from) }
+  proved require @is_linked_to(message.from)
 
   claim (result == :accepted)
     == (message.path is some(path) and not path.has(@id) and not @network.is_rejected(path))
-  claim @sessions[(old self).session_index(message.from)].offer
-    == if result == :accepted { message.path } else { none }
+  claim (old self).session(message.from) is some(before)
+    and @session(message.from)
+      == some(Session { ..before, offer: if result == :accepted { message.path } else { none } })
+  claim every other: Id {
+    other == message.from or @session(other) == (old self).session(other)
+  }
 
   reception: Reception = match message.path {
     none => :withdrawn
@@ -210,7 +256,16 @@ spec fn due(id: Id, network: Network, route: List<Id>?, to: Id) -> [Id]? {
 pub fn Router.send_updates(edit self) -> List<Message> {
   claim every message in result { message.from == @id and is_allowed(@network.value, message) }
   claim every message in result { message.path == @due_to(message.to) }
+  claim every message in result { @is_linked_to(message.to) }
   claim @best_route() == (old self).best_route()
+  claim every other: Id {
+    match (old self).session(other) {
+      none => @session(other) is none
+      some(before) => @session(other) is some(after)
+        and after.is_up == before.is_up
+        and after.offer == before.offer
+    }
+  }
 
   route = @route()
   var messages = List<Message>()

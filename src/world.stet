@@ -1,6 +1,6 @@
 // The entire state of a run at one instant: every router, and the messages between them. The next
 // step depends on nothing else, so two equal worlds have the same future.
-import ./network { Id, Network }
+import ./network { Id, Network, are_wired }
 import ./router { Message, Reception, Router, is_allowed }
 
 pub type World {
@@ -15,8 +15,25 @@ pub type World {
     message.from < @routers.size and is_allowed(@routers[message.from].network.value, message)
   }
 
+  // A link has two ends, and they agree on whether it's up.
+  claim every from in 0..@routers.size {
+    every to: Id {
+      if @routers[from].session(to) is some(near) {
+        to != from
+          and to < @routers.size
+          and @routers[to].session(from) is some(far)
+          and far.is_up == near.is_up
+      }
+    }
+  }
+
+  // A link that's down carries no message.
+  claim every message in @queue.items() { @routers[message.from].is_linked_to(message.to) }
+
 // Nobody has a route yet, and the origin has just announced itself.
 pub fn World.new(networks: [Network], origin: Id) -> World {
+  require are_wired(networks)
+
   routers = List.filled_by(networks.size, id => Router.new(id, networks[id], id == origin))
   var world = World { routers, queue: Deque() }
   _ = world.send_updates(origin)
@@ -77,6 +94,10 @@ spec fn on_link(queue: [Message], from: Id, to: Id) -> [Message] {
   queue.filter(message => message.from == from and message.to == to)
 }
 
+spec fn is_same_link(from: Id, to: Id, id: Id, other: Id) -> Bool {
+  (from, to) == (id, other) or (from, to) == (other, id)
+}
+
 pub fn World.apply(edit self, change: Change) {
   // No change reorders or loses the messages on a link, unless that link is the one that fails.
   claim every from: Id {
@@ -84,6 +105,18 @@ pub fn World.apply(edit self, change: Change) {
       change == :fail_link(from, to)
         or change == :fail_link(to, from)
         or on_link((old @queue).items(), from, to).is_prefix_of(on_link(@queue.items(), from, to))
+    }
+  }
+
+  // A link is down from when it fails until it's restored.
+  claim @routers.size == (old @routers).size
+  claim every from, router in @routers {
+    every to: Id {
+      router.is_linked_to(to) == match change {
+        :fail_link(id, other) if is_same_link(from, to, id, other) => false
+        :restore_link(id, other) if is_same_link(from, to, id, other) => true
+        else => (old @routers)[from].is_linked_to(to)
+      }
     }
   }
 
@@ -105,6 +138,8 @@ pub fn World.apply(edit self, change: Change) {
 
 // Both ends notice at once.
 fn World.set_link(edit self, id: Id, other: Id, is_up: Bool) {
+  proved require is_up or every message in @queue.items() { not is_between(message, id, other) }
+
   claim keeps_order((old @queue).items(), @queue.items())
 
   @routers[id].set_link(other, is_up)
@@ -139,7 +174,10 @@ pub fn is_between(message: Message, id: Id, other: Id) -> Bool {
 }
 
 fn drop_messages(edit queue: Deque<Message>, id: Id, other: Id) {
-  claim every message in queue.items() { (old queue).items().has(message) }
+  claim every message in queue.items() {
+    (old queue).items().has(message) and not is_between(message, id, other)
+  }
+
   claim every from: Id {
     every to: Id {
       (from, to) == (id, other)
