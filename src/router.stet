@@ -99,6 +99,17 @@ pub fn Router.favor(edit self, neighbor: Id?) {
 // What a network made of a message.
 pub type Reception = accepted | withdrawn | contains_itself | rejected_by_policy
 
+// What a network holds from a neighbor once it has heard this from it.
+pub spec fn Router.kept(self, heard: List<Id>?) -> List<Id>? {
+  if heard is some(path) and not path.has(@id) and not @network.is_rejected(path) {
+    heard
+  } else {
+    none
+  }
+}
+
+pub spec fn Router.offer_from(self, neighbor: Id) -> List<Id>? { (try @session(neighbor)).offer }
+
 // Each message replaces the sender's last offer, so one that's refused leaves no offer at all.
 pub fn Router.receive(edit self, message: Message) -> Reception {
   proved require if message.path is some(path) { path.first() == some(message.from) }

@@ -71,6 +71,30 @@ pub fn World.deliver(edit self) -> Delivery {
   // Exactly that message leaves the queue, and new ones wait behind all the rest.
   claim [result.message] + @queue.items() == (old @queue).items() + result.sent
 
+  // Its receiver takes it, in place of the sender's last offer, and keeps its other offers.
+  spec receiver = result.message.to
+  claim @routers.size == (old @routers).size and receiver < @routers.size
+  claim every neighbor: Id {
+    @routers[receiver].offer_from(neighbor)
+      == if neighbor == result.message.from {
+        @routers[receiver].kept(result.message.path)
+      } else {
+        (old @routers)[receiver].offer_from(neighbor)
+      }
+  }
+
+  // No other network changes, and nor does any link or favorite.
+  claim every id, router in @routers { id == receiver or identical(router, (old @routers)[id]) }
+  claim @routers[receiver].favorite == (old @routers)[receiver].favorite
+  claim every neighbor: Id {
+    @routers[receiver].is_linked_to(neighbor) == (old @routers)[receiver].is_linked_to(neighbor)
+  }
+
+  // What the user is told of the step is what happened.
+  claim result.old_route == (old @routers)[receiver].best_route()
+  claim (result.reception == :accepted)
+    == (@routers[receiver].offer_from(result.message.from) is not none)
+
   // The receiver announces only the route that it's now using.
   claim every message in result.sent { message.from == result.message.to and @is_current(message) }
 
