@@ -263,20 +263,38 @@ spec fn due(id: Id, network: Network, route: List<Id>?, to: Id) -> [Id]? {
   if hops.first() != some(to) and network.may_announce(hops, to) { [id] + hops } else { none }
 }
 
+pub spec fn Router.sent_to(self, neighbor: Id) -> List<Id>? { (try @session(neighbor)).sent }
+
+// Whether the last thing that it said on each link that's up is still what it has to say.
+pub spec fn Router.is_up_to_date(self) -> Bool {
+  every to: Id {
+    if @is_linked_to(to) { @sent_to(to) == @due_to(to) }
+  }
+}
+
+// Whether two routers differ only in what they've sent.
+pub spec fn Router.knows_the_same_as(self, other: Router) -> Bool {
+  identical(@network, other.network)
+    and (@id, @is_origin, @favorite) == (other.id, other.is_origin, other.favorite)
+    and @best_route() == other.best_route()
+    and every neighbor: Id {
+      (@session(neighbor) is none) == (other.session(neighbor) is none)
+        and @is_linked_to(neighbor) == other.is_linked_to(neighbor)
+        and @offer_from(neighbor) == other.offer_from(neighbor)
+    }
+}
+
 // Returns a message for each neighbor that has been told something other than what's now true.
 pub fn Router.send_updates(edit self) -> List<Message> {
   claim every message in result { message.from == @id and is_allowed(@network.value, message) }
   claim every message in result { message.path == @due_to(message.to) }
   claim every message in result { @is_linked_to(message.to) }
-  claim @best_route() == (old self).best_route()
-  claim every other: Id {
-    match (old self).session(other) {
-      none => @session(other) is none
-      some(before) => @session(other) is some(after)
-        and after.is_up == before.is_up
-        and after.offer == before.offer
-    }
+  claim @is_up_to_date()
+  claim every to: Id {
+    (@sent_to(to) != (old self).sent_to(to)) == any message in result { message.to == to }
   }
+
+  claim @knows_the_same_as(old self)
 
   route = @route()
   var messages = List<Message>()

@@ -23,6 +23,7 @@ pub type Run {
   fingerprints: List<u64> = [],
 }
   claim (@verdict == :settled) == (@world.queue.size == 0)
+  claim if @verdict == :settled { @world.is_stable() }
   claim if @verdict is :repeating(step) {
     step < @fingerprints.size and replay(@start.value, step) == @world
   }

@@ -1,5 +1,7 @@
 // The entire state of a run at one instant: every router, and the messages between them. The next
 // step depends on nothing else, so two equal worlds have the same future.
+part proofs/world
+
 import ./network { Id, Network, are_wired }
 import ./router { Message, Reception, Router, is_allowed }
 
@@ -8,50 +10,113 @@ pub type World {
   // The messages of all links, in the order that they'll be delivered.
   pub readonly queue: Deque<Message>,
 }
-  claim every id, router in @routers { router.id == id }
+  claim is_consistent(@routers, @queue.items())
 
-  // No message is ever on its way that its sender's policy forbids.
-  claim every message in @queue.items() {
-    message.from < @routers.size and is_allowed(@routers[message.from].network.value, message)
-  }
+  // No network holds back an update that's due.
+  claim every router in @routers { router.is_up_to_date() }
 
-  // A link has two ends, and they agree on whether it's up.
-  claim every from in 0..@routers.size {
-    every to: Id {
-      if @routers[from].session(to) is some(near) {
+// What holds even partway through a step or a change, before the updates are sent.
+spec fn is_consistent(routers: [Router], queue: [Message]) -> Bool {
+  are_linked_both_ways(routers) and are_allowed(routers, queue) and is_nothing_lost(routers, queue)
+}
+
+// A link has two ends, and they agree on whether it's up.
+spec fn are_linked_both_ways(routers: [Router]) -> Bool {
+  every from, router in routers {
+    router.id == from and every to: Id {
+      if router.session(to) is some(near) {
         to != from
-          and to < @routers.size
-          and @routers[to].session(from) is some(far)
+          and to < routers.size
+          and routers[to].session(from) is some(far)
           and far.is_up == near.is_up
       }
     }
   }
+}
 
-  // A link that's down carries no message.
-  claim every message in @queue.items() { @routers[message.from].is_linked_to(message.to) }
+// No message is on its way that its sender's policy forbids, or on a link that's down.
+spec fn are_allowed(routers: [Router], queue: [Message]) -> Bool {
+  every message in queue {
+    message.from < routers.size
+      and is_allowed(routers[message.from].network.value, message)
+      and routers[message.from].is_linked_to(message.to)
+  }
+}
+
+spec fn is_nothing_lost(routers: [Router], queue: [Message]) -> Bool {
+  opaque
+  every from in 0..routers.size {
+    every to in 0..routers.size {
+      will_hear(routers[to], routers[from], on_link(queue, from, to))
+    }
+  }
+}
+
+// The last thing that one network said to another is the last message on their link, or else the
+// receiver has heard it.
+spec fn will_hear(receiver: Router, sender: Router, link: [Message]) -> Bool {
+  said = sender.sent_to(receiver.id)
+  match link.last() {
+    some(message) => message.path == said
+    none => receiver.offer_from(sender.id) == receiver.kept(said)
+  }
+}
 
 // Nobody has a route yet, and the origin has just announced itself.
 pub fn World.new(networks: [Network], origin: Id) -> World {
   require are_wired(networks)
 
-  routers = List.filled_by(networks.size, id => Router.new(id, networks[id], id == origin))
-  var world = World { routers, queue: Deque() }
-  _ = world.send_updates(origin)
-  world
+  var routers = List.filled_by(networks.size, id => Router.new(id, networks[id], id == origin))
+  var queue = Deque<Message>()
+  prove is_nothing_lost(routers, queue.items()) by {
+    unfold is_nothing_lost(routers, queue.items())
+  }
+
+  _ = send_updates(edit routers, edit queue, origin)
+  World { routers, queue }
 }
 
 pub fn World.routes(self) -> List<List<Id>?> { @routers.map(each => each.route()) }
+
+// Whether every network holds just what its neighbors would tell it now, less what it refuses.
+pub spec fn World.is_stable(self) -> Bool {
+  every receiver in @routers {
+    every sender in @routers {
+      receiver.offer_from(sender.id)
+        == if sender.is_linked_to(receiver.id)
+            and sender.due_to(receiver.id) is some(path)
+            and not path.has(receiver.id)
+            and not receiver.network.is_rejected(path) {
+              some(path)
+            } else {
+              none
+            }
+    }
+  }
+}
 
 // Whether a message says what its sender has to say now.
 spec fn World.is_current(self, message: Message) -> Bool {
   message.from < @routers.size and message.path == @routers[message.from].due_to(message.to)
 }
 
-fn World.send_updates(edit self, id: Id) -> List<Message> {
-  claim @queue.items() == (old @queue).items() + result
+// This takes a World's parts, since the whole doesn't meet its claims until the news is queued.
+fn send_updates(edit routers: [Router], edit queue: Deque<Message>, id: Id) -> List<Message> {
+  proved require is_consistent(routers, queue.items())
 
-  messages = @routers[id].send_updates()
-  for message in messages { @queue.push_back(message) }
+  claim is_consistent(routers, queue.items())
+  claim queue.items() == (old queue).items() + result
+  claim routers.size == (old routers).size and id < routers.size
+  claim routers[id].is_up_to_date() and routers[id].knows_the_same_as((old routers)[id])
+  claim every at, router in routers { at == id or identical(router, (old routers)[at]) }
+  claim every message in result {
+    message.from == id and message.path == routers[id].due_to(message.to)
+  }
+
+  messages = routers[id].send_updates()
+  for message in messages { queue.push_back(message) }
+  prove queue.items() == (old queue).items() + messages
+  proof sending_loses_nothing(old routers, routers, (old queue).items(), messages, id)
   messages
 }
 
@@ -101,7 +166,9 @@ pub fn World.deliver(edit self) -> Delivery {
   message = @queue.remove(0)
   old_route = @routers[message.to].route()
   reception = @routers[message.to].receive(message)
-  sent = @send_updates(message.to)
+  prove [message] + @queue.items() == (old @queue).items()
+  proof receiving_loses_nothing(old @routers, @routers, message, @queue.items())
+  sent = send_updates(edit @routers, edit @queue, message.to)
   Delivery { message, reception, old_route, sent }
 }
 
@@ -150,10 +217,7 @@ pub fn World.apply(edit self, change: Change) {
   }
 
   match change {
-    :fail_link(id, other) => {
-      drop_messages(edit @queue, id, other)
-      @set_link(id, other, false)
-    }
+    :fail_link(id, other) => @set_link(id, other, false)
     :restore_link(id, other) => @set_link(id, other, true)
     :favor(id, neighbor) => @favor(id, neighbor)
     :hurry(from, to) => hurry(edit @queue, from, to)
@@ -162,22 +226,46 @@ pub fn World.apply(edit self, change: Change) {
 
 // Both ends notice at once.
 fn World.set_link(edit self, id: Id, other: Id, is_up: Bool) {
-  proved require is_up or every message in @queue.items() { not is_between(message, id, other) }
+  claim every from: Id {
+    every to: Id {
+      (not is_up and is_same_link(from, to, id, other))
+        or on_link((old @queue).items(), from, to).is_prefix_of(on_link(@queue.items(), from, to))
+    }
+  }
 
-  claim keeps_order((old @queue).items(), @queue.items())
+  claim @routers.size == (old @routers).size
+  claim every from, router in @routers {
+    every to: Id {
+      router.is_linked_to(to)
+        == if is_same_link(from, to, id, other) {
+          is_up
+        } else {
+          (old @routers)[from].is_linked_to(to)
+        }
+    }
+  }
 
+  claim every message in @queue.items() {
+    (old @queue).items().has(message) or @is_current(message)
+  }
+
+  if not is_up { drop_messages(edit @queue, id, other) }
+  spec waiting = @queue.items()
   @routers[id].set_link(other, is_up)
   @routers[other].set_link(id, is_up)
-  first = @send_updates(id)
-  second = @send_updates(other)
-  proof appending_keeps_order((old @queue).items(), first + second)
+  prove are_linked_both_ways(@routers)
+  prove are_allowed(@routers, @queue.items())
+  prove is_nothing_lost(@routers, @queue.items())
+  first = send_updates(edit @routers, edit @queue, id)
+  second = send_updates(edit @routers, edit @queue, other)
+  proof appending_keeps_order(waiting, first + second)
 }
 
 fn World.favor(edit self, id: Id, neighbor: Id?) {
   claim keeps_order((old @queue).items(), @queue.items())
 
   @routers[id].favor(neighbor)
-  sent = @send_updates(id)
+  sent = send_updates(edit @routers, edit @queue, id)
   proof appending_keeps_order((old @queue).items(), sent)
 }
 
