@@ -89,6 +89,22 @@ pub fn Network.is_rejected(self, route: [Id]) -> Bool {
 pub fn Network.preference(self, route: [Id]) -> u32 {
   require route.size > 0
 
+  claim every at, rule in @rankings {
+    if @matches(rule.routes, route)
+        and every earlier in @rankings[..at] { not @matches(earlier.routes, route) } {
+      result == rule.preference
+    }
+  }
+
+  claim if every rule in @rankings { not @matches(rule.routes, route) } {
+    @neighbors.get(route[0]) is some(relation)
+      and result == match relation {
+        :customer => 300
+        :peer => 200
+        :provider => 100
+      }
+  }
+
   if @rankings.first_where(rule => @matches(rule.routes, route)) is some(rule) {
     return rule.preference
   }
@@ -104,11 +120,13 @@ pub fn Network.may_announce(self, route: [Id], to: Id) -> Bool {
     if @covers(rule, route, to) { not result }
   }
 
-  // No route leaks from one peer or provider to another, unless a rule shares it.
-  claim if result and route.size > 0 {
-    @neighbors.get(route[0]) == some(Relation.customer)
-      or @neighbors.get(to) == some(Relation.customer)
-      or any rule in @shares { @covers(rule, route, to) }
+  // Otherwise it's passed on, but never from one peer or provider to another unless it's shared.
+  claim if every rule in @hides { not @covers(rule, route, to) } {
+    result
+      == (route.size == 0
+        or @neighbors.get(route[0]) == some(Relation.customer)
+        or @neighbors.get(to) == some(Relation.customer)
+        or any rule in @shares { @covers(rule, route, to) })
   }
 
   if @hides.any(rule => @covers(rule, route, to)) { return false }

@@ -216,6 +216,7 @@ proof fn same_choices_give_same_route(one: Router, other: Router) {
 
 pub fn Router.route(self) -> List<Id>? {
   claim result == @best_route()
+  claim if @is_origin { result is some(path) and path.is_empty() }
 
   // The route that a network uses is one of its offers, and no other offer beats it.
   claim if not @is_origin {
@@ -223,6 +224,24 @@ pub fn Router.route(self) -> List<Id>? {
       none => @sessions.all(session => session.offer is none)
       some(path) => any session in @sessions {
         session.offer == some(path) and @is_unbeaten(@rank(session.neighbor, path), @sessions)
+      }
+    }
+  }
+
+  // The same, without trusting `beats`. It never passes over its favorite's offer, and with none,
+  // it goes by preference, then length, then the neighbor that was named first.
+  claim if not @is_origin {
+    every rival in @sessions {
+      if rival.offer is some(other) {
+        result is some(path)
+          and path.first() is some(next)
+          and if @favorite == some(rival.neighbor) {
+            path == other
+          } else {
+            @favorite == some(next)
+              or (@network.preference(other), path.size, next)
+                <= (@network.preference(path), other.size, rival.neighbor)
+          }
       }
     }
   }
@@ -289,6 +308,10 @@ pub fn Router.send_updates(edit self) -> List<Message> {
   claim every message in result { message.from == @id and is_allowed(@network.value, message) }
   claim every message in result { message.path == @due_to(message.to) }
   claim every message in result { @is_linked_to(message.to) }
+  claim result.map(message => message.to)
+    == (old @sessions)
+      .filter(session => session.is_up and session.sent != (old self).due_to(session.neighbor))
+      .map(session => session.neighbor)
   claim @is_up_to_date()
   claim every to: Id {
     (@sent_to(to) != (old self).sent_to(to)) == any message in result { message.to == to }

@@ -199,6 +199,21 @@ pub fn World.apply(edit self, change: Change) {
     }
   }
 
+  // A hurry puts the link's oldest message at the front.
+  claim if change is :hurry(from, to)
+      and on_link((old @queue).items(), from, to).first() is some(oldest) {
+    @queue.items().first() == some(oldest)
+  }
+
+  // A favorite stays until it's replaced or dropped.
+  claim every id, router in @routers {
+    id < (old @routers).size
+      and router.favorite == match change {
+        :favor(chooser, neighbor) if chooser == id => neighbor
+        else => (old @routers)[id].favorite
+      }
+  }
+
   // A link is down from when it fails until it's restored.
   claim @routers.size == (old @routers).size
   claim every from, router in @routers {
@@ -314,6 +329,10 @@ proof fn other_links_are_kept(queue: [Message], id: Id, other: Id, from: Id, to:
 }
 
 fn hurry(edit queue: Deque<Message>, sender: Id, receiver: Id) {
+  claim if on_link((old queue).items(), sender, receiver).first() is some(oldest) {
+    queue.items().first() == some(oldest)
+  }
+
   claim every message in queue.items() { (old queue).items().has(message) }
   claim every from: Id {
     every to: Id {
@@ -325,6 +344,7 @@ fn hurry(edit queue: Deque<Message>, sender: Id, receiver: Id) {
     invariant on_link(queue.items()[..at], sender, receiver).is_empty()
 
     if queue[at].from == sender and queue[at].to == receiver {
+      prove queue.items() == queue.items()[..at] + [queue[at]] + queue.items()[at + 1..]
       first = queue.remove(at)
       return queue.push_front(first)
     }
