@@ -1,6 +1,7 @@
 // Where traffic goes at one instant. Each network only picks the next hop, so while news is still
 // on its way, traffic can leave the path that was announced, and even go around in a circle.
 import ./network { Id }
+import ./world { World }
 
 pub type Ending = arrives | dropped | loops
 
@@ -16,15 +17,20 @@ spec fn follows_routes(hops: [Id], routes: [List<Id>?]) -> Bool {
 // `routes` has the route that each network is using.
 pub fn follow(routes: [List<Id>?], source: Id) -> Trace {
   claim result.hops.first() == some(source) and follows_routes(result.hops, routes)
+  claim every hop in result.hops { hop < routes.size }
   claim result.hops.last() is some(last) and match result.ending {
     :arrives => routes[last] is some(route) and route.is_empty()
     :dropped => routes[last] is none
     :loops => result.hops[..result.hops.size - 1].has(last)
   }
 
+  // It stops at the first network that's reached twice.
+  claim every i in 0..result.hops.size - 1 { not result.hops[..i].has(result.hops[i]) }
+
   var hops: List<Id> = [source], at = source
   loop {
     invariant hops.first() == some(source) and hops.last() == some(at)
+    invariant every i, hop in hops { not hops[..i].has(hop) }
 
     route = routes[at] else return Trace { hops, ending: :dropped }
     at = route.first() else return Trace { hops, ending: :arrives }
@@ -34,6 +40,28 @@ pub fn follow(routes: [List<Id>?], source: Id) -> Trace {
   }
 }
 
-pub fn follow_all(routes: [List<Id>?]) -> List<Trace> {
+// Whether this is where a network's traffic really goes. Each network hands it to the neighbor
+// whose offer it's using, over a link that's up.
+spec fn Trace.is_true_of(self, world: World, source: Id) -> Bool {
+  @hops.first() == some(source)
+    and every hop in @hops { hop < world.routers.size }
+    and every i in 1..@hops.size { world.routers[@hops[i - 1]].forwards_to(@hops[i]) }
+    and @hops.last() is some(last)
+    and match @ending {
+      :arrives => world.routers[last].is_origin
+      :dropped => world.routers[last].best_route() is none
+      :loops => @hops[..@hops.size - 1].has(last)
+    }
+}
+
+pub spec fn are_current(traces: [Trace], world: World) -> Bool {
+  traces.size == world.routers.size
+    and every source, trace in traces { trace.is_true_of(world, source) }
+}
+
+pub fn follow_all(world: World) -> List<Trace> {
+  claim are_current(result, world)
+
+  routes = world.routes()
   List.filled_by(routes.size, source => follow(routes, source))
 }

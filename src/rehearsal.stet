@@ -35,17 +35,19 @@ pub type Rehearsal {
   // A column for the start, and one for each step and change since.
   pub readonly timeline: List<Frozen<Column>> = [],
 }
+  // The probe is never out of date, after any step, change or going back.
+  claim probe.are_current(@traces, @act.run.world)
 
 pub fn Rehearsal.new(take scenario: Scenario) -> Rehearsal {
   var start = World.new(scenario.networks, scenario.origin)
   for (id, other) in scenario.down { start.apply(:fail_link(id, other)) }
   var rehearsal = Rehearsal {
     scenario: Frozen.of(scenario),
-    traces: probe.follow_all(start.routes()),
+    traces: probe.follow_all(start),
     act: Act { run: Run.new(start) },
   }
 
-  rehearsal.record(none)
+  rehearsal.record(none, rehearsal.traces)
   rehearsal
 }
 
@@ -55,7 +57,8 @@ pub fn Rehearsal.can_step(self) -> Bool { @act.run.verdict != :settled }
 
 pub fn Rehearsal.step(edit self) {
   @act.run.step()
-  @record(none)
+  before = replace(edit @traces, probe.follow_all(@act.run.world))
+  @record(none, before)
 }
 
 pub fn Rehearsal.apply(edit self, change: Change) {
@@ -70,7 +73,8 @@ pub fn Rehearsal.apply(edit self, change: Change) {
   }
 
   @earlier_acts.push(Frozen.of(replace(edit @act, next)))
-  @record(change)
+  before = replace(edit @traces, probe.follow_all(@act.run.world))
+  @record(change, before)
 }
 
 pub fn Rehearsal.next_planned(self) -> Change? { @scenario.plan.get(@act.planned) }
@@ -89,11 +93,11 @@ pub fn Rehearsal.undo(edit self) {
   }
 
   @timeline.pop()
-  @traces = probe.follow_all(@act.run.world.routes())
+  @traces = probe.follow_all(@act.run.world)
 }
 
-fn Rehearsal.record(edit self, change: Change?) {
-  before = replace(edit @traces, probe.follow_all(@act.run.world.routes()))
+// Adds this instant to the timeline. `before` is where traffic went at the last one.
+fn Rehearsal.record(edit self, change: Change?, before: [Trace]) {
   marks = List.filled_by(before.size, id => Mark {
     fate: @fate(id),
     is_rerouted: @traces[id] != before[id],
@@ -109,6 +113,9 @@ pub fn Rehearsal.usual_hops(self, id: Id) -> List<Id>? {
 }
 
 pub fn Rehearsal.fate(self, id: Id) -> Fate {
+  claim (result == :loops) == (@traces[id].ending == :loops)
+  claim (result == :dropped) == (@traces[id].ending == :dropped)
+
   match @traces[id].ending {
     :arrives if @usual_hops(id) is some(usual) and usual != @traces[id].hops => :detour
     :arrives => :arrives

@@ -200,6 +200,14 @@ pub spec fn Router.best_route(self) -> List<Id>? {
   (try @sessions.first_where(session => @is_best(session))).offer
 }
 
+// Whether it's using this neighbor's offer, and their link is up.
+pub spec fn Router.forwards_to(self, neighbor: Id) -> Bool {
+  not @is_origin
+    and @best_route() is not none
+    and @best_route() == @offer_from(neighbor)
+    and @is_linked_to(neighbor)
+}
+
 spec fn Router.has_same_choices(self, other: Router) -> Bool {
   identical(@network, other.network)
     and (@is_origin, @favorite, @sessions.size)
@@ -216,7 +224,8 @@ proof fn same_choices_give_same_route(one: Router, other: Router) {
 
 pub fn Router.route(self) -> List<Id>? {
   claim result == @best_route()
-  claim if @is_origin { result is some(path) and path.is_empty() }
+  claim @is_origin == (result is some(path) and path.is_empty())
+  claim if result is some(path) and path.first() is some(next) { @forwards_to(next) }
 
   // The route that a network uses is one of its offers, and no other offer beats it.
   claim if not @is_origin {

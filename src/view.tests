@@ -1,4 +1,5 @@
 // A Session runs the view with no terminal.
+import random
 import ./scenario
 
 const outage: [u8] = embed "../examples/1-outage.routes"
@@ -175,6 +176,33 @@ test "no keys or clicks select something that isn't there" (choices: List<u8>) {
     _ = screen.press("")
     expect screen.app.session < screen.app.router().sessions.size
     expect screen.app.probe < screen.app.scenario().networks.size
+  }
+}
+
+// What the probe's line should say, found by asking one network after another for its next hop.
+fn expected_probe_line(app: App) -> Text {
+  var at = app.probe, names = List<Text>()
+  loop {
+    is_revisited = names.has(app.scenario().name(at))
+    names.push(app.scenario().name(at))
+    hops = names.join(" → ")
+    if is_revisited { return "Probe LOOPS {hops} → …" }
+    if at == app.scenario().origin { return "Probe ARRIVES {hops}" }
+    route = app.rehearsal.act.run.world.routers[at].route()
+      else return "Probe DROPPED {hops}, which has no route"
+    at = route[0]
+  }
+}
+
+test "the probe's line is of the current routes, after any keys" (seed: Int) {
+  keys: List<Str> = [" ", "c", "c", "b", "b", "n", "f", "p", "h", "t", "r", right, down]
+  var rng = random.new(seed), screen = open(outage, (120, 24))
+  _ = screen.press("\rnc")
+  for _ in 0..12 {
+    lines =
+      screen.press(keys[rng.below(keys.size)]).lines().map(line => line.words().list().join(" "))
+    shown = lines.first_where(line => line.starts_with("Probe ")) else panic("it has a probe")
+    expect shown.replace("DETOUR", "ARRIVES") == expected_probe_line(screen.app)
   }
 }
 
