@@ -1,5 +1,7 @@
 // Where traffic goes at one instant. Each network only picks the next hop, so while news is still
 // on its way, traffic can leave the path that was announced, and even go around in a circle.
+part proofs/probe
+
 import ./network { Id }
 import ./world { World }
 
@@ -64,4 +66,24 @@ pub fn follow_all(world: World) -> List<Trace> {
 
   routes = world.routes()
   List.filled_by(routes.size, source => follow(routes, source))
+}
+
+// Once routing has settled, nothing loops. A network that has a route reaches the origin by just
+// the path that it was told, and one that has none drops its own traffic.
+pub proof fn settled_traffic_arrives(traces: [Trace], world: World, source: Id) {
+  require are_current(traces, world), world.is_stable(), source < traces.size
+
+  claim match world.routers[source].best_route() {
+    some(route) => traces[source].ending == :arrives and traces[source].hops == [source] + route
+    none => traces[source].ending == :dropped and traces[source].hops == [source]
+  }
+
+  trace = traces[source]
+  last = trace.hops.size - 1
+  if last > 0 {
+    stays_on_route(trace, world, source, last)
+    prove every at in 1..last { trace.hops[at] != trace.hops[last] } by {
+      stays_on_route(trace, world, source, at)
+    }
+  }
 }
