@@ -38,6 +38,12 @@ pub type Rehearsal {
   // The probe is never out of date, after any step, change or going back.
   claim probe.are_current(@traces, @act.run.world)
 
+  // The policies and the origin that it plays are always the scenario's.
+  claim @act.run.world.is_made_of(@scenario.networks, @scenario.origin)
+  claim every act in @earlier_acts {
+    act.run.world.is_made_of(@scenario.networks, @scenario.origin)
+  }
+
 pub fn Rehearsal.new(take scenario: Scenario) -> Rehearsal {
   var start = World.new(scenario.networks, scenario.origin)
   for (id, other) in scenario.down { start.apply(:fail_link(id, other)) }

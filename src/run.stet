@@ -29,6 +29,10 @@ pub type Run {
   }
 
   claim if @verdict is :undecided { @fingerprints.size >= patience }
+  claim @world.has_same_networks(@start.value)
+  claim every method {
+    identical(@start, old @start) and @world.has_same_networks(old @world)
+  }
 
 pub fn Run.new(take world: World) -> Run {
   verdict: Verdict = if world.queue.is_empty() { :settled } else { :running }
@@ -62,6 +66,8 @@ pub fn Run.step_back(edit self) {
 }
 
 fn replay(start: World, steps: Size) -> World {
+  claim result.has_same_networks(start)
+
   var world = copy start
   for _ in 0..steps { _ = world.deliver() }
   world

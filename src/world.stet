@@ -15,6 +15,22 @@ pub type World {
   // No network holds back an update that's due.
   claim every router in @routers { router.is_up_to_date() }
 
+  // Nothing alters a policy or moves the origin.
+  claim every method { @has_same_networks(old self) }
+
+pub spec fn World.has_same_networks(self, other: World) -> Bool {
+  @routers.size == other.routers.size and every id, router in @routers {
+    identical(router.network, other.routers[id].network)
+      and router.is_origin == other.routers[id].is_origin
+  }
+}
+
+pub spec fn World.is_made_of(self, networks: [Network], origin: Id) -> Bool {
+  @routers.size == networks.size and every id, router in @routers {
+    identical(router.network.value, networks[id]) and router.is_origin == (id == origin)
+  }
+}
+
 // What holds even partway through a step or a change, before the updates are sent.
 spec fn is_consistent(routers: [Router], queue: [Message]) -> Bool {
   are_linked_both_ways(routers) and are_allowed(routers, queue) and is_nothing_lost(routers, queue)
@@ -65,6 +81,8 @@ spec fn will_hear(receiver: Router, sender: Router, link: [Message]) -> Bool {
 // Nobody has a route yet, and the origin has just announced itself.
 pub fn World.new(networks: [Network], origin: Id) -> World {
   require are_wired(networks)
+
+  claim result.is_made_of(networks, origin)
 
   var routers = List.filled_by(networks.size, id => Router.new(id, networks[id], id == origin))
   var queue = Deque<Message>()
