@@ -30,6 +30,10 @@ pub type Run {
 
   claim if @verdict is :undecided { @fingerprints.size >= patience }
   claim @world.has_same_networks(@start.value)
+
+  // The world is where that many steps lead, even after going back. So a replay is of this very
+  // run.
+  claim leads_to(@start.value, @fingerprints.size, @world)
   claim every method {
     identical(@start, old @start) and @world.has_same_networks(old @world)
   }
@@ -45,6 +49,8 @@ pub fn Run.steps(self) -> Size { @fingerprints.size }
 pub fn Run.step(edit self) {
   require @verdict != :settled
 
+  claim @steps() == (old self).steps() + 1
+
   @fingerprints.push(fingerprint(@world))
   @last_delivery = @world.deliver()
   @verdict = judge(@start.value, @world, @fingerprints)
@@ -52,6 +58,8 @@ pub fn Run.step(edit self) {
 
 pub fn Run.step_back(edit self) {
   require @steps() > 0
+
+  claim @steps() == (old self).steps() - 1
 
   if @steps() == 1 {
     self = Run.new(copy @start.value)
@@ -65,11 +73,33 @@ pub fn Run.step_back(edit self) {
   @step()
 }
 
+// This is for claims, which can't call a function that edits its argument.
+fn delivered(world: World) -> World? {
+  var next = copy world
+  _ = next.deliver()
+  next
+}
+
+spec fn world_after(start: World, steps: Int) -> World? {
+  if steps <= 0 { return start }
+  delivered(try world_after(start, steps - 1))
+}
+
+spec fn leads_to(start: World, steps: Int, world: World) -> Bool {
+  world_after(start, steps) is some(reached) and identical(reached, world)
+}
+
 fn replay(start: World, steps: Size) -> World {
+  claim leads_to(start, steps, result)
   claim result.has_same_networks(start)
 
   var world = copy start
-  for _ in 0..steps { _ = world.deliver() }
+  for step in 0..steps {
+    invariant leads_to(start, step, world)
+
+    _ = world.deliver()
+  }
+
   world
 }
 
