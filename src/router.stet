@@ -163,6 +163,9 @@ spec fn Router.is_unbeaten(self, rank: Rank, rivals: [Session]) -> Bool {
 
 // Returns the position of the session that has the best offer, if any has one.
 pub fn Router.choice(self) -> Size? {
+  // Every offer can be ranked, so the claims that compare offers leave none out.
+  claim never panics
+
   claim (result is none) == @sessions.all(session => session.offer is none)
   claim if result is some(at) {
     at < @sessions.size

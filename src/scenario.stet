@@ -1,5 +1,5 @@
 // A scenario, and the text that describes one. README.md has the format.
-import ./network { Export, Group, Id, Network, Pattern, Ranking, Relation, connect }
+import ./network { Export, Group, Id, Network, Pattern, Ranking, Relation, are_wired, connect }
 import ./world { Change }
 
 pub data Scenario {
@@ -62,8 +62,14 @@ type Draft {
   down: List<(Id, Id)> = [],
   plan: List<Change> = [],
 }
+  claim are_wired(@networks)
 
 pub fn parse(text: Str) -> Scenario {
+  // A file can't describe networks that World.new would refuse.
+  claim if succeeds {
+    are_wired(result.networks) and result.origin < result.networks.size
+  }
+
   var lines = List<Line>(), draft = Draft {}
   for index, line in text.trim_prefix("\u{feff}").lines() {
     words = line.cut('#').0.words().list()
