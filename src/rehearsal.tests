@@ -1,3 +1,6 @@
+import random
+import ./generate
+
 const outage: [u8] = embed "../examples/1-outage.routes"
 const wedged: [u8] = embed "../examples/2-wedged.routes"
 const standoff: [u8] = embed "../examples/3-standoff.routes"
@@ -113,4 +116,79 @@ test "traffic that never arrived before isn't on a detour" {
   rehearsal.apply(:restore_link(0, 1))
   rehearsal.finish()
   expect rehearsal.fate(0) == :arrives and rehearsal.usual_hops(0) is none
+}
+
+test "every `down` line's link is down at the start" {
+  var rehearsal = start("{outage.utf8_lossy()}\ndown Haven Home\ndown Home Inlet")
+  expect not rehearsal.can_step()
+  expect rehearsal.traces.count(trace => trace.ending is :arrives) == 1
+}
+
+// What an onlooker would write down, going by NOTES.md. It counts as it goes, where a rehearsal
+// looks back along its timeline.
+data Ledger { usual: List<Trace>? = none, losses: List<Losses>, planned: Size = 0 }
+
+fn Ledger.note_step(edit self, before: Rehearsal) {
+  for id, trace in before.traces {
+    if trace.ending is :loops { @losses[id].looped += 1 }
+    if trace.ending is :dropped { @losses[id].dropped += 1 }
+  }
+}
+
+fn Ledger.note_change(edit self, before: Rehearsal, change: Change) {
+  if @usual is none and before.act.run.world.queue.is_empty() { @usual = before.traces }
+  if change is not :hurry(_, _) { @losses = List.filled(@losses.size, Losses {}) }
+}
+
+fn Ledger.fate(self, id: Id, trace: Trace) -> Fate {
+  if trace.ending is :loops { return :loops }
+  if trace.ending is :dropped { return :dropped }
+  usual = (@usual else return :arrives)[id]
+  if usual.ending is :arrives and usual != trace { :detour } else { :arrives }
+}
+
+// Takes a step or makes a change, in both, and returns the change.
+fn random_move(edit rng: random.Rng, edit rehearsal: Rehearsal, edit ledger: Ledger) -> Change? {
+  if rehearsal.can_step() and rng.chance(0.9) {
+    ledger.note_step(rehearsal)
+    rehearsal.step()
+    return none
+  }
+
+  if rng.chance(0.3) and rehearsal.scenario.plan.get(ledger.planned) is some(planned) {
+    change = copy planned
+    ledger.note_change(rehearsal, change)
+    ledger.planned += 1
+    rehearsal.apply_planned()
+    return change
+  }
+
+  (id, other) = generate.link(edit rng, rehearsal.scenario.networks)
+  changes: List<Change> = [
+    :fail_link(id, other),
+    :restore_link(id, other),
+    :favor(id, other),
+    :hurry(id, other),
+  ]
+  change = changes[rng.below(changes.size)]
+  ledger.note_change(rehearsal, change)
+  rehearsal.apply(change)
+  change
+}
+
+test "the timeline, the losses and the plan agree with an onlooker's ledger" (seed: Int) {
+  var rng = random.new(seed), rehearsal = start(if rng.chance(0.5) { outage } else { wedged })
+  var ledger = Ledger { losses: List.filled(rehearsal.traces.size, Losses {}) }
+  for _ in 0..60 {
+    before = copy rehearsal.traces
+    change = random_move(edit rng, edit rehearsal, edit ledger)
+    marks = List.filled_by(before.size, id => Mark {
+      fate: ledger.fate(id, rehearsal.traces[id]),
+      is_rerouted: rehearsal.traces[id] != before[id],
+    })
+
+    expect rehearsal.timeline.last()?.value == Column { change, marks }
+    expect List.filled_by(before.size, id => rehearsal.losses(id)) == ledger.losses
+    expect rehearsal.next_planned() == rehearsal.scenario.plan.get(ledger.planned)
+  }
 }
