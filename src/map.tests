@@ -29,6 +29,13 @@ test "a loop between peers has an arrow each way" {
   expect peers.contains("Ash") and peers.contains("→") and peers.contains("←")
 }
 
+test "only the links that the probe crosses are drawn as its path" {
+  var app = app_for("Ash provides Home\nBirch provides Home\nAsh peers Birch")
+  app.run_to_verdict()
+  expect traffic_ink(app, 0, 2) == :probed and traffic_ink(app, 1, 2) == :used
+  expect traffic_ink(app, 0, 1) == :idle and traffic_ink(app, 2, 0) == :idle
+}
+
 test "a link bends around a network that's between its ends" {
   app = app_for("Ash provides Birch Home\nBirch provides Home")
   middle = drawn(app, (21, 9)).lines()[4].trim()

@@ -63,6 +63,15 @@ test "a route is rejected if any rule matches it" {
   expect not network.is_rejected([customer, peer, origin])
 }
 
+test "a rule about a path matches only the whole of it, in order" {
+  network = Network { ..plain(), rejects: [:exactly([peer, 7, 8, origin])] }
+  expect network.is_rejected([peer, 7, 8, origin])
+  expect not network.is_rejected([peer, 7, origin])
+  expect not network.is_rejected([peer, 8, 7, origin])
+  expect not network.is_rejected([peer, 7, 8, 6, origin])
+  expect not network.is_rejected([customer, peer, 7, 8, origin])
+}
+
 test "its own and its customers' routes go to everyone, and the rest only to customers" {
   expect audience(plain(), []) == [customer, peer, provider, other_peer]
   expect audience(plain(), [customer, origin]) == [customer, peer, provider, other_peer]

@@ -65,6 +65,16 @@ test "b goes back, and r goes back to the start" {
   expect screen_after(outage, "\rr") == screen_after(outage, "")
 }
 
+test "r leaves the probe where it was" {
+  expect screen_after(standoff, "{right}t  r").contains("DROPPED  Birch, which has no route")
+}
+
+test "the queue is listed in the order that it will be delivered" {
+  lines = screen_after(outage, "").lines()
+  next = lines.find_where(line => line.contains("Queue: 2 messages")) else panic("it has a queue")
+  expect lines[next + 1].contains("Home→Haven") and lines[next + 2].contains("Home→Inlet")
+}
+
 test "c stops at the first step that changes the probe" {
   expect screen_after(outage, "c").contains("ARRIVES  Juno → Delta → Haven → Home")
   expect screen_after(outage, "cb").contains("DROPPED")
@@ -139,6 +149,16 @@ test "the timeline shows what a failure did to each network's traffic" {
   expect juno.contains("Delta Apex Crest Grove Inlet Home")
   expect row_of(after, "Inlet").words().list()[2..5] == ["0", "0", "Home"]
   expect screen.press("rv\rn\rv").contains("×")
+}
+
+test "each row has its own network's Loop and Drop" {
+  var screen = open(outage, (160, 24))
+  after = screen.press("\rn\rv")
+  for id, network in screen.app.scenario().networks {
+    losses = screen.app.rehearsal.losses(id)
+    shown = row_of(after, network.name).words().list()[2..4].join(" ")
+    expect shown == "{losses.looped} {losses.dropped}"
+  }
 }
 
 test "there the arrows choose a network, and no unseen link can be changed" {
