@@ -29,6 +29,7 @@ pub type Run {
   }
 
   claim if @verdict is :undecided { @fingerprints.size >= patience }
+  claim if @verdict is :running { @fingerprints.size < patience }
   claim @world.has_same_networks(@start.value)
 
   // The world is where that many steps lead, even after going back. So a replay is of this very
@@ -106,8 +107,10 @@ fn replay(start: World, steps: Size) -> World {
 // A fingerprint only suggests which earlier step to look at. The whole worlds are then compared.
 fn judge(start: World, world: World, fingerprints: [u64]) -> Verdict {
   claim (result == :settled) == (world.queue.size == 0)
+  claim if result == :settled { world.is_stable() }
   claim if result is :repeating(step) { step < fingerprints.size and replay(start, step) == world }
   claim if result is :undecided { fingerprints.size >= patience }
+  claim if result is :running { fingerprints.size < patience }
 
   if world.queue.is_empty() { return :settled }
   current = fingerprint(world)

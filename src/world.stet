@@ -98,6 +98,7 @@ pub fn World.routes(self) -> List<List<Id>?> { @routers.map(each => each.route()
 
 // Whether every network holds just what its neighbors would tell it now, less what it refuses.
 pub spec fn World.is_stable(self) -> Bool {
+  opaque
   every receiver in @routers {
     every sender in @routers {
       receiver.offer_from(sender.id)
