@@ -83,6 +83,16 @@ pub fn World.new(networks: [Network], origin: Id) -> World {
   require are_wired(networks)
 
   claim result.is_made_of(networks, origin)
+  claim every message in result.queue.items() {
+    message.from == origin and result.is_current(message)
+  }
+
+  claim every router in result.routers {
+    router.favorite is none and every other: Id {
+      router.offer_from(other) is none
+        and router.is_linked_to(other) == router.network.neighbors.has(other)
+    }
+  }
 
   var routers = List.filled_by(networks.size, id => Router.new(id, networks[id], id == origin))
   var queue = Deque<Message>()
@@ -208,6 +218,16 @@ spec fn is_same_link(from: Id, to: Id, id: Id, other: Id) -> Bool {
   (from, to) == (id, other) or (from, to) == (other, id)
 }
 
+spec fn World.keeps_offers_of(self, before: World) -> Bool {
+  @routers.size == before.routers.size and every id, router in @routers {
+    every other: Id {
+      if router.is_linked_to(other) {
+        router.offer_from(other) == before.routers[id].offer_from(other)
+      }
+    }
+  }
+}
+
 pub fn World.apply(edit self, change: Change) {
   // No change reorders or loses the messages on a link, unless that link is the one that fails.
   claim every from: Id {
@@ -244,6 +264,9 @@ pub fn World.apply(edit self, change: Change) {
       }
     }
   }
+
+  // Only a message brings an offer, and a change takes away none but a failed link's.
+  claim @keeps_offers_of(old self)
 
   // Whatever a change makes a network announce is the route that it's now using.
   claim every message in @queue.items() {
@@ -282,6 +305,8 @@ fn World.set_link(edit self, id: Id, other: Id, is_up: Bool) {
   claim every message in @queue.items() {
     (old @queue).items().has(message) or @is_current(message)
   }
+
+  claim @keeps_offers_of(old self)
 
   if not is_up { drop_messages(edit @queue, id, other) }
   spec waiting = @queue.items()
