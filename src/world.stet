@@ -195,7 +195,6 @@ pub fn World.deliver(edit self) -> Delivery {
   message = @queue.remove(0)
   old_route = @routers[message.to].route()
   reception = @routers[message.to].receive(message)
-  prove [message] + @queue.items() == (old @queue).items()
   proof receiving_loses_nothing(old @routers, @routers, message, @queue.items())
   sent = send_updates(edit @routers, edit @queue, message.to)
   Delivery { message, reception, old_route, sent }

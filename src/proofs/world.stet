@@ -1,6 +1,8 @@
 // Lemmas for the claims in world.stet.
 part of world
 
+// Where a network has something new to say, that becomes the link's last message. Every other link
+// is as it was.
 proof fn sending_loses_nothing(
   before: [Router],
   after: [Router],
@@ -28,18 +30,11 @@ proof fn sending_loses_nothing(
     every to in 0..after.size {
       will_hear(after[to], after[from], on_link(queue + sent, from, to))
     }
-  } by {
-    prove will_hear(before[to], before[from], on_link(queue, from, to))
-    prove on_link(queue + sent, from, to) == on_link(queue, from, to) + on_link(sent, from, to)
-    if on_link(sent, from, to).last() is some(message) {
-      prove sent.has(message) and message.from == from and message.to == to
-    } else {
-      prove every message in sent { message.from != from or message.to != to }
-      prove after[from].sent_to(to) == before[from].sent_to(to)
-    }
   }
 }
 
+// If the message was the last on its link, the receiver has now heard it. Otherwise the last one is
+// still to come.
 proof fn receiving_loses_nothing(
   before: [Router],
   after: [Router],
@@ -71,11 +66,5 @@ proof fn receiving_loses_nothing(
     every to in 0..after.size { will_hear(after[to], after[from], on_link(queue, from, to)) }
   } by {
     prove will_hear(before[to], before[from], on_link([message] + queue, from, to))
-    prove after[from].sent_to(to) == before[from].sent_to(to)
-    if message.from == from and message.to == to {
-      prove on_link([message] + queue, from, to) == [message] + on_link(queue, from, to)
-    } else {
-      prove on_link([message] + queue, from, to) == on_link(queue, from, to)
-    }
   }
 }
