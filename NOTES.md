@@ -9,11 +9,13 @@ SPEC.md is a short brief, so these were decided without the owner.
 
 ## What must always hold
 1. A network never accepts a path that already contains itself.
-2. A network never announces a path that its policy forbids.
+2. A network never announces a path that its policy forbids, or any but the route that it's using.
 3. Messages on a link arrive in the order that they were sent, one in each step.
 4. A network always uses the best of its offers, by its own preferences.
-5. A run is called repeating only when its entire state, including the queued messages, is exactly what it was at an earlier step. It's called settled only when no message is left.
+5. A run is called repeating only when its entire state, including the queued messages, is exactly what it was at an earlier step. It's called settled only when no message is left, and every network then holds what its neighbors would now tell it, less what it refuses.
 6. The probe shows where traffic would really go at that instant, hop by hop, even when that isn't the path that was announced.
+7. A link that's down holds no offer, and carries no message or traffic.
+8. A step changes only the network that receives the message, and the queue.
 
 ## Other rules that a user would notice
 - A path that's refused also removes the sender's earlier offer.

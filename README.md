@@ -63,13 +63,27 @@ A network uses its favorite neighbor's offer if it has one. Otherwise it takes t
 ## What's proved, checked and tested
 
 Proved, for any networks, steps and changes:
-- A network never holds a path that contains itself or that its policy rejects, and it accepts every other path that it's sent.
-- No announcement is ever queued that its sender's policy forbids. That means never against a `hides` rule, and never from one peer or provider to another without a `shares` rule.
-- A step takes just the front message off the queue, and new ones wait behind the rest. No change reorders the messages on a link, or loses any unless that link fails.
-- A network that has offers uses one that none of the others outranks.
-- A run is called settled exactly when no message is left, and undecided only after 5,000 steps.
-- The probe follows each network's next hop. It says that traffic arrives, is dropped or loops only if it reaches a network that needs no next hop, one with no route, or one that it has already crossed.
+- **Offers.** A network never holds a path that contains itself or that its policy rejects, and it accepts every other path that it's sent. An offer begins with the neighbor that made it.
+- **Choosing.** A network that has offers uses its favorite's, or else goes by preference, then length, then the order of `networks`. A preference comes from the first `ranks` rule that matches, or else is 300, 200 or 100.
+- **Announcing.** Each announcement is the route that its sender was using when it was sent, with the sender in front. None goes against a `hides` rule, or from one peer or provider to another without a `shares` rule. Every other update that's due is sent at once, except that a route isn't offered to its own next hop.
+- **A step** takes just the front message off the queue, and new ones wait behind the rest. Its receiver takes it in place of that neighbor's last offer, and no other network changes.
+- **A change** fails, restores, favors or hurries what it names. It reorders no link's messages, and loses no message or offer unless that link fails. Nothing alters the scenario's policies or its origin.
+- **A link that's down** is down at both ends, holds no offer and carries no message.
+- **Verdicts.** A run is called settled exactly when no message is left. Every network then holds just what its neighbors would now tell it, less what it refuses. A run has some verdict by 5,000 steps, and isn't called undecided sooner.
+- **The probe** is of the current routes, after every step, change and going back. Each network hands traffic to the neighbor whose offer it's using, and never over a failed link. Traffic arrives only at the origin, is dropped only by a network with no route, and loops only if it comes back to a network that it has crossed.
+- **Settled traffic** never loops. A network that has a route reaches the origin by exactly that route.
+- **Going back a step** gives every network and the queue exactly as they were a step earlier.
 
-Checked at run time, on every call: before a run is called repeating, it's replayed to the earlier step, and the two entire states are compared.
+Checked at run time, on every call: before a run is called repeating, it's replayed to the earlier step, and the two entire states are compared. It's proved that the replay gives the state that the run really had then.
 
-Only tested: which routes and neighbors a rule matches, how two offers rank, that every update that's due is sent, and that a repeat is noticed the first time. For those, generated networks are compared step by step with a separate, plain model. Reading scenarios, giving the probe the current routes, going back, the timeline and the screen are only tested too.
+Where the proofs stop:
+- They begin with a scenario that has been read. Of the reading, it's only proved that the origin exists and that each link joins two different networks that both know of it.
+- They take on trust which routes and neighbors a rule matches, since the claims and the code share that test.
+- They end at the rehearsal's state, and don't cover the keys or the drawing.
+- They're about calls that return, and don't show that the program never panics.
+
+Only tested:
+- Which routes and neighbors a rule matches, and that a repeat is noticed the first time. For those, generated networks are compared step by step with a separate, plain model.
+- The timeline, detours, the Loop and Drop counts and the order of planned changes, which are compared with a plain ledger over generated steps and changes.
+- That the probe's line on the screen shows the proved trace, after generated keys.
+- Reading scenarios, with their `down` lines and the order of their links, going back over a change, the reason that's given for a choice, the keys and the rest of the screen.
