@@ -82,6 +82,8 @@ fn Network.covers(self, rule: Export, route: [Id], to: Id) -> Bool {
 }
 
 pub fn Network.is_rejected(self, route: [Id]) -> Bool {
+  claim result == any pattern in @rejects { @matches(pattern, route) }
+
   @rejects.any(pattern => @matches(pattern, route))
 }
 

@@ -62,17 +62,28 @@ pub fn Rehearsal.steps(self) -> Size { @act.earlier_steps + @act.run.steps() }
 pub fn Rehearsal.can_step(self) -> Bool { @act.run.verdict != :settled }
 
 pub fn Rehearsal.step(edit self) {
+  claim @act.run.follows(old @act.run)
+
   @act.run.step()
   before = replace(edit @traces, probe.follow_all(@act.run.world))
   @record(none, before)
 }
 
+fn changed(world: World, change: Change) -> World {
+  var next = copy world
+  next.apply(change)
+  next
+}
+
 pub fn Rehearsal.apply(edit self, change: Change) {
-  var changed = @act.run.world
-  changed.apply(change)
+  claim identical(@act.run.world, changed(old @act.run.world, change))
+
+  // A state from before the change can't count toward a repeat.
+  claim @act.run.steps() == 0
+
   next = Act {
     change,
-    run: Run.new(changed),
+    run: Run.new(changed(@act.run.world, change)),
     earlier_steps: @steps(),
     planned: @act.planned,
     usual: if @act.usual is none and not @can_step() { some(@traces) } else { @act.usual },
@@ -92,6 +103,8 @@ pub fn Rehearsal.apply_planned(edit self) {
 
 // Undoes the last step or change, if there is one.
 pub fn Rehearsal.undo(edit self) {
+  claim if (old @act.run).steps() > 0 { (old @act.run).follows(@act.run) }
+
   if @act.run.steps() > 0 {
     @act.run.step_back()
   } else {

@@ -46,11 +46,16 @@ pub fn Run.new(take world: World) -> Run {
 
 pub fn Run.steps(self) -> Size { @fingerprints.size }
 
+// Whether this is the same run as `earlier`, one step on.
+pub spec fn Run.follows(self, earlier: Run) -> Bool {
+  identical(@start, earlier.start) and @steps() == earlier.steps() + 1
+}
+
 // A run that's repeating or undecided can go on, but one that's settled has nothing to deliver.
 pub fn Run.step(edit self) {
   require @verdict != :settled
 
-  claim @steps() == (old self).steps() + 1
+  claim @follows(old self)
 
   @fingerprints.push(fingerprint(@world))
   @last_delivery = @world.deliver()
@@ -60,7 +65,7 @@ pub fn Run.step(edit self) {
 pub fn Run.step_back(edit self) {
   require @steps() > 0
 
-  claim @steps() == (old self).steps() - 1
+  claim (old self).follows(self)
 
   if @steps() == 1 {
     self = Run.new(copy @start.value)

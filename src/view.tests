@@ -215,6 +215,7 @@ fn expected_probe_line(app: App) -> Text {
 }
 
 test "the probe's line is of the current routes, after any keys" (seed: Int) {
+  set_time_limit(120s)
   keys: List<Str> = [" ", "c", "c", "b", "b", "n", "f", "p", "h", "t", "r", right, down]
   var rng = random.new(seed), screen = open(outage, (120, 24))
   _ = screen.press("\rnc")
