@@ -4,6 +4,7 @@ import ./scenario
 
 const outage: [u8] = embed "../examples/1-outage.routes"
 const standoff: [u8] = embed "../examples/3-standoff.routes"
+const carousel: [u8] = embed "../examples/4-carousel.routes"
 const storm: [u8] = embed "../examples/5-storm.routes"
 
 const right = "\x1b[C"
@@ -78,6 +79,14 @@ test "the queue is listed in the order that it will be delivered" {
 test "c stops at the first step that changes the probe" {
   expect screen_after(outage, "c").contains("ARRIVES  Juno → Delta → Haven → Home")
   expect screen_after(outage, "cb").contains("DROPPED")
+}
+
+test "c does so in a run that's repeating too" {
+  var screen = open(carousel)
+  looping = screen.press("\r  ")
+  expect looping.contains("REPEATING  Step 70.") and looping.contains("LOOPS")
+  next = screen.press("c")
+  expect next.contains("Step 73.") and next.contains("ARRIVES  Dale → Ash → Birch → Home")
 }
 
 test "a plays until it's pressed again, or the run settles" {
