@@ -22,6 +22,7 @@ SPEC.md is a short brief, so these were decided without the owner.
 - A network doesn't offer its route back to that route's next hop. If it had offered that neighbor another route, it withdraws it.
 - Both ends of a link notice at once when it fails, and the messages on it are lost. When it comes up, both ends announce afresh. Either way, the end that was named first, or selected, speaks first.
 - Only the states since the last change count toward a repeat, and a hurry is a change. A repeating or undecided run can still be stepped.
+- `c` also stops when the run reaches a verdict. In a run that's already repeating it goes on to the probe's next change, and if there's none in a whole cycle, it says so and takes no step.
 - A planned change is made when the user asks for it, whether or not routing has settled.
 - A network has at most one favorite, and that doesn't alter what it rejects or whom its policy lets it tell.
 - A detour is traffic that arrives by another path than it did at the first change that was made to settled routing.

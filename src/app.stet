@@ -94,8 +94,16 @@ pub fn App.run_to_verdict(edit self) {
   while not @is_at_verdict() { @step() }
 }
 
+// It stops at a new verdict too. A repeating run has none to come, so one cycle is searched.
 pub fn App.run_until_probe_changes(edit self) {
   @is_playing = false
+  if @rehearsal.act.run.cycle() is some(cycle) {
+    steps = @rehearsal.steps_to_reroute(@probe, cycle)
+      else return @refuse("The run repeats without ever changing the probe's path.")
+    for _ in 0..steps { @step() }
+    return
+  }
+
   before = copy @rehearsal.traces[@probe]
   @step()
   while not @is_at_verdict() and @rehearsal.traces[@probe] == before { @step() }

@@ -69,6 +69,18 @@ pub fn Rehearsal.step(edit self) {
   @record(none, before)
 }
 
+// Looks up to `limit` steps ahead, without taking them, for one that moves a network's traffic.
+pub fn Rehearsal.steps_to_reroute(self, id: Id, limit: Size) -> Size? {
+  var world = copy @act.run.world
+  for steps in 1..=limit {
+    if world.queue.is_empty() { break }
+    _ = world.deliver()
+    if probe.follow(world.routes(), id) != @traces[id] { return steps }
+  }
+
+  none
+}
+
 fn changed(world: World, change: Change) -> World {
   var next = copy world
   next.apply(change)

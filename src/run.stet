@@ -46,6 +46,12 @@ pub fn Run.new(take world: World) -> Run {
 
 pub fn Run.steps(self) -> Size { @fingerprints.size }
 
+// How many steps a repeating run takes to come around.
+pub fn Run.cycle(self) -> Size? {
+  :repeating(step) = @verdict else return none
+  @steps() - step
+}
+
 // Whether this is the same run as `earlier`, one step on.
 pub spec fn Run.follows(self, earlier: Run) -> Bool {
   identical(@start, earlier.start) and @steps() == earlier.steps() + 1

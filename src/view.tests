@@ -89,6 +89,11 @@ test "c does so in a run that's repeating too" {
   expect next.contains("Step 73.") and next.contains("ARRIVES  Dale → Ash → Birch → Home")
 }
 
+test "c says so if a repeating run never changes the probe's path" {
+  screen = screen_after(standoff, "{left}t\rc")
+  expect screen.contains("Step 11.") and screen.contains("without ever changing the probe's path")
+}
+
 test "a plays until it's pressed again, or the run settles" {
   var screen = open(outage)
   expect screen.press("a").contains("PLAYING  Step 0.")
