@@ -4,6 +4,7 @@ import fcntl
 import os
 import pty
 import random
+import resource
 import select
 import struct
 import subprocess
@@ -21,6 +22,17 @@ def dozen_quarreling_peers():
         lines += [f"{name} peers {other}" for other in names[:at]]
         others = [other for other in names if other != name]
         lines += [f"{name} ranks from {other} at {rng.randrange(400, 500)}" for other in others]
+    return lines
+
+
+def dozen_cut_off():
+    """Every network peers with every other and passes on everything, and the only way home fails."""
+    names = [f"N{number}" for number in range(11)]
+    lines = ["networks Home " + " ".join(names), "origin Home"]
+    lines += ["N0 provides Home", "then fail N0 Home"]
+    for at, name in enumerate(names):
+        lines.append(f"{name} shares all with everyone")
+        lines += [f"{name} peers {other}" for other in names[:at]]
     return lines
 
 
@@ -67,3 +79,17 @@ def play(lines, exchanges):
 
 play(dozen_quarreling_peers(), [(b"", b"RUNNING"), (b"\r", b"UNDECIDED"), (b"b", b"RUNNING")])
 play(hierarchy(500), [(b"", b"RUNNING"), (b"\r", b"SETTLED"), (b"b", b"RUNNING")])
+
+
+def seconds_for(lines, keys):
+    """Returns the processor time that the program takes over these keys."""
+    before = resource.getrusage(resource.RUSAGE_CHILDREN)
+    # The list of keys is drawn only when the others have been dealt with.
+    play(lines, [(b"", b"RUNNING"), (keys + b"?", b"closes")])
+    after = resource.getrusage(resource.RUSAGE_CHILDREN)
+    return after.ru_utime + after.ru_stime - before.ru_utime - before.ru_stime
+
+
+# That's 40,000 steps, by the end of which 27,823 messages are waiting.
+seconds = seconds_for(dozen_cut_off(), b"\rn" + b"\r" * 8)
+assert seconds < 15, f"8 presses of Enter took {seconds:.1f} s"
