@@ -12,9 +12,9 @@ import termios
 import time
 
 
-def dozen_quarreling_peers():
+def dozen_quarreling_peers(seed=1):
     """Every network peers with every other, passes on everything and prefers a detour."""
-    rng = random.Random(1)
+    rng = random.Random(seed)
     names = [f"N{number}" for number in range(11)]
     lines = ["networks Home " + " ".join(names), "origin Home"]
     for at, name in enumerate(names):
@@ -93,3 +93,10 @@ def seconds_for(lines, keys):
 # That's 40,000 steps, by the end of which 27,823 messages are waiting.
 seconds = seconds_for(dozen_cut_off(), b"\rn" + b"\r" * 8)
 assert seconds < 15, f"8 presses of Enter took {seconds:.1f} s"
+
+# A step costs the same, however long the run and its queue have grown. So 8 times the steps take
+# about 8 times as long, on any machine.
+storms = [(dozen_quarreling_peers(seed), b"") for seed in range(4)] + [(dozen_cut_off(), b"\rn")]
+for lines, opening in storms:
+    short, long = (seconds_for(lines, opening + b"\r" * presses) for presses in (1, 8))
+    assert long < 16 * short + 1, f"8 times the steps took {long / short:.0f} times as long"
