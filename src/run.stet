@@ -1,6 +1,5 @@
 // A world that's left to itself from some starting state, and the verdict on where it's heading.
-import splitmix
-import ./network { Id }
+import ./fingerprint { Fingerprint }
 import ./world { Delivery, World }
 
 // A run that has neither settled nor repeated after this many steps is undecided.
@@ -21,6 +20,9 @@ pub type Run {
   // One for the world before each step so far. Keeping those worlds would take too much memory
   // when the queue keeps growing, so one that's needed is worked out again from the start.
   fingerprints: List<u64> = [],
+  // The same values, so that a new one needn't be compared with each.
+  seen: Set<u64> = Set(),
+  current: Fingerprint,
 }
   claim (@verdict == :settled) == (@world.queue.size == 0)
   claim if @verdict == :settled { @world.is_stable() }
@@ -41,7 +43,7 @@ pub type Run {
 
 pub fn Run.new(take world: World) -> Run {
   verdict: Verdict = if world.queue.is_empty() { :settled } else { :running }
-  Run { start: Frozen.of(world), world, verdict }
+  Run { start: Frozen.of(world), current: Fingerprint.of(world), world, verdict }
 }
 
 pub fn Run.steps(self) -> Size { @fingerprints.size }
@@ -63,9 +65,12 @@ pub fn Run.step(edit self) {
 
   claim @follows(old self)
 
-  @fingerprints.push(fingerprint(@world))
-  @last_delivery = @world.deliver()
-  @verdict = judge(@start.value, @world, @fingerprints)
+  @fingerprints.push(@current.value())
+  @seen.add(@current.value())
+  delivery = @world.deliver()
+  @current.follow(delivery, @world)
+  @last_delivery = delivery
+  @verdict = judge(@start.value, @world, @current.value(), @fingerprints, @seen)
 }
 
 pub fn Run.step_back(edit self) {
@@ -80,8 +85,10 @@ pub fn Run.step_back(edit self) {
 
   // Going back two steps and taking one again also brings back that step's delivery.
   @fingerprints.truncate(@fingerprints.size - 2)
+  @seen = Set.of(@fingerprints)
   @world = replay(@start.value, @fingerprints.size)
-  @verdict = judge(@start.value, @world, @fingerprints)
+  @current = Fingerprint.of(@world)
+  @verdict = judge(@start.value, @world, @current.value(), @fingerprints, @seen)
   @step()
 }
 
@@ -116,7 +123,7 @@ fn replay(start: World, steps: Size) -> World {
 }
 
 // A fingerprint only suggests which earlier step to look at. The whole worlds are then compared.
-fn judge(start: World, world: World, fingerprints: [u64]) -> Verdict {
+fn judge(start: World, world: World, current: u64, fingerprints: [u64], seen: Set<u64>) -> Verdict {
   claim (result == :settled) == (world.queue.size == 0)
   claim if result == :settled { world.is_stable() }
   claim if result is :repeating(step) { step < fingerprints.size and replay(start, step) == world }
@@ -124,33 +131,11 @@ fn judge(start: World, world: World, fingerprints: [u64]) -> Verdict {
   claim if result is :running { fingerprints.size < patience }
 
   if world.queue.is_empty() { return :settled }
-  current = fingerprint(world)
-  for step, earlier in reverse fingerprints {
-    if earlier == current and replay(start, step) == world { return :repeating(step) }
+  if seen.has(current) {
+    for step, earlier in reverse fingerprints {
+      if earlier == current and replay(start, step) == world { return :repeating(step) }
+    }
   }
 
   if fingerprints.size >= patience { :undecided } else { :running }
 }
-
-// Covers all that a step can change.
-fn fingerprint(world: World) -> u64 {
-  var hash = u64(0)
-  for router in world.routers {
-    for session in router.sessions { hash = mix_path(mix_path(hash, session.offer), session.sent) }
-  }
-
-  for message in world.queue {
-    hash = mix_path(mix(mix(hash, message.from), message.to), message.path)
-  }
-
-  hash
-}
-
-fn mix_path(earlier: u64, path: List<Id>?) -> u64 {
-  hops = path else return mix(earlier, 0)
-  var hash = mix(earlier, hops.size)
-  for hop in hops { hash = mix(hash, hop) }
-  hash
-}
-
-fn mix(hash: u64, number: Size) -> u64 { splitmix.mix(hash +% u64(number) +% splitmix.increment) }

@@ -1,7 +1,7 @@
 import random
 import ./generate
 import ./model { Model, Snapshot }
-import ./network { Network }
+import ./network { Id, Network }
 import ./scenario
 import ./world { Change }
 
@@ -70,8 +70,8 @@ test "equal routers and equal fingerprints aren't a repeat if the queues differ"
   reordered.apply(:hurry(1, 0))
   expect reordered.routers == earlier.routers
 
-  colliding = List.filled(3, fingerprint(reordered))
-  expect judge(start(standoff), reordered, colliding) == :running
+  colliding = List.filled(3, u64(7))
+  expect judge(start(standoff), reordered, 7, colliding, Set.of(colliding)) == :running
 }
 
 test "stepping back undoes each step exactly" {
