@@ -111,3 +111,8 @@ test "any line of known words is either read or refused" (picks: List<u8>) {
   answer = problem(picks.first_items(7).map(pick => words[pick % words.size]).join(" "))
   expect answer == "nothing" or answer.starts_with("line 6: ")
 }
+
+test "a name that would be taken for a verb is refused where it's declared" {
+  name = each("provides", "favors")
+  expect problem("networks {name}") == "line 6: `{name}` is a keyword, so it can't be a name"
+}
