@@ -116,3 +116,46 @@ test "a name that would be taken for a verb is refused where it's declared" {
   name = each("provides", "favors")
   expect problem("networks {name}") == "line 6: `{name}` is a keyword, so it can't be a name"
 }
+
+// Ash is in every place that a name can be.
+const every_line = """
+  networks Ash Birch Home
+  then fail Birch Home
+  then fail Ash Home
+  then Ash favors Birch
+  then Birch favors Ash
+  then restore Ash Birch
+  then restore Birch Ash
+  down Birch Home
+  down Ash Home
+  down Birch Ash
+  probe Ash
+  Ash ranks path Birch Home at 7
+  Birch ranks path Ash Home at 7
+  Birch ranks from Ash at 7
+  Ash rejects from customers
+  Birch rejects via Ash
+  Ash shares all with everyone
+  Birch shares from Ash with Ash
+  Ash hides all from providers
+  Birch hides via Ash from Ash
+  Ash provides Home
+  Birch peers Ash
+  Birch provides Home
+  origin Home
+  title Mine
+  note Mine
+  """
+
+test "a word of the format is either refused as a name, or means no more than any other name" {
+  words = every_line.words().list().filter(word => word != "Birch" and word != "Home")
+  name = words[each(0..words.size)]
+  var expected = parse(every_line)
+  expected.networks[0].name = name
+  renamed = parse(every_line.replace("Ash", name)) catch e {
+    expect e.message == "`{name}` is a keyword, so it can't be a name"
+    return
+  }
+
+  expect renamed == expected
+}
