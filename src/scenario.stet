@@ -35,6 +35,8 @@ const keywords: List<Text> = [
   "probe",
   "down",
   "then",
+  "provides",
+  "favors",
   "everyone",
   "customers",
   "peers",
