@@ -18,6 +18,10 @@ test "a circle of providers is still laid out" {
   expect rows_of("A provides B\nB provides C\nC provides A D") == [[0], [1], [2], [3]]
 }
 
+test "a customer of such a circle goes below it, even if it's named first" {
+  expect rows_of("B provides C\nC provides D\nD provides B A") == [[1], [2], [3], [0]]
+}
+
 test "every network has one place" (seed: Int) {
   var rng = random.new(seed)
   placed = arrange(generate.hierarchy(edit rng, 12)).flat_map(row => row).sorted()
