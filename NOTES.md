@@ -27,6 +27,7 @@ SPEC.md is a short brief, so these were decided without the owner.
 - A network has at most one favorite, and that doesn't alter what it rejects or whom its policy lets it tell.
 - A detour is traffic that arrives by another path than it did at the first change that was made to settled routing.
 - The timeline's Loop and Drop count steps, since the last change to a link or a favorite.
+- On the map a provider is above its customer, unless their link is part of a circle of providers.
 - A rule that names an unknown network, a neighbor that isn't one, or a path that can't exist is refused with its line number.
 - A name can't be a word that begins a line, a word for a group of neighbors, `provides` or `favors`.
 - A file that can't be loaded ends the program with code 1 at the start. Later, with `l`, it only shows the reason.

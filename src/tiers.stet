@@ -22,7 +22,7 @@ pub fn arrange(networks: [Network]) -> List<List<Id>> {
 fn stack(networks: [Network]) -> List<List<Id>> {
   var rows = List<List<Id>>(), waiting = List.filled_by(networks.size, id => Id(id))
   var is_placed = List.filled(networks.size, false)
-  while waiting.first() is some(first) {
+  while not waiting.is_empty() {
     var row = waiting.filter(
       id => networks[id].neighbors.all(
         (other, relation) => relation != :provider or is_placed[other]
@@ -30,13 +30,31 @@ fn stack(networks: [Network]) -> List<List<Id>> {
     )
 
     // Networks that provide for each other in a circle have to start somewhere.
-    if row.is_empty() { row.push(first) }
+    if row.is_empty() { row.push(topmost(networks, waiting)) }
     for id in row { is_placed[id] = true }
     waiting.retain(id => not is_placed[id])
     rows.push(row)
   }
 
   rows
+}
+
+// Returns one of these networks that has nothing above it but its own circle. Going through them,
+// that's the last one that isn't below any earlier one.
+fn topmost(networks: [Network], ids: [Id]) -> Id {
+  var top = ids[0], below = Set<Id>()
+  for id in ids {
+    if below.has(id) { continue }
+    top = id
+    var pending: List<Id> = [id]
+    while pending.pop() is some(provider) {
+      for other, relation in networks[provider].neighbors {
+        if relation is :customer and below.add(other) { pending.push(other) }
+      }
+    }
+  }
+
+  top
 }
 
 // Records how far across the map each network of a row is, from 0 to 1.
