@@ -30,8 +30,9 @@ pub type Run {
     step < @fingerprints.size and replay(@start.value, step) == @world
   }
 
-  claim if @verdict is :undecided { @fingerprints.size >= patience }
-  claim if @verdict is :running { @fingerprints.size < patience }
+  // The number is written out, so that a slip in `patience` can't change the claims too.
+  claim if @verdict is :undecided { @fingerprints.size >= 5000 }
+  claim if @verdict is :running { @fingerprints.size < 5000 }
   claim @world.has_same_networks(@start.value)
 
   // The world is where that many steps lead, even after going back. So a replay is of this very
