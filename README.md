@@ -43,7 +43,7 @@ A run ends in one of three ways:
     then fail Birch Home
     then restore Birch Home
 
-Only `networks` and `origin` are required. These lines set a network's policy and plan the rehearsal:
+A `#` begins a comment, even inside a word. Only `networks` and `origin` are required. These lines set a network's policy and plan the rehearsal:
 
 | Line | Meaning |
 |-|-|
@@ -69,7 +69,7 @@ Proved, for any networks, steps and changes:
 - **A step** takes just the front message off the queue, and new ones wait behind the rest. Its receiver takes it in place of that neighbor's last offer, and no other network changes.
 - **A change** fails, restores, favors or hurries what it names. It reorders no link's messages, and loses no message or offer unless that link fails. Nothing alters the scenario's policies or its origin.
 - **A link that's down** is down at both ends, holds no offer and carries no message.
-- **Verdicts.** A run is called settled exactly when no message is left. Every network then holds just what its neighbors would now tell it, less what it refuses. A run has some verdict by 5,000 steps, and isn't called undecided sooner.
+- **Verdicts.** A run is called settled exactly when no message is left. Every network then holds just what its neighbors would now tell it, less what it refuses. A run has some verdict by 5,000 steps after the last change, and isn't called undecided sooner.
 - **The probe** is of the current routes, after every step, change and going back. Each network hands traffic to the neighbor whose offer it's using, and never over a failed link. Traffic arrives only at the origin, is dropped only by a network with no route, and loops only if it comes back to a network that it has crossed.
 - **Settled traffic** never loops. A network that has a route reaches the origin by exactly that route.
 - **Going back a step** gives every network and the queue exactly as they were a step earlier.
@@ -85,5 +85,6 @@ Where the proofs stop:
 Only tested:
 - Which routes and neighbors a rule matches, and that a repeat is noticed the first time. For those, generated networks are compared step by step with a separate, plain model.
 - The timeline, detours, the Loop and Drop counts and the order of planned changes, which are compared with a plain ledger over generated steps and changes.
+- Where `c` stops, which is compared with taking one step at a time.
 - That the probe's line on the screen shows the proved trace, after generated keys.
 - Reading scenarios, with their `down` lines and the order of their links, going back over a change, the reason that's given for a choice, the keys and the rest of the screen.
