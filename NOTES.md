@@ -2,10 +2,6 @@
 
 ## Open questions
 SPEC.md is a short brief, so these were decided without the owner.
-- **Which message goes next?** The brief only orders the messages on one link. Here the oldest message of all goes next, so "repeating" means that the run never ends under that timing. Another timing may settle, and the user can try one by delivering a link's next message early.
-- **Which neighbor is told first?** The brief doesn't say. Here it's the order of the file's link lines. That's part of the timing, so reordering those lines alone changes the Loop and Drop counts.
-- **When is a run undecided?** After 5,000 steps since the last change, with no repeat. The user can carry on from there. It may yet settle: when eight peers that pass on everything lose their only way home, that takes over 7,000 steps, and with eleven over 160,000.
-- **How many destinations are there?** One for each scenario, since routes to different destinations don't affect each other.
 - **Which path is the usual one?** The one at the first change that's made to settled routing. So if a link is failed before routing has settled, the way around it becomes usual, and the main path is called a detour once it's back. The alternative is the path that the scenario settles on with no changes.
 - **Should a planned change that alters nothing be refused?** Failing a link that's down, or restoring one that's up, is told like any other change, and starts the Loop and Drop counts again. So a forgotten `down` line goes unnoticed.
 - **Is 80 by 24 enough for a dozen networks?** Not for every shape. The map gives up at ten in a row or nine rows, and seven names such as AS64502 in a row all show as `AS6…`. With many neighbors the chosen offer can be scrolled out of sight, and no key scrolls the queue. A larger terminal helps. The alternative is short labels, and panels that scroll.
@@ -21,6 +17,10 @@ SPEC.md is a short brief, so these were decided without the owner.
 8. A step changes only the network that receives the message, and the queue.
 
 ## Other rules that a user would notice
+- The oldest message of all goes next, unless another is hurried. So "repeating" means that the run never ends under that timing.
+- A network tells its neighbors in the order of the file's link lines.
+- A run is undecided after 5,000 steps since the last change, with no repeat. It may yet settle, and the user can carry on.
+- A scenario has one destination.
 - A path that's refused also removes the sender's earlier offer.
 - A network doesn't offer its route back to that route's next hop. If it had offered that neighbor another route, it withdraws it.
 - Both ends of a link notice at once when it fails, and the messages on it are lost. When it comes up, both ends announce afresh. Either way, the end that was named first, or selected, speaks first.
