@@ -182,6 +182,40 @@ test "there the arrows choose a network, and no unseen link can be changed" {
   expect screen.app.rehearsal.act.change == :fail_link(8, 11)
 }
 
+const two_ways_home = """
+  networks Ash Birch Cove Home
+  origin Home
+  probe Cove
+  Ash provides Home Cove
+  Birch provides Home
+  Ash peers Birch
+  """
+
+test "the way around a link is the detour, even if it fails before routing has settled" {
+  var screen = open("{two_ways_home}\nthen fail Ash Home\nthen restore Ash Home")
+  around = screen.press("n\r")
+  expect around.contains("SETTLED  Step 3.")
+  expect around.contains("DETOUR  Cove → Ash → Birch → Home")
+  restored = screen.press("n\r")
+  expect restored.contains("SETTLED  Step 8.") and restored.contains("ARRIVES  Cove → Ash → Home")
+  screen.app.select(0)
+  expect screen.press("v").contains("Usually Ash → Home")
+}
+
+test "nothing is a detour if routing wouldn't have settled, and the timeline says so" {
+  var screen = open(carousel)
+  probed = screen.press("\rn\rn      ")
+  expect probed.contains("Step 83.") and probed.contains("ARRIVES  Dale → Ash → Home")
+  shown = screen.press("v")
+  expect shown.contains("No usual paths: routing wouldn't have settled.")
+  for network in screen.app.scenario().networks {
+    row = row_of(shown, network.name)
+    expect row.contains("━") and not row.contains("≈")
+  }
+
+  expect not screen_after(carousel, "\rnbv").contains("No usual paths")
+}
+
 test "a tall screen shows the timeline below the map" {
   var screen = open(outage, (100, 45))
   both = screen.press("\rn{up}")
