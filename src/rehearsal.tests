@@ -1,9 +1,11 @@
 import random
 import ./generate
+import ./model { Model, Snapshot }
 
 const outage: [u8] = embed "../examples/1-outage.routes"
 const wedged: [u8] = embed "../examples/2-wedged.routes"
 const standoff: [u8] = embed "../examples/3-standoff.routes"
+const carousel: [u8] = embed "../examples/4-carousel.routes"
 
 fn start(text: [u8]) -> Rehearsal { Rehearsal.new(scenario.parse(text.utf8_lossy())) }
 
@@ -126,25 +128,61 @@ test "every `down` line's link is down at the start" {
 
 // What an onlooker would write down, going by NOTES.md. It counts as it goes, where a rehearsal
 // looks back along its timeline.
-data Ledger { usual: List<Trace>? = none, losses: List<Losses>, planned: Size = 0 }
+data Ledger {
+  // The plain model keeps pace with the run until the first change to a link or a favorite.
+  untouched: Model?,
+  usual_routes: List<List<Id>?>,
+  losses: List<Losses>,
+  planned: Size = 0,
+}
+
+fn Ledger.new(played: scenario.Scenario) -> Ledger {
+  var untouched = Model.new(played.networks, played.origin)
+  for (id, other) in played.down { untouched.set_link(id, other, false) }
+  Ledger {
+    untouched,
+    usual_routes: played.networks.map(_ => none),
+    losses: played.networks.map(_ => Losses {}),
+  }
+}
+
+// The runs here settle or repeat long before 5,000 steps.
+fn Model.settles(edit self) -> Bool {
+  var history = List<Snapshot>()
+  loop {
+    now = @snapshot()
+    if now.mail.is_empty() { return true }
+    if history.has(now) { return false }
+    history.push(now)
+    @deliver()
+  }
+}
 
 fn Ledger.note_step(edit self, before: Rehearsal) {
+  if edit @untouched is some(model) { model.deliver() }
   for id, trace in before.traces {
     if trace.ending is :loops { @losses[id].looped += 1 }
     if trace.ending is :dropped { @losses[id].dropped += 1 }
   }
 }
 
-fn Ledger.note_change(edit self, before: Rehearsal, change: Change) {
-  if @usual is none and before.act.run.world.queue.is_empty() { @usual = before.traces }
-  if change is not :hurry(_, _) { @losses = List.filled(@losses.size, Losses {}) }
+fn Ledger.note_change(edit self, change: Change) {
+  if change is :hurry(from, to) {
+    if edit @untouched is some(model) { model.hurry(from, to) }
+    return
+  }
+
+  @losses = List.filled(@losses.size, Losses {})
+  var left_alone = @untouched.take() else return
+  if left_alone.settles() {
+    @usual_routes = List.filled_by(@usual_routes.size, id => left_alone.route(id))
+  }
 }
 
 fn Ledger.fate(self, id: Id, trace: Trace) -> Fate {
   if trace.ending is :loops { return :loops }
   if trace.ending is :dropped { return :dropped }
-  usual = (@usual else return :arrives)[id]
-  if usual.ending is :arrives and usual != trace { :detour } else { :arrives }
+  if @usual_routes[id] is some(usual) and usual != trace.hops[1..] { :detour } else { :arrives }
 }
 
 // Takes a step or makes a change, in both, and returns the change.
@@ -157,7 +195,7 @@ fn random_move(edit rng: random.Rng, edit rehearsal: Rehearsal, edit ledger: Led
 
   if rng.chance(0.3) and rehearsal.scenario.plan.get(ledger.planned) is some(planned) {
     change = copy planned
-    ledger.note_change(rehearsal, change)
+    ledger.note_change(change)
     ledger.planned += 1
     rehearsal.apply_planned()
     return change
@@ -171,14 +209,16 @@ fn random_move(edit rng: random.Rng, edit rehearsal: Rehearsal, edit ledger: Led
     :hurry(id, other),
   ]
   change = changes[rng.below(changes.size)]
-  ledger.note_change(rehearsal, change)
+  ledger.note_change(change)
   rehearsal.apply(change)
   change
 }
 
 test "the timeline, the losses and the plan agree with an onlooker's ledger" (seed: Int) {
-  var rng = random.new(seed), rehearsal = start(if rng.chance(0.5) { outage } else { wedged })
-  var ledger = Ledger { losses: List.filled(rehearsal.traces.size, Losses {}) }
+  set_time_limit(120s)
+  texts: List<[u8]> = [outage, wedged, standoff, carousel]
+  var rng = random.new(seed), rehearsal = start(texts[rng.below(texts.size)])
+  var ledger = Ledger.new(rehearsal.scenario.value)
   for _ in 0..60 {
     before = copy rehearsal.traces
     change = random_move(edit rng, edit rehearsal, edit ledger)
