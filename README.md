@@ -25,6 +25,8 @@ A run ends in one of three ways:
 - **Repeating:** the entire state, queued messages included, is exactly what it was at an earlier step, so it would go on for ever. The oldest message always goes next, and another timing (`h`) may settle.
 - **Undecided:** neither has happened in 5,000 steps since the last change. Enter tries 5,000 more.
 
+Traffic is on a **detour** when it arrives by another path than its usual one. That's the path on which the run would have settled, if it had been left alone from just before your first change to a link or a favorite. If it wouldn't have settled within 5,000 further steps, there are no usual paths.
+
 ## Describing networks
 
     title A cheaper way home
@@ -72,6 +74,7 @@ Proved, for any networks, steps and changes:
 - **Verdicts.** A run is called settled exactly when no message is left. Every network then holds just what its neighbors would now tell it, less what it refuses. A run has some verdict by 5,000 steps after the last change, and isn't called undecided sooner.
 - **The probe** is of the current routes, after every step, change and going back. Each network hands traffic to the neighbor whose offer it's using, and never over a failed link. Traffic arrives only at the origin, is dropped only by a network with no route, and loops only if it comes back to a network that it has crossed.
 - **Settled traffic** never loops. A network that has a route reaches the origin by exactly that route.
+- **Detours.** The first change to a link or a favorite sets the usual paths to those that the run would have settled on, or to none if that would take over 5,000 steps. No step or other change moves them. Traffic is a detour exactly when it arrives, and has a usual path that's different.
 - **Going back a step** gives every network and the queue exactly as they were a step earlier.
 
 Checked at run time, on every call: before a run is called repeating, it's replayed to the earlier step, and the two entire states are compared. It's proved that the replay gives the state that the run really had then.
@@ -84,7 +87,7 @@ Where the proofs stop:
 
 Only tested:
 - Which routes and neighbors a rule matches, and that a repeat is noticed the first time. For those, generated networks are compared step by step with a separate, plain model.
-- The timeline, detours, the Loop and Drop counts and the order of planned changes, which are compared with a plain ledger over generated steps and changes.
+- The timeline's marks, the Loop and Drop counts and the order of planned changes, which are compared with a plain ledger over generated steps and changes.
 - Where `c` stops, which is compared with taking one step at a time.
 - That the probe's line on the screen shows the proved trace, after generated keys.
 - Reading scenarios, with their `down` lines and the order of their links, going back over a change, the reason that's given for a choice, the keys and the rest of the screen.

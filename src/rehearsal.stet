@@ -5,6 +5,24 @@ import ./run { Run }
 import ./scenario { Scenario }
 import ./world { Change, World }
 
+// Where traffic would have gone, if the run had been left alone from just before the first change
+// to a link or a favorite.
+pub type Usual = before_first_change | unsettled | paths(List<Trace>)
+
+spec fn Usual.is_true_of(self, world: World) -> Bool {
+  match run.left_to_settle(world) {
+    some(end) => self is :paths(traces) and probe.are_current(traces, end)
+    none => self is :unsettled
+  }
+}
+
+fn Usual.of(world: World) -> Usual {
+  claim result.is_true_of(world)
+
+  end = run.left_to_settle(world) else return :unsettled
+  :paths(probe.follow_all(end))
+}
+
 // A change, and the run that follows it. A state from before a change says nothing about what
 // comes after, so each act looks for a repeat by itself.
 pub data Act {
@@ -14,8 +32,7 @@ pub data Act {
   earlier_steps: Size = 0,
   // How many of the scenario's planned changes have been made.
   planned: Size = 0,
-  // Where traffic went when routing first settled, if that was before this act.
-  usual: List<Trace>? = none,
+  usual: Usual = :before_first_change,
 }
 
 // What becomes of a network's traffic. A detour arrives, but not by its usual path.
@@ -62,7 +79,7 @@ pub fn Rehearsal.steps(self) -> Size { @act.earlier_steps + @act.run.steps() }
 pub fn Rehearsal.can_step(self) -> Bool { @act.run.verdict != :settled }
 
 pub fn Rehearsal.step(edit self) {
-  claim @act.run.follows(old @act.run)
+  claim @act.run.follows(old @act.run) and @act.usual == old @act.usual
 
   @act.run.step()
   before = replace(edit @traces, probe.follow_all(@act.run.world))
@@ -93,12 +110,20 @@ pub fn Rehearsal.apply(edit self, change: Change) {
   // A state from before the change can't count toward a repeat.
   claim @act.run.steps() == 0
 
+  // The first change to a link or a favorite fixes the usual paths, and nothing later moves them.
+  claim if old @act.usual == :before_first_change and change is not :hurry(_, _) {
+    @act.usual.is_true_of(old @act.run.world)
+  } else {
+    @act.usual == old @act.usual
+  }
+
+  is_first = @act.usual is :before_first_change and change is not :hurry(_, _)
   next = Act {
     change,
     run: Run.new(changed(@act.run.world, change)),
     earlier_steps: @steps(),
     planned: @act.planned,
-    usual: if @act.usual is none and not @can_step() { some(@traces) } else { @act.usual },
+    usual: if is_first { Usual.of(@act.run.world) } else { @act.usual },
   }
 
   @earlier_acts.push(Frozen.of(replace(edit @act, next)))
@@ -137,15 +162,21 @@ fn Rehearsal.record(edit self, change: Change?, before: [Trace]) {
   @timeline.push(Frozen.of(Column { change, marks }))
 }
 
-// The path that a network's traffic took when routing first settled, if it arrived then.
+// A network whose traffic wouldn't have arrived has no usual path.
 pub fn Rehearsal.usual_hops(self, id: Id) -> List<Id>? {
-  usual = (try @act.usual)[id]
+  :paths(traces) = @act.usual else return none
+  usual = traces[id]
   if usual.ending is :arrives { usual.hops } else { none }
 }
 
 pub fn Rehearsal.fate(self, id: Id) -> Fate {
   claim (result == :loops) == (@traces[id].ending == :loops)
   claim (result == :dropped) == (@traces[id].ending == :dropped)
+  claim (result == :detour)
+    == (@traces[id].ending == :arrives
+      and @act.usual is :paths(paths)
+      and paths[id].ending == :arrives
+      and paths[id].hops != @traces[id].hops)
 
   match @traces[id].ending {
     :arrives if @usual_hops(id) is some(usual) and usual != @traces[id].hops => :detour

@@ -95,6 +95,7 @@ pub fn Run.step_back(edit self) {
 
 // This is for claims, which can't call a function that edits its argument.
 fn delivered(world: World) -> World? {
+  if world.queue.is_empty() { return none }
   var next = copy world
   _ = next.deliver()
   next
@@ -121,6 +122,29 @@ fn replay(start: World, steps: Size) -> World {
   }
 
   world
+}
+
+spec fn is_busy_after(start: World, steps: Int) -> Bool {
+  world_after(start, steps) is some(world) and world.queue.size > 0
+}
+
+// Returns the world that this one settles as if it's left alone, unless that takes too long.
+pub fn left_to_settle(start: World) -> World? {
+  claim match result {
+    some(end) => end.queue.size == 0 and any steps in 0..=5000 { leads_to(start, steps, end) }
+    none => every steps in 0..=5000 { is_busy_after(start, steps) }
+  }
+
+  var world = copy start
+  for step in 0..patience {
+    invariant leads_to(start, step, world)
+    invariant every earlier in 0..step { is_busy_after(start, earlier) }
+
+    if world.queue.is_empty() { return world }
+    _ = world.deliver()
+  }
+
+  if world.queue.is_empty() { world } else { none }
 }
 
 // A fingerprint only suggests which earlier step to look at. The whole worlds are then compared.

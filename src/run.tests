@@ -64,6 +64,34 @@ test "a queue that keeps growing is undecided, though the routers' own states co
   expect returns > 0
 }
 
+// Eight peers that pass on everything have just lost their only way home.
+fn cut_off_peers() -> World {
+  names = List.filled_by(8, number => "N{number}")
+  var text = "networks Home {names.join(" ")}\norigin Home\nN0 provides Home"
+  for at, name in names {
+    text.add("\n{name} shares all with everyone")
+    for other in names[..at] { text.add("\n{name} peers {other}") }
+  }
+
+  var world = finished(start(text)).world
+  world.apply(:fail_link(1, 0))
+  world
+}
+
+test "a world that's left to settle has 5,000 steps, and no more" {
+  set_time_limit(120s)
+  var end = cut_off_peers(), steps = 0
+  while not end.queue.is_empty() {
+    _ = end.deliver()
+    steps += 1
+  }
+
+  var world = replay(cut_off_peers(), steps - 5001)
+  expect left_to_settle(world) is none
+  _ = world.deliver()
+  expect left_to_settle(world) == end
+}
+
 test "equal routers and equal fingerprints aren't a repeat if the queues differ" {
   earlier = replay(start(standoff), 2)
   var reordered = copy earlier

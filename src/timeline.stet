@@ -87,6 +87,10 @@ fn loss_label(steps: Size, fate: Fate) {
 }
 
 fn usual_path(app: App) -> Text {
+  if app.rehearsal.act.usual is :unsettled {
+    return "No usual paths: routing wouldn't have settled."
+  }
+
   hops = app.rehearsal.usual_hops(app.selected) else return " "
   "Usually {story.names(app.scenario(), hops, " → ")}"
 }
