@@ -59,6 +59,12 @@ test "a plan keeps its order" {
   expect problem("then fail Cove").starts_with("line 6: expected `fail NAME NAME`")
 }
 
+test "a plan can't give the origin a favorite, wherever the origin is named" {
+  why = "Home is the origin, so it has no routes to choose among"
+  expect problem("then Home favors Ash") == "line 6: {why}"
+  expect parse("then Home favors Ash\n{triangle}") fails Invalid { line: some(1), .. }
+}
+
 test "a link can start out down" {
   expect parse("down Home Ash\n{triangle}").down == [(3, 0)]
   expect problem("down Cove Home") == "line 6: Cove has no link to Home"

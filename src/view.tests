@@ -216,6 +216,39 @@ test "nothing is a detour if routing wouldn't have settled, and the timeline say
   expect not screen_after(carousel, "\rnbv").contains("No usual paths")
 }
 
+test "failing a link that's down keeps the counts, and b moves only the plan back" {
+  line = "then fail Haven Home\n"
+  var screen = open(outage.utf8_lossy().replace(line, line.repeat(2)))
+  before = screen.press("\rn\rv")
+  expect before.contains("SETTLED  Step 68.") and before.contains("next: link Haven–Home fails")
+  expect row_of(before, "Juno").words().list()[2..4] == ["10", "10"]
+  expect row_of(before, "Haven").words().list()[2..4] == ["0", "41"]
+
+  after = screen.press("n")
+  expect after.contains("Nothing changes: link Haven–Home is already down.")
+  expect after.contains("next: Fjord favors Grove")
+
+  // These are the lines from the verdict to the foot of the timeline.
+  expect after.lines()[1..19] == before.lines()[1..19]
+  expect screen.press("b") == before
+}
+
+test "restoring a link that's up leaves a run that's under way as it was" {
+  var screen = open("{two_ways_home}\nthen restore Birch Home")
+  after = screen.press("  n")
+  expect after.contains("Nothing changes: link Birch–Home is already up.")
+  expect after.contains("RUNNING  Step 2.") and after.contains("Queue: 3 messages")
+  expect screen.press(" b") == after
+  expect screen.press("rn").contains("Nothing changes: link Birch–Home is already up.")
+}
+
+test "favoring the favorite keeps the verdict" {
+  var screen = open(carousel.utf8_lossy().replace("then fail Birch Cove", "then Dale favors Ash"))
+  expect screen.press("p\r").contains("REPEATING")
+  after = screen.press("n")
+  expect after.contains("Nothing changes: Dale already favors Ash.") and after.contains("REPEATING")
+}
+
 test "a tall screen shows the timeline below the map" {
   var screen = open(outage, (100, 45))
   both = screen.press("\rn{up}")
