@@ -134,6 +134,17 @@ pub fn Rehearsal.apply(edit self, change: Change) {
 pub fn Rehearsal.next_planned(self) -> Change? { @scenario.plan.get(@act.planned) }
 
 pub fn Rehearsal.apply_planned(edit self) {
+  // A change that would leave the world as it is costs the user nothing but its place in the plan.
+  // A file can't plan a hurry.
+  claim if (old self).next_planned() is some(change)
+      and change is not :hurry(_, _)
+      and identical(changed(old @act.run.world, change), old @act.run.world) {
+    identical(@act.run, old @act.run)
+      and @timeline == old @timeline
+      and @traces == old @traces
+      and @act.usual == old @act.usual
+  }
+
   @apply(@next_planned() else return)
   @act.planned += 1
 }

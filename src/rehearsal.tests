@@ -89,8 +89,10 @@ test "a hurry doesn't restart the count of losses" {
 
 type Move = step | finish | planned | favor | hurry
 
-test "undo retraces every step and change exactly" (moves: List<Move>) {
-  var rehearsal = start(wedged), earlier = List<Rehearsal>()
+test "undo retraces every step and change exactly" (moves: List<Move>, seed: Int) {
+  var rng = random.new(seed), earlier = List<Rehearsal>()
+  first = with_longer_plan(edit rng, wedged)
+  var rehearsal = copy first
   for move in moves.first_items(12) {
     before = copy rehearsal
     match move {
@@ -106,11 +108,12 @@ test "undo retraces every step and change exactly" (moves: List<Move>) {
 
   while earlier.pop() is some(expected) {
     while rehearsal.timeline.size > expected.timeline.size { rehearsal.undo() }
+    if rehearsal.act.planned > expected.act.planned { rehearsal.undo() }
     expect rehearsal == expected
   }
 
   rehearsal.undo()
-  expect rehearsal == start(wedged)
+  expect rehearsal == first
 }
 
 test "traffic that never arrived before isn't on a detour" {
@@ -185,7 +188,35 @@ fn Ledger.fate(self, id: Id, trace: Trace) -> Fate {
   if @usual_routes[id] is some(usual) and usual != trace.hops[1..] { :detour } else { :arrives }
 }
 
-// Takes a step or makes a change, in both, and returns the change.
+fn random_change(edit rng: random.Rng, played: scenario.Scenario) -> Change {
+  (id, other) = generate.link(edit rng, played.networks)
+  changes: List<Change> = [
+    :fail_link(id, other),
+    :restore_link(id, other),
+    :favor(id, other),
+    :hurry(id, other),
+  ]
+  changes[rng.below(changes.size)]
+}
+
+// Adds changes of every kind to a scenario's plan. Many come twice, and so alter nothing.
+fn with_longer_plan(edit rng: random.Rng, text: [u8]) -> Rehearsal {
+  var played = scenario.parse(text.utf8_lossy())
+  for _ in 0..6 {
+    change = random_change(edit rng, played)
+    if change is not :hurry(_, _) {
+      at = rng.below(played.plan.size + 1)
+      for _ in 0..=rng.below(2) { played.plan.insert(at, change) }
+    }
+  }
+
+  Rehearsal.new(played)
+}
+
+fn alters(world: World, change: Change) -> Bool { changed(world, change) != world }
+
+// Takes a step or makes a change, in both, and returns the change. It may first pass over a planned
+// change that alters nothing.
 fn random_move(edit rng: random.Rng, edit rehearsal: Rehearsal, edit ledger: Ledger) -> Change? {
   if rehearsal.can_step() and rng.chance(0.9) {
     ledger.note_step(rehearsal)
@@ -195,20 +226,19 @@ fn random_move(edit rng: random.Rng, edit rehearsal: Rehearsal, edit ledger: Led
 
   if rng.chance(0.3) and rehearsal.scenario.plan.get(ledger.planned) is some(planned) {
     change = copy planned
-    ledger.note_change(change)
     ledger.planned += 1
+    if alters(rehearsal.act.run.world, change) {
+      ledger.note_change(change)
+      rehearsal.apply_planned()
+      return change
+    }
+
+    before = copy rehearsal
     rehearsal.apply_planned()
-    return change
+    expect rehearsal.act.run == before.act.run and rehearsal.timeline == before.timeline
   }
 
-  (id, other) = generate.link(edit rng, rehearsal.scenario.networks)
-  changes: List<Change> = [
-    :fail_link(id, other),
-    :restore_link(id, other),
-    :favor(id, other),
-    :hurry(id, other),
-  ]
-  change = changes[rng.below(changes.size)]
+  change = random_change(edit rng, rehearsal.scenario.value)
   ledger.note_change(change)
   rehearsal.apply(change)
   change
@@ -217,7 +247,9 @@ fn random_move(edit rng: random.Rng, edit rehearsal: Rehearsal, edit ledger: Led
 test "the timeline, the losses and the plan agree with an onlooker's ledger" (seed: Int) {
   set_time_limit(120s)
   texts: List<[u8]> = [outage, wedged, standoff, carousel]
-  var rng = random.new(seed), rehearsal = start(texts[rng.below(texts.size)])
+  var rng = random.new(seed)
+  text = texts[rng.below(texts.size)]
+  var rehearsal = with_longer_plan(edit rng, text)
   var ledger = Ledger.new(rehearsal.scenario.value)
   for _ in 0..60 {
     before = copy rehearsal.traces
