@@ -2,7 +2,6 @@
 
 ## Open questions
 SPEC.md is a short brief, so these were decided without the owner.
-- **Should a planned change that alters nothing be refused?** Failing a link that's down, or restoring one that's up, is told like any other change, and starts the Loop and Drop counts again. So a forgotten `down` line goes unnoticed.
 - **Is 80 by 24 enough for a dozen networks?** Not for every shape. The map gives up at ten in a row or nine rows, and seven names such as AS64502 in a row all show as `AS6…`. With many neighbors the chosen offer can be scrolled out of sight, and no key scrolls the queue. A larger terminal helps. The alternative is short labels, and panels that scroll.
 
 ## What must always hold
@@ -15,6 +14,7 @@ SPEC.md is a short brief, so these were decided without the owner.
 7. A link that's down holds no offer, and carries no message or traffic.
 8. A step changes only the network that receives the message, and the queue.
 9. Traffic is called a detour only when it arrives by another path than its usual one.
+10. A planned change that alters nothing leaves every route, message, count and verdict as it was.
 
 ## Other rules that a user would notice
 - The oldest message of all goes next, unless another is hurried. So "repeating" means that the run never ends under that timing.
@@ -27,6 +27,8 @@ SPEC.md is a short brief, so these were decided without the owner.
 - Only the states since the last change count toward a repeat, and a hurry is a change. A repeating or undecided run can still be stepped.
 - `c` also stops when the run reaches a verdict. In a run that's already repeating it goes on to the probe's next change, and if there's none in a whole cycle, it says so and takes no step.
 - A planned change is made when the user asks for it, whether or not routing has settled.
+- One that would fail a link that's down, restore one that's up or favor the favorite is told as "Nothing changes: …". The plan moves on, and `b` moves it back. It adds nothing to the timeline, moves no selection, and isn't the first change that sets the usual paths.
+- A `then` line in which the origin favors a neighbor is refused with its line number.
 - A network has at most one favorite, and that doesn't alter what it rejects or whom its policy lets it tell.
 - A network's usual path is the one on which the run would settle if it were left alone from just before the first change to a link or a favorite. A hurry isn't such a change. Until then nothing is a detour, and going back over that change forgets the usual paths.
 - If the run wouldn't settle within 5,000 further steps, there are no usual paths, even once a later change lets it settle, and the timeline says so. A network that would settle with no route has none either.

@@ -12,7 +12,7 @@ It's laid out for 80 by 24 or more. For a first look, press Enter to let the rou
 |-|-|
 | Space, `b` | Deliver the next message, or go back one step or change |
 | Enter, `c`, `a` | Run to a verdict, continue until the probe's path changes, or play and pause |
-| `n` | Make the scenario's next planned change |
+| `n` | Make the scenario's next planned change. If that would alter nothing, it says so and only moves the plan on |
 | ← →, `t` | Select a network, and trace from it with the probe |
 | ↑ ↓ | Select one of its neighbors |
 | `f`, `p`, `h` | Fail or restore that link, prefer that neighbor to all others, or hurry its next message to the front |
@@ -54,7 +54,7 @@ A `#` begins a comment, even inside a word. Only `networks` and `origin` are req
 | `A shares ROUTES with WHO` | A passes them on, even where it usually wouldn't |
 | `A hides ROUTES from WHO` | A never passes them on, whatever it shares |
 | `down A B` | The link is down at the start |
-| `then fail A B`, `then restore A B`, `then A favors B` | A change for `n` to make |
+| `then fail A B`, `then restore A B`, `then A favors B` | A change for `n` to make. The origin can't favor anyone |
 
 ROUTES is `all`, `from WHO`, `via NAME`, or `path NAME...` from the next hop to the origin. WHO is a neighbor's name, `customers`, `peers`, `providers` or `everyone`.
 
@@ -70,6 +70,7 @@ Proved, for any networks, steps and changes:
 - **Announcing.** Each announcement is the route that its sender was using when it was sent, with the sender in front. None goes against a `hides` rule, or from one peer or provider to another without a `shares` rule. Every other update that's due is sent at once, except that a route isn't offered to its own next hop.
 - **A step** takes just the front message off the queue, and new ones wait behind the rest. Its receiver takes it in place of that neighbor's last offer, and no other network changes.
 - **A change** fails, restores, favors or hurries what it names. It reorders no link's messages, and loses no message or offer unless that link fails. Nothing alters the scenario's policies or its origin.
+- **A planned change that would alter nothing** leaves the routes, the queue, the verdict, the timeline and the usual paths as they were.
 - **A link that's down** is down at both ends, holds no offer and carries no message.
 - **Verdicts.** A run is called settled exactly when no message is left. Every network then holds just what its neighbors would now tell it, less what it refuses. A run has some verdict by 5,000 steps after the last change, and isn't called undecided sooner.
 - **The probe** is of the current routes, after every step, change and going back. Each network hands traffic to the neighbor whose offer it's using, and never over a failed link. Traffic arrives only at the origin, is dropped only by a network with no route, and loops only if it comes back to a network that it has crossed.
@@ -87,7 +88,7 @@ Where the proofs stop:
 
 Only tested:
 - Which routes and neighbors a rule matches, and that a repeat is noticed the first time. For those, generated networks are compared step by step with a separate, plain model.
-- The timeline's marks, the Loop and Drop counts and the order of planned changes, which are compared with a plain ledger over generated steps and changes.
+- The timeline's marks, the Loop and Drop counts, the order of planned changes and that none is skipped if it would alter something. Those are compared with a plain ledger over generated steps and changes.
 - Where `c` stops, which is compared with taking one step at a time.
 - That the probe's line on the screen shows the proved trace, after generated keys.
 - Reading scenarios, with their `down` lines and the order of their links, going back over a change, the reason that's given for a choice, the keys and the rest of the screen.

@@ -117,8 +117,9 @@ pub fn App.play_step(edit self) {
 
 pub fn App.undo(edit self) {
   @is_playing = false
+  was_skip = @rehearsal.has_just_skipped()
   @rehearsal.undo()
-  @follow_latest()
+  if not was_skip { @follow_latest() }
 }
 
 pub fn App.restart(edit self) {
@@ -130,7 +131,7 @@ pub fn App.restart(edit self) {
 pub fn App.apply_planned(edit self) {
   if @rehearsal.next_planned() is none { return @refuse("The scenario plans no more changes.") }
   @rehearsal.apply_planned()
-  @follow_latest()
+  if not @rehearsal.has_just_skipped() { @follow_latest() }
 }
 
 fn App.refuse(edit self, why: Str) { @notice = why }

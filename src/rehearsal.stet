@@ -30,8 +30,10 @@ pub data Act {
   change: Change? = none,
   run: Run,
   earlier_steps: Size = 0,
-  // How many of the scenario's planned changes have been made.
+  // How many of the scenario's planned changes have been made or skipped.
   planned: Size = 0,
+  // For each one that was skipped in this act because it altered nothing, the run's steps by then.
+  skips: List<Size> = [],
   usual: Usual = :before_first_change,
 }
 
@@ -145,13 +147,39 @@ pub fn Rehearsal.apply_planned(edit self) {
       and @act.usual == old @act.usual
   }
 
-  @apply(@next_planned() else return)
+  // Any other is made.
+  claim if (old self).next_planned() is some(change) {
+    @act.planned == old @act.planned + 1
+      and ((old @act.run.world).is_in_effect(change)
+        or identical(@act.run.world, changed(old @act.run.world, change)))
+  }
+
+  change = @next_planned() else return
+  if @act.run.world.is_in_effect(change) {
+    @act.skips.push(@act.run.steps())
+  } else {
+    @apply(change)
+  }
+
   @act.planned += 1
 }
 
-// Undoes the last step or change, if there is one.
+// Whether the last thing that happened was a planned change that altered nothing.
+pub fn Rehearsal.has_just_skipped(self) -> Bool { @act.skips.last() == some(@act.run.steps()) }
+
+// Undoes the last step, change or skip, if there is one.
 pub fn Rehearsal.undo(edit self) {
-  claim if (old @act.run).steps() > 0 { (old @act.run).follows(@act.run) }
+  claim if (old self).has_just_skipped() {
+    identical(@act.run, old @act.run) and @timeline == old @timeline
+  } else if (old @act.run).steps() > 0 {
+    (old @act.run).follows(@act.run)
+  }
+
+  if @has_just_skipped() {
+    @act.skips.pop()
+    @act.planned -= 1
+    return
+  }
 
   if @act.run.steps() > 0 {
     @act.run.step_back()

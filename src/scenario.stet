@@ -152,6 +152,9 @@ fn Draft.add_link(edit self, name: Str, other_name: Str, relation: Relation) {
 
 fn Draft.change(self, words: [Str]) -> Change {
   match words {
+    [name, "favors", _] if @origin == some(@id(name)) => {
+      fail invalid("{name} is the origin, so it has no routes to choose among")
+    }
     [name, "favors", other] => :favor(@id(name), @neighbor(@id(name), other))
     ["fail", name, other] => :fail_link(@id(name), @neighbor(@id(name), other))
     ["restore", name, other] => :restore_link(@id(name), @neighbor(@id(name), other))

@@ -29,10 +29,23 @@ pub fn change_text(scenario: Scenario, change: Change) -> Text {
   }
 }
 
+fn skip_text(scenario: Scenario, change: Change) -> Text {
+  match change {
+    :fail_link(id, other) => "link {names(scenario, [id, other], "–")} is already down"
+    :restore_link(id, other) => "link {names(scenario, [id, other], "–")} is already up"
+    :favor(id, some(other)) => "{scenario.name(id)} already favors {scenario.name(other)}"
+    :favor(_, none) | :hurry(_, _) => panic("a file can't plan that")
+  }
+}
+
 // Returns up to three lines about the last step or change.
 pub fn latest(rehearsal: Rehearsal) -> List<Text> {
   scenario = rehearsal.scenario.value
   routers = rehearsal.act.run.world.routers
+  if rehearsal.has_just_skipped() {
+    return ["Nothing changes: {skip_text(scenario, scenario.plan[rehearsal.act.planned - 1])}."]
+  }
+
   if rehearsal.act.run.last_delivery is some(delivery) {
     return [
       arrival(scenario, delivery),

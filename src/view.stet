@@ -136,12 +136,12 @@ fn verdict_line(app: App) -> List<Run> {
 
 // This keeps its height from step to step, so that the panels above it stay still.
 fn narration(app: App) {
-  if app.rehearsal.timeline.size == 1 {
+  lines = story.latest(app.rehearsal)
+  if lines.is_empty() {
     ui.column(height: :fixed(3), () => ui.text(app.scenario().note))
     return
   }
 
-  lines = story.latest(app.rehearsal)
   for line in lines { ui.text(line) }
   for _ in lines.size..3 { ui.label(" ") }
 }

@@ -209,6 +209,16 @@ pub type Change =
   // The next message on this link goes ahead of those on other links.
   | hurry(from: Id, to: Id)
 
+// Whether a link or a favorite is already as a change would leave it.
+pub fn World.is_in_effect(self, change: Change) -> Bool {
+  match change {
+    :fail_link(id, other) => not @routers[id].is_link_up(other)
+    :restore_link(id, other) => @routers[id].is_link_up(other)
+    :favor(id, neighbor) => @routers[id].favorite == neighbor
+    :hurry(_, _) => false
+  }
+}
+
 spec fn on_link(queue: [Message], from: Id, to: Id) -> [Message] {
   queue.filter(message => message.from == from and message.to == to)
 }
