@@ -45,3 +45,43 @@ test "a link bends around a network that's between its ends" {
 test "a map that doesn't fit says so" {
   expect drawn(app_for("Ash provides Birch\nBirch provides Home"), (40, 4)).contains("no room")
 }
+
+// The inside of the map's panel on a screen of 80 by 24.
+const usual_size = (38, 15)
+
+// Returns the labels that can be read on a map, in whatever rows and columns they are.
+fn read_labels(picture: Str) -> List<Label> {
+  var labels = List<Label>()
+  for row, line in picture.lines() {
+    var column = 0, is_in_label = false
+    for c in line.chars {
+      if c is ' ' | '⠁'..='⣿' | '←'..='↙' | '•' | '×' {
+        is_in_label = false
+      } else {
+        if not is_in_label { labels.push(Label { text: "", column, row }) }
+        labels[labels.size - 1].text.push_char(c)
+        is_in_label = true
+      }
+
+      column += tui.display_width("{c}")
+    }
+  }
+
+  labels
+}
+
+// The first network provides all the others.
+fn fan(names: Str, origin: Str) -> App {
+  words = names.words().list()
+  links = "{words[0]} provides {words[1..].join(" ")}"
+  App.new(scenario.parse("networks {names}\norigin {origin}\n{links}"))
+}
+
+test "networks with numbers for names each show their last digit" {
+  app = fan("AS64501 AS64502 AS64503 AS64504 AS64505 AS64506 AS64507 AS64508", "AS64508")
+  labels = read_labels(drawn(app, usual_size))
+  expect labels.size == 8 and labels[0].text == "AS64501" and labels[0].row < labels[1].row
+  for digit in 1..=8 {
+    expect labels.count(label => label.text.ends_with("{digit}")) == 1
+  }
+}
