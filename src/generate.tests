@@ -73,3 +73,25 @@ fn pattern(edit rng: Rng, count: Size) -> Pattern {
 fn export(edit rng: Rng, count: Size) -> Export {
   Export { routes: pattern(edit rng, count), audience: group(edit rng, count) }
 }
+
+// Different names that are much alike, as an engineer's are. They vary at the start, in the middle,
+// at the end or in two places.
+pub fn names(edit rng: Rng, count: Size) -> List<Text> {
+  places: List<Str> = ["north", "south", "Lisbon", "London", "Frankfurt", "東京"]
+  var found = List<Text>()
+  (family, other_family) = (rng.below(7), rng.below(7))
+  while found.size < count {
+    (place, number) = (places[rng.below(places.size)], rng.below(14))
+    found.push_unique(match if rng.chance(0.8) { family } else { other_family } {
+      0 => "N{number}"
+      1 => "AS{64495 + number}"
+      2 => "AS{64000 + 100 * number}"
+      3 => "{place}{number % 3}"
+      4 => "{Char(u8(65 + number))}-backbone-network"
+      5 => "transit-{Char(u8(65 + number))}-backbone"
+      else => "company-{place}-edge-{number % 3}"
+    })
+  }
+
+  found
+}

@@ -1,3 +1,5 @@
+import random
+import ./generate
 import ./scenario
 
 fn drawn(app: App, size: (Int, Int)) -> Text {
@@ -84,4 +86,45 @@ test "networks with numbers for names each show their last digit" {
   for digit in 1..=8 {
     expect labels.count(label => label.text.ends_with("{digit}")) == 1
   }
+}
+
+// Whether a name has a label's parts in their order, with anything at all in place of each "…".
+fn reads_as(label: Str, name: Str) -> Bool {
+  (start, some(rest)) = label.cut_text("…") else return label == name
+  after = name.strip_prefix(start) else return false
+  chars = after.char_list()
+  List
+    .filled_by(chars.size + 1, at => at)
+    .any(at => { reads_as(rest, chars[at..].map(c => "{c}").join("")) })
+}
+
+// Returns each network's label, as someone who knows the names would find it.
+fn find_labels(app: App, picture: Str) -> List<Label> {
+  labels = read_labels(picture)
+  expect labels.size == app.scenario().networks.size
+  names = app.scenario().networks.map(network => copy network.name)
+  for label in labels { expect names.count(name => reads_as(label.text, name)) == 1 }
+  names.map(name => {
+    copy labels.first_where(label => reads_as(label.text, name)) else panic("{name} isn't shown")
+  })
+}
+
+test "every label can be read as just one network's name" (seed: Int) {
+  var rng = random.new(seed)
+  names = generate.names(edit rng, rng.between(2, 8))
+  app = fan(names.join(" "), names[0])
+  _ = find_labels(app, drawn(app, (70, 15)))
+}
+
+test "no two labels are the same, even if the names can't be told apart" (seed: Int) {
+  pieces: List<Str> = ["a", "aaaa", "b", "…", "?", "\x07", "\u{200b}", "\u{301}", "東"]
+  var rng = random.new(seed), names = List<Text>()
+  while names.size < 9 {
+    names.push_unique(
+      List.filled_by(1 + rng.below(4), _ => pieces[rng.below(pieces.size)]).join("")
+    )
+  }
+
+  labels = read_labels(drawn(fan(names.join(" "), names[0]), (32 + rng.below(40), 15)))
+  expect labels.size == 9 and Set.of(labels.map(label => copy label.text)).size == 9
 }
