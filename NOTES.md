@@ -15,6 +15,7 @@ SPEC.md is a short brief, so these were decided without the owner.
 8. A step changes only the network that receives the message, and the queue.
 9. Traffic is called a detour only when it arrives by another path than its usual one.
 10. A planned change that alters nothing leaves every route, message, count and verdict as it was.
+11. No two networks on the map have the same label.
 
 ## Other rules that a user would notice
 - The oldest message of all goes next, unless another is hurried. So "repeating" means that the run never ends under that timing.
@@ -34,6 +35,7 @@ SPEC.md is a short brief, so these were decided without the owner.
 - If the run wouldn't settle within 5,000 further steps, there are no usual paths, even once a later change lets it settle, and the timeline says so. A network that would settle with no route has none either.
 - The timeline's Loop and Drop count steps, since the last change to a link or a favorite.
 - On the map a provider is above its customer, unless their link is part of a circle of providers.
+- A name that's too long for the map keeps its start if that tells it from the others, or else its end, or else the places where it differs. If none of those fits, or two names look the same, the label ends in `#` and the network's position in `networks`.
 - A rule that names an unknown network, a neighbor that isn't one, or a path that can't exist is refused with its line number.
 - A name can't be a word that begins a line, a word for a group of neighbors, `provides` or `favors`.
 - A file that can't be loaded ends the program with code 1 at the start. Later, with `l`, it only shows the reason.

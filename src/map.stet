@@ -3,6 +3,7 @@ import extra/tui { Frame, Style }
 import ./app { App }
 import ./look
 import ./network { Id }
+import ./short_names
 import ./tiers
 
 // A column and a row of the frame.
@@ -33,12 +34,8 @@ type Sheet {
 const min_slot = 4
 
 pub fn draw(edit frame: Frame, app: App) {
-  rows = tiers.arrange(app.scenario().networks)
-  if 2 * rows.size - 1 > frame.rows or rows.any(row => row.size * min_slot > frame.columns) {
-    return frame.put(0, 0, "There's no room for the map.", look.faint)
-  }
-
-  labels = place_labels(app, rows, frame.columns, frame.rows)
+  labels = place_labels(app, frame.columns, frame.rows)
+    else return frame.put(0, 0, "There's no room for the map.", look.faint)
   var sheet = Sheet { columns: frame.columns, rows: frame.rows }
   for id, label in labels {
     for offset in 0..label.width() { sheet.owners[(label.column + offset, label.row)] = id }
@@ -63,8 +60,14 @@ pub fn draw(edit frame: Frame, app: App) {
   }
 }
 
-fn place_labels(app: App, rows: [List<Id>], columns: Int, height: Int) -> List<Label> {
-  var labels = List.filled(app.scenario().networks.size, Label { text: "", column: 0, row: 0 })
+// Where the middle of a label goes, and how wide the label may be.
+data Slot { middle: Int = 0, row: Int = 0, width: Int = 0 }
+
+fn place_labels(app: App, columns: Int, height: Int) -> List<Label>? {
+  networks = app.scenario().networks
+  rows = tiers.arrange(networks)
+  if 2 * rows.size - 1 > height or rows.any(row => row.size * min_slot > columns) { return none }
+  var slots = List.filled(networks.size, Slot {})
 
   // A spare row at the top lets a link arch over the peers between its ends.
   top = if height > 3 * rows.size { 1 } else { 0 }
@@ -76,13 +79,17 @@ fn place_labels(app: App, rows: [List<Id>], columns: Int, height: Int) -> List<L
     }
 
     for at, id in ids {
-      text = tui.truncate(app.scenario().name(id), columns / ids.size - 1)
       middle = (2 * at + 1) * columns / (2 * ids.size)
-      labels[id] = Label { text, column: middle - tui.display_width(text) / 2, row }
+      slots[id] = Slot { middle, row, width: columns / ids.size - 1 }
     }
   }
 
-  labels
+  texts = try short_names.fit(networks.map(each => each.name[..]), slots.map(each => each.width))
+  List.filled_by(slots.size, id => Label {
+    text: texts[id],
+    column: slots[id].middle - tui.display_width(texts[id]) / 2,
+    row: slots[id].row,
+  })
 }
 
 fn label_style(app: App, id: Id) -> Style {

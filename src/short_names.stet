@@ -1,0 +1,92 @@
+// Shortens names to the room that each has, so that they can still be told apart.
+import unicode
+import extra/tui { Frame, Style }
+
+// Returns a different text for each name. Where no part of a name that fits would tell it from the
+// others, it's given its number. The result is none if there's no room even for that.
+pub fn fit(names: [Str], widths: [Int]) -> List<Text>? {
+  drawn = names.map(name => as_drawn(name))
+  var texts = List<Text>()
+  for at, name in drawn {
+    texts.push(try (telling_part(drawn, at, widths[at]) else numbered(name, at + 1, widths[at])))
+  }
+
+  texts
+}
+
+// Different names can look the same, since a frame leaves out or replaces some characters.
+fn as_drawn(name: Str) -> Text {
+  var frame = Frame.new((tui.display_width(name), 1))
+  frame.put(0, 0, name, Style {})
+  unicode.nfc(unicode.trim(frame.text()))
+}
+
+// No name has a #, since that begins a comment.
+fn numbered(name: Str, number: Size, width: Int) -> Text? {
+  tag = "#{number}"
+  tui.truncate(name, try Size.of(width - tag.size)) + tag
+}
+
+// Returns the whole name, its start, its end, or else the places where it differs from the others.
+fn telling_part(names: [Text], at: Size, width: Int) -> Text? {
+  name = names[at]
+  if name.is_empty() or names.count(each => each == name) > 1 { return none }
+  if tui.display_width(name) <= width { return name }
+
+  letters = unicode.graphemes(name).list()
+  for size in reverse 1..width {
+    start = excerpt(letters, [0], size)
+    if is_telling(start, names, width) { return start }
+  }
+
+  for size in reverse 1..min(width, letters.size) {
+    end = excerpt(letters, [letters.size - size], size)
+    if is_telling(end, names, width) { return end }
+  }
+
+  forks = names.filter(other => other != name).map(other => first_difference(letters, other))
+  for size in reverse 1..width {
+    middle = excerpt(letters, forks, size)
+    if is_telling(middle, names, width) { return middle }
+  }
+
+  none
+}
+
+// If the other name only goes on for longer, it's where this one ends that tells them apart.
+fn first_difference(letters: [Str], other: Str) -> Size {
+  var rest = other
+  for at, letter in letters { rest = rest.strip_prefix(letter) else return at }
+  letters.size - 1
+}
+
+// Keeps `size` letters from each of these positions, with a … for each stretch that's left out.
+fn excerpt(letters: [Str], starts: [Size], size: Int) -> Text {
+  var text = ""
+  for at, letter in letters {
+    if starts.any(start => start <= at < start + size) {
+      text.add(letter)
+    } else if not text.ends_with("…") {
+      text.add("…")
+    }
+  }
+
+  text
+}
+
+// An excerpt always matches its own name, so it has to match no other.
+fn is_telling(text: Str, names: [Text], width: Int) -> Bool {
+  parts = text.split_text("…")
+  tui.display_width(text) <= width and names.count(name => matches(parts, name)) == 1
+}
+
+// Whether a name is these parts, with anything at all between them.
+fn matches(parts: [Str], name: Str) -> Bool {
+  var rest = name.strip_prefix(parts[0]) else return false
+  if parts.size == 1 { return rest.is_empty() }
+  for part in parts[1..parts.size - 1] {
+    if not part.is_empty() { rest = rest.cut_text(part).1 else return false }
+  }
+
+  rest.ends_with(parts[parts.size - 1])
+}
