@@ -128,3 +128,18 @@ test "no two labels are the same, even if the names can't be told apart" (seed: 
   labels = read_labels(drawn(fan(names.join(" "), names[0]), (32 + rng.below(40), 15)))
   expect labels.size == 9 and Set.of(labels.map(label => copy label.text)).size == 9
 }
+
+test "a dozen networks fit, with eleven side by side" {
+  app = fan("Hub Home A B C D E F G H I J", "Home")
+  labels = find_labels(app, drawn(app, usual_size))
+  expect labels.map(label => copy label.text).join(" ") == "Hub Home A B C D E F G H I J"
+  expect labels[1..].all(label => label.row > labels[0].row)
+}
+
+test "and with each above the next" {
+  names = "A B C D E F G H I J K Home".words().list()
+  links = List.filled_by(11, at => "{names[at]} provides {names[at + 1]}").join("\n")
+  app = App.new(scenario.parse("networks {names.join(" ")}\norigin Home\n{links}"))
+  labels = find_labels(app, drawn(app, usual_size))
+  for at in 1..12 { expect labels[at - 1].row < labels[at].row }
+}

@@ -326,3 +326,32 @@ test "long, wide and unprintable names are drawn" {
   expect screen.press("\r").contains("ARRIVES  東京 → ? → Home")
   expect screen.press("v").contains("LongLong")
 }
+
+// Returns the lines inside the panel whose title begins like this.
+fn panel(screen: Str, title: Str) -> List<Text> {
+  lines = screen.lines()
+  var inside = List<Text>()
+  top = lines.find_where(line => line.contains("╭ {title}"))
+    else panic("no panel is called {title}")
+  edge = lines[top].cut_text("╭ {title}").0.char_count()
+  for line in lines[top + 1..] {
+    rest = line.char_list()[edge..].map(c => "{c}").join("").strip_prefix("│") else break
+    inside.push(rest.cut_text("│").0)
+  }
+
+  inside
+}
+
+// Twelve networks, each of which provides the next. The last is the origin.
+fn chain(prefix: Str) -> Text {
+  names = List.filled_by(12, at => "{prefix}{10 + at}")
+  links = List.filled_by(11, at => "{names[at]} provides {names[at + 1]}").join("\n")
+  "networks {names.join(" ")}\norigin {names[11]}\n{links}"
+}
+
+test "long paths in the lines below the map don't crowd it out" {
+  screen = screen_after(chain("Frankfurt-edge-"), "\r")
+  for number in 10..22 {
+    expect panel(screen, "Map").any(line => line.contains("-{number}"))
+  }
+}
