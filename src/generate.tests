@@ -95,3 +95,23 @@ pub fn names(edit rng: Rng, count: Size) -> List<Text> {
 
   found
 }
+
+// Networks in tiers of any shape, from a single row to a single column, with few links or many.
+pub fn tiered(edit rng: Rng, count: Size) -> List<Network> {
+  var networks = names(edit rng, count).map(name => Network { name })
+  var above = List<Id>(), tier: List<Id> = [0]
+  (steepness, density) = (rng.float() * 1.2, rng.float().powi(3))
+  for id in 1..count {
+    if rng.chance(steepness.powi(2).clamp(0.0, 1.0)) { above = replace(edit tier, []) }
+    if rng.choice(above) is some(provider) { connect(edit networks, provider, id, :customer) }
+    for other in 0..id {
+      if not networks[id].neighbors.has(other) and rng.chance(density) {
+        connect(edit networks, other, id, if tier.has(other) { :peer } else { :customer })
+      }
+    }
+
+    tier.push(id)
+  }
+
+  networks
+}

@@ -143,3 +143,52 @@ test "and with each above the next" {
   labels = find_labels(app, drawn(app, usual_size))
   for at in 1..12 { expect labels[at - 1].row < labels[at].row }
 }
+
+fn Label.touches(self, other: Label) -> Bool {
+  (@row - other.row).abs() <= 1
+    and @column <= other.column + other.width()
+    and other.column <= @column + @width()
+}
+
+// Up to a dozen networks, with up to three links down, once their routing has settled.
+fn random_app(edit rng: random.Rng) -> App {
+  count = if rng.chance(0.7) { 12 } else { rng.between(1, 12) }
+  networks = generate.tiered(edit rng, count)
+  var down = List<(Id, Id)>()
+  for _ in 0..rng.below(4) {
+    id = rng.below(count)
+    other = rng.choice(networks[id].neighbors.keys()) else continue
+    down.push_unique((min(id, other), max(id, other)))
+  }
+
+  origin = rng.below(count)
+  var app =
+    App.new(scenario.Scenario { title: "", note: "", networks, origin, probe: 0, down, plan: [] })
+  app.run_to_verdict()
+  app
+}
+
+test "any dozen networks have a map that can be read, in 38 by 12 or more" (seed: Int) {
+  set_time_limit(120s)
+  var rng = random.new(seed)
+  app = random_app(edit rng)
+  size = if rng.chance(0.7) {
+    (38, 12 + rng.below(4))
+  } else {
+    (38 + rng.below(70), 12 + rng.below(30))
+  }
+
+  picture = drawn(app, size)
+  labels = find_labels(app, picture)
+  for id, network in app.scenario().networks {
+    expect labels.count(label => label.touches(labels[id])) == 1
+    for other, relation in network.neighbors {
+      if relation is :customer { expect labels[id].row < labels[other].row }
+    }
+  }
+
+  // Every failure has its cross, and every network that passes traffic on has its arrow.
+  expect picture.count("×") == app.scenario().down.size
+  expect picture.char_list().count(c => c is '←'..='↙')
+    == app.rehearsal.traces.count(each => each.hops.size > 1)
+}

@@ -355,3 +355,14 @@ test "long paths in the lines below the map don't crowd it out" {
     expect panel(screen, "Map").any(line => line.contains("-{number}"))
   }
 }
+
+test "the map keeps a row for each of a dozen networks, however long their names" (seed: Int) {
+  set_time_limit(120s)
+  var rng = random.new(seed)
+  var screen = open(chain("x".repeat(rng.below(60))), (80 + rng.below(3), 24 + rng.below(3)))
+  for keys in [" ".repeat(rng.below(11)), "\r", "h", "f"] {
+    shown = screen.press(keys)
+    expect panel(shown, "Map").size >= 12 and not shown.contains("no room")
+    expect shown.contains("Probe ")
+  }
+}
