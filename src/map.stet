@@ -4,7 +4,7 @@ import ./app { App }
 import ./look
 import ./network { Id }
 import ./short_names
-import ./tiers
+import ./slots
 
 // A column and a row of the frame.
 type Cell = (Int, Int)
@@ -29,9 +29,6 @@ type Sheet {
   dots: Map<Cell, (Ink, u8)> = Map(),
   signs: List<(Cell, Text, Style)> = [],
 }
-
-// The narrowest room that a label and the gap beside it can do with.
-const min_slot = 4
 
 pub fn draw(edit frame: Frame, app: App) {
   labels = place_labels(app, frame.columns, frame.rows)
@@ -60,35 +57,14 @@ pub fn draw(edit frame: Frame, app: App) {
   }
 }
 
-// Where the middle of a label goes, and how wide the label may be.
-data Slot { middle: Int = 0, row: Int = 0, width: Int = 0 }
-
 fn place_labels(app: App, columns: Int, height: Int) -> List<Label>? {
   networks = app.scenario().networks
-  rows = tiers.arrange(networks)
-  if 2 * rows.size - 1 > height or rows.any(row => row.size * min_slot > columns) { return none }
-  var slots = List.filled(networks.size, Slot {})
-
-  // A spare row at the top lets a link arch over the peers between its ends.
-  top = if height > 3 * rows.size { 1 } else { 0 }
-  for tier, ids in rows {
-    row = if rows.size == 1 {
-      height / 2
-    } else {
-      top + tier * (height - 1 - top) / (rows.size - 1)
-    }
-
-    for at, id in ids {
-      middle = (2 * at + 1) * columns / (2 * ids.size)
-      slots[id] = Slot { middle, row, width: columns / ids.size - 1 }
-    }
-  }
-
-  texts = try short_names.fit(networks.map(each => each.name[..]), slots.map(each => each.width))
-  List.filled_by(slots.size, id => Label {
+  places = try slots.place(networks, columns, height)
+  texts = try short_names.fit(networks.map(each => each.name[..]), places.map(each => each.width))
+  List.filled_by(places.size, id => Label {
     text: texts[id],
-    column: slots[id].middle - tui.display_width(texts[id]) / 2,
-    row: slots[id].row,
+    column: places[id].middle - tui.display_width(texts[id]) / 2,
+    row: places[id].row,
   })
 }
 
