@@ -21,13 +21,18 @@ fn Label.center(self) -> Point { (F64(2 * @column + @width()), F64(4 * @row) + 1
 // Where two lines share a cell, the later kind is the one that's drawn.
 type Ink = idle | down | used | probed
 
+// A character on a link, and the cells that it may go in, best first.
+data Sign { text: Text, style: Style, cells: List<Cell> }
+
+const message_sign = "•"
+
 type Sheet {
   columns: Int,
   rows: Int,
   // The network whose label covers each cell.
   owners: Map<Cell, Id> = Map(),
   dots: Map<Cell, (Ink, u8)> = Map(),
-  signs: List<(Cell, Text, Style)> = [],
+  signs: List<Sign> = [],
 }
 
 pub fn draw(edit frame: Frame, app: App) {
@@ -51,9 +56,20 @@ pub fn draw(edit frame: Frame, app: App) {
     frame.put(column, row, "{glyph}", ink_style(app, ink))
   }
 
-  for ((column, row), text, style) in sheet.signs { frame.put(column, row, text, style) }
+  put_signs(edit frame, sheet.signs)
   for id, label in labels {
     frame.put(label.column, label.row, label.text, label_style(app, id))
+  }
+}
+
+// A sign moves along its link if its cell is taken, so those with the fewest cells go first.
+// Messages come last, since the queue shows them too.
+fn put_signs(edit frame: Frame, signs: [Sign]) {
+  var taken = Set<Cell>()
+  for sign in signs.sorted_by(each => (each.text == message_sign, each.cells.size)) {
+    (column, row) = copy sign.cells.first_where(cell => not taken.has(cell)) else continue
+    taken.add((column, row))
+    frame.put(column, row, sign.text, sign.style)
   }
 }
 
@@ -102,19 +118,30 @@ fn curve(from: Point, to: Point, bend: F64) -> List<Point> {
   })
 }
 
-const bends = [0.0, 4.0, -4.0, 7.0, -7.0, 11.0, -11.0, 16.0, -16.0]
+// Each is tried to both sides.
+const bends = [4.0, 7.0, 11.0, 16.0, 24.0, 34.0]
 
 // Returns the visible points of the straightest line that keeps clear of the other labels.
 fn Sheet.best_line(self, labels: [Label], id: Id, other: Id) -> List<Point> {
-  lines = bends[..].map(bend => curve(labels[id].center(), labels[other].center(), bend))
-  best = lines.min_by(line => line.count(point => @is_in_the_way(cell_of(point), id, other)))
-    else panic("there are bends to try")
-  best.filter(point => not @owners.has(cell_of(point)))
+  (from, to) = (labels[id].center(), labels[other].center())
+  var best = curve(from, to, 0.0), fewest = @count_hidden(best, id, other)
+  for bend in bends[..].flat_map(size => [size, -size]) {
+    if fewest == 0 { break }
+    line = curve(from, to, bend)
+    hidden = @count_hidden(line, id, other)
+    if hidden < fewest { (best, fewest) = (line, hidden) }
+  }
+
+  best.filter(point => @contains(cell_of(point)) and not @owners.has(cell_of(point)))
 }
 
-fn Sheet.is_in_the_way(self, cell: Cell, id: Id, other: Id) -> Bool {
-  not (0 <= cell.0 < @columns and 0 <= cell.1 < @rows)
-    or (@owners.get(cell) is some(owner) and owner != id and owner != other)
+fn Sheet.contains(self, cell: Cell) -> Bool { 0 <= cell.0 < @columns and 0 <= cell.1 < @rows }
+
+fn Sheet.count_hidden(self, line: [Point], id: Id, other: Id) -> Size {
+  line.count(point => {
+    cell = cell_of(point)
+    not @contains(cell) or (@owners.get(cell) is some(owner) and owner != id and owner != other)
+  })
 }
 
 const dot_bits: [[u8; 2]; 4] = [[0x01, 0x08], [0x02, 0x10], [0x04, 0x20], [0x40, 0x80]]
@@ -126,6 +153,11 @@ fn Sheet.plot(edit self, point: Point, ink: Ink) {
   if ink == spot.0 { spot.1 |= bit }
 }
 
+fn Sheet.add_sign(edit self, text: Str, style: Style, line: [Point], best: Size) {
+  nearest = List.filled_by(line.size, at => at).sorted_by(at => (at - best).abs())
+  @signs.push(Sign { text, style, cells: Set.of(nearest.map(at => cell_of(line[at]))).keys() })
+}
+
 fn traffic_ink(app: App, from: Id, to: Id) -> Ink {
   if app.rehearsal.traces[from].hops.get(1) != some(to) { return :idle }
   if app.rehearsal.traces[app.probe].hops.has(from) { :probed } else { :used }
@@ -135,7 +167,7 @@ fn Sheet.add_link(edit self, app: App, id: Id, other: Id, line: [Point]) {
   if line.is_empty() { return }
   if not app.rehearsal.act.run.world.routers[id].is_link_up(other) {
     for at in 0..line.size by 3 { @plot(line[at], :down) }
-    return @signs.push((cell_of(line[line.size / 2]), "×", look.alarm))
+    return @add_sign("×", look.alarm, line, line.size / 2)
   }
 
   @add_direction(app, id, other, line)
@@ -146,14 +178,14 @@ fn Sheet.add_link(edit self, app: App, id: Id, other: Id, line: [Point]) {
 // Draws the traffic and the messages that go one way along a link.
 fn Sheet.add_direction(edit self, app: App, from: Id, to: Id, line: [Point]) {
   if app.rehearsal.act.run.world.queue.any(message => message.from == from and message.to == to) {
-    @signs.insert(0, (cell_of(line[line.size * 3 / 5]), "•", look.accent))
+    @add_sign(message_sign, look.accent, line, line.size * 3 / 5)
   }
 
   ink = traffic_ink(app, from, to)
   if ink is :idle { return }
   for point in line { @plot(point, ink) }
   sign = arrow(line[0], line[line.size / 2])
-  @signs.push((cell_of(line[line.size / 4]), sign, Style { ..ink_style(app, ink), bold: true }))
+  @add_sign(sign, Style { ..ink_style(app, ink), bold: true }, line, line.size / 4)
 }
 
 fn arrow(from: Point, to: Point) -> Str {

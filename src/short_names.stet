@@ -44,10 +44,14 @@ fn telling_part(names: [Text], at: Size, width: Int) -> Text? {
     if is_telling(end, names, width) { return end }
   }
 
-  forks = names.filter(other => other != name).map(other => first_difference(letters, other))
-  for size in reverse 1..width {
-    middle = excerpt(letters, forks, size)
-    if is_telling(middle, names, width) { return middle }
+  // The later differences are from the names that are most alike, and often do for the rest too.
+  differences = names.filter(other => other != name).map(other => first_difference(letters, other))
+  forks = Set.of(differences).keys().sorted()
+  for count in 1..=forks.size {
+    for size in reverse 1..width {
+      middle = excerpt(letters, forks.last_items(count), size)
+      if is_telling(middle, names, width) { return middle }
+    }
   }
 
   none
