@@ -35,6 +35,8 @@ SPEC.md is a short brief, so these were decided without the owner.
 - If the run wouldn't settle within 5,000 further steps, there are no usual paths, even once a later change lets it settle, and the timeline says so. A network that would settle with no route has none either.
 - The timeline's Loop and Drop count steps, since the last change to a link or a favorite.
 - On the map a provider is above its customer, unless their link is part of a circle of providers.
+- At 80 by 24 and above, every scenario of up to twelve networks has a map that shows them all, with labels that don't touch. A wide tier is folded into staggered rows, and a tall stack zigzags. More networks may get "There's no room for the map."
+- The lines below the map leave it twelve rows there. If they'd need more room, the account of the step and any notice are cut short with a …, and the probe shortens its names but keeps every hop.
 - A name that's too long for the map keeps its start if that tells it from the others, or else its end, or else the places where it differs. If none of those fits, or two names look the same, the label ends in `#` and the network's position in `networks`.
 - A rule that names an unknown network, a neighbor that isn't one, or a path that can't exist is refused with its line number.
 - A name can't be a word that begins a line, a word for a group of neighbors, `provides` or `favors`.

@@ -6,7 +6,7 @@ A full-screen terminal program for rehearsing link failures and routing preferen
     tmp/main                              # five examples are built in
     tmp/main examples/4-carousel.routes   # or name a scenario file
 
-It's laid out for 80 by 24 or more. For a first look, press Enter to let the routes settle, `n` to fail a link, `c` a few times to watch traffic loop, Enter again, and `v` to see what that cost each network.
+It's laid out for 80 by 24 or more, where any dozen networks fit on the map. A name that's too long for it keeps a part that tells it from the others, or failing that gets its position in `networks`, as in `edge…#7`. For a first look, press Enter to let the routes settle, `n` to fail a link, `c` a few times to watch traffic loop, Enter again, and `v` to see what that cost each network.
 
 | Key | What it does |
 |-|-|
@@ -89,6 +89,7 @@ Where the proofs stop:
 Only tested:
 - Which routes and neighbors a rule matches, and that a repeat is noticed the first time. For those, generated networks are compared step by step with a separate, plain model.
 - The timeline's marks, the Loop and Drop counts, the order of planned changes and that none is skipped if it would alter something. Those are compared with a plain ledger over generated steps and changes.
+- That a dozen networks have a map whose labels all differ and don't touch, with providers above customers and a sign for each next hop and failed link. It's read back from the picture, for generated names and shapes.
 - Where `c` stops, which is compared with taking one step at a time.
 - That the probe's line on the screen shows the proved trace, after generated keys.
 - Reading scenarios, with their `down` lines and the order of their links, going back over a change, the reason that's given for a choice, the keys and the rest of the screen.

@@ -51,7 +51,8 @@ pub fn place(networks: [Network], columns: Int, height: Int) -> List<Slot>? {
 fn slot_width(count: Size, rows: Int, columns: Int) -> Int { rows * columns / (count + rows - 1) }
 
 fn rows_needed(networks: [Network], tier: [Id], columns: Int) -> Int {
-  longest = tier.map(id => tui.display_width(networks[id].name)).max() else panic("it has a network")
+  longest =
+    tier.map(id => tui.display_width(networks[id].name)).max() else panic("it has a network")
   wanted = max(min(longest, usual_name_width) + 1, min_slot)
   var rows = 1
   while rows < tier.size and slot_width(tier.size, rows, columns) < wanted { rows += 1 }
@@ -84,7 +85,8 @@ fn spread(count: Size, height: Int) -> List<Int> {
 // There are too few blank rows to go around, so they go between the fullest shelves. Each network
 // that shares a shelf leaves one spare, so two shelves with none between them hold three at most.
 fn squeeze(shelves: [Shelf], height: Int) -> List<Int> {
-  gaps = List.filled_by(shelves.size - 1, at => at)
+  gaps = List
+    .filled_by(shelves.size - 1, at => at)
     .sorted_by(at => -(shelves[at].ids.size + shelves[at + 1].ids.size))
   blanks = gaps.first_items(height - shelves.size)
   List.filled_by(shelves.size, level => level + blanks.count(gap => gap < level))

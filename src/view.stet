@@ -6,12 +6,21 @@ import ./dialogs
 import ./look { accent, badge, faint, span, strong }
 import ./map
 import ./panels
+import ./short_names
+import ./slots
 import ./story
 import ./timeline
+import ./wrapping
 
 const play_interval = 400ms
 const max_side_width = 52
 const min_map_rows = 17
+const narration_rows = 3
+
+// A screen of 80 by 24 has this many rows below a map of a dozen rows. The probe's line can have
+// four of them, which is enough for a dozen names of this width.
+const min_text_rows = 8
+const probe_name_width = 15
 
 const common_keys = [
   ("space", "step"),
@@ -29,12 +38,25 @@ pub fn show(edit app: App) {
   handle_keys(edit app)
   title_line(app)
   ui.styled_text(verdict_line(app), wraps: false)
-  ui.with_size((columns, rows) => body(edit app, columns, rows))
+  ui.with_size((columns, rows) => {
+    ui.with_size((_, body_rows) => body(edit app, columns, body_rows))
+    map_rows = if app.shows_timeline { 0 } else { slots.min_rows + 2 }
+    text_below(app, columns, max(rows - map_rows, min_text_rows))
+  })
 
-  narration(app)
-  ui.styled_text(probe_line(app))
-  footer(app)
   dialogs.show(edit app)
+}
+
+// Long names and paths wrap, but only as far as there's room. The probe keeps all of its hops.
+fn text_below(app: App, columns: Size, room: Int) {
+  probe = fitted_probe_line(app, columns, room - narration_rows - 1)
+  spare = room - wrapping.rows_for(probe, columns)
+  notice_rows = wrapping.rows_for([span(app.notice)], columns)
+  footer_rows = max(min(notice_rows, spare - narration_rows), 1)
+
+  narration(app, columns, spare - footer_rows)
+  ui.styled_text(probe)
+  ui.column(height: :at_most(footer_rows), () => footer(app))
 }
 
 fn footer(app: App) {
@@ -135,21 +157,32 @@ fn verdict_line(app: App) -> List<Run> {
 }
 
 // This keeps its height from step to step, so that the panels above it stay still.
-fn narration(app: App) {
-  lines = story.latest(app.rehearsal)
+fn narration(app: App, columns: Size, room: Int) {
+  var lines = story.latest(app.rehearsal)
   if lines.is_empty() {
-    ui.column(height: :fixed(3), () => ui.text(app.scenario().note))
+    ui.column(height: :fixed(narration_rows), () => ui.text(app.scenario().note))
     return
   }
 
-  for line in lines { ui.text(line) }
-  for _ in lines.size..3 { ui.label(" ") }
+  lines.grow_to(narration_rows, " ")
+  heights = wrapping.share(lines.map(line => wrapping.rows_for([span(line)], columns)), room)
+  for at, line in lines {
+    ui.column(height: :at_most(heights[at]), () => ui.text(line))
+  }
 }
 
-fn probe_line(app: App) -> List<Run> {
+fn fitted_probe_line(app: App, columns: Size, room: Int) -> List<Run> {
+  names = app.scenario().networks.map(each => each.name[..])
+  whole = probe_line(app, names)
+  if wrapping.rows_for(whole, columns) <= room { return whole }
+  short = short_names.fit(names, names.map(_ => probe_name_width)) else panic("a number fits")
+  probe_line(app, short.map(name => name[..]))
+}
+
+fn probe_line(app: App, names: [Str]) -> List<Run> {
   fate = app.rehearsal.fate(app.probe)
   style = look.fate_style(fate)
-  hops = story.names(app.scenario(), app.rehearsal.traces[app.probe].hops, " → ")
+  hops = app.rehearsal.traces[app.probe].hops.map(hop => names[hop]).join(" → ")
   remark: Text = match fate {
     :loops => " → …"
     :dropped => ", which has no route"

@@ -350,9 +350,11 @@ fn chain(prefix: Str) -> Text {
 }
 
 test "long paths in the lines below the map don't crowd it out" {
-  screen = screen_after(chain("Frankfurt-edge-"), "\r")
+  screen = screen_after(chain(each("Frankfurt-edge-", "Frankfurt-am-Main-backbone-edge-")), "\r")
+  probe = screen.cut_text("Probe ").1 else panic("it has a probe")
   for number in 10..22 {
     expect panel(screen, "Map").any(line => line.contains("-{number}"))
+    expect probe.contains("{number}")
   }
 }
 
