@@ -368,3 +368,31 @@ test "the map keeps a row for each of a dozen networks, however long their names
     expect shown.contains("Probe ")
   }
 }
+
+const many_offers = """
+  networks Hub Home Amsterdam Frankfurt Stockholm Marseille Barcelona Bucharest Lisbon Vienna Zurich Warsaw
+  origin Home
+  Hub provides Home Lisbon Vienna Zurich Warsaw Marseille Barcelona Bucharest
+  Amsterdam provides Home
+  Frankfurt provides Amsterdam
+  Stockholm provides Frankfurt
+  Lisbon provides Stockholm
+  Vienna provides Stockholm
+  Zurich provides Stockholm
+  Warsaw provides Stockholm
+  Marseille provides Stockholm
+  Barcelona provides Stockholm
+  Bucharest provides Stockholm
+  """
+
+// The same words, however they were wrapped.
+fn unwrapped(lines: [Text]) -> Text { lines.join(" ").replace("┃", " ").words().list().join(" ") }
+
+test "the offer in use stays in sight beside the one that has just come" {
+  screen = screen_after(many_offers, " ".repeat(39))
+  expect screen.contains("Barcelona announces")
+  offers = unwrapped(panel(screen, "Offers to Hub"))
+  expect offers.contains("▶ cust 300 Home")
+  expect offers.contains("cust 300 Barcelona Stockholm Frankfurt Amsterdam Home")
+  expect offers.contains("3 more")
+}
