@@ -396,3 +396,45 @@ test "the offer in use stays in sight beside the one that has just come" {
   expect offers.contains("cust 300 Barcelona Stockholm Frankfurt Amsterdam Home")
   expect offers.contains("3 more")
 }
+
+// A hub some way into its run, with many customers whose paths are of up to nine hops.
+fn random_screen(edit rng: random.Rng) -> Screen {
+  padding = "x".repeat(rng.below(5))
+  var text = "networks Hub T{padding}0\norigin T{padding}0"
+  for at in 1..8 {
+    text.add("\nnetworks T{padding}{at}\nT{padding}{at} provides T{padding}{at - 1}")
+  }
+
+  for at in 10..rng.between(12, 30) {
+    name = "S{padding}{at}"
+    text.add("\nnetworks {name}\nHub provides {name}\n{name} provides T{padding}{rng.below(8)}")
+  }
+
+  var app = App.new(scenario.parse(text))
+  for _ in 0..rng.below(100) { app.step() }
+  app.select(0)
+  size = if rng.chance(0.7) { (80, 24) } else { (80 + rng.below(40), 24 + rng.below(25)) }
+  Screen { app, session: ui.Session.new(size) }
+}
+
+test "the offers show the one in use and the selected one, and count the hidden" (seed: Int) {
+  set_time_limit(120s)
+  keys: List<Text> = [" ", "p", "f", up, up.repeat(4), down, down.repeat(5), "\x1b[F"]
+  var rng = random.new(seed), screen = random_screen(edit rng)
+  for _ in 0..8 {
+    shown = screen.press(keys[rng.below(keys.size)])
+    (app, router) = (screen.app, screen.app.router())
+    title: Text = if router.is_origin { app.scenario().name(app.selected) } else { "Offers" }
+    lines = panel(shown, title)
+    offers = unwrapped(lines)
+    for at, session in router.sessions {
+      if at != app.session and router.choice() != some(at) { continue }
+      path = story.names(app.scenario(), session.offer else [session.neighbor], " ")
+      expect ["00", " 0", "fav", "–"].any(preference => offers.contains("{preference} {path}"))
+    }
+
+    hidden =
+      router.sessions.size - offers.words().list().count(word => word is "cust" | "peer" | "prov")
+    expect if hidden > 0 { offers.contains(" {hidden} more") } else { not offers.contains("more") }
+  }
+}
