@@ -38,6 +38,7 @@ SPEC.md is a short brief, so these were decided without the owner.
 - At 80 by 24 and above, every scenario of up to twelve networks has a map that shows them all, with labels that don't touch. A wide tier is folded into staggered rows, and a tall stack zigzags. More networks may get "There's no room for the map."
 - The lines below the map leave it twelve rows there. If they'd need more room, the account of the step and any notice are cut short with a …, and the probe shortens its names but keeps every hop.
 - A name that's too long for the map keeps its start if that tells it from the others, or else its end, or else the places where it differs. If none of those fits, or two names look the same, the label ends in `#` and the network's position in `networks`.
+- At 80 by 24 and above, the offers panel always shows the offer in use and the selected neighbor's, and says how many more are out of sight. If those two alone are too long for it, they share its rows and end in a ….
 - A rule that names an unknown network, a neighbor that isn't one, or a path that can't exist is refused with its line number.
 - A name can't be a word that begins a line, a word for a group of neighbors, `provides` or `favors`.
 - A file that can't be loaded ends the program with code 1 at the start. Later, with `l`, it only shows the reason.

@@ -14,7 +14,7 @@ It's laid out for 80 by 24 or more, where any dozen networks fit on the map. A n
 | Enter, `c`, `a` | Run to a verdict, continue until the probe's path changes, or play and pause |
 | `n` | Make the scenario's next planned change. If that would alter nothing, it says so and only moves the plan on |
 | ← →, `t` | Select a network, and trace from it with the probe |
-| ↑ ↓ | Select one of its neighbors |
+| ↑ ↓ | Select one of its neighbors. That one's offer and the one in use are always in sight |
 | `f`, `p`, `h` | Fail or restore that link, prefer that neighbor to all others, or hurry its next message to the front |
 | `v` | Switch between the map and a timeline of every network's traffic |
 | `r`, `e`, `l` | Restart, open an example, or load the file again after editing it |

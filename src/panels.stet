@@ -6,6 +6,7 @@ import ./look { accent, alarm, faint, plain, span, strong }
 import ./network { Relation }
 import ./router { Message }
 import ./story
+import ./wrapping
 
 table relation_label(relation: Relation) -> Str {
   :customer => "cust"
@@ -13,29 +14,81 @@ table relation_label(relation: Relation) -> Str {
   :provider => "prov"
 }
 
-pub fn offers(edit app: App, max_rows: Size) {
+pub fn offers(edit app: App, columns: Size, max_rows: Size) {
   name = copy app.scenario().name(app.selected)
-  count = app.router().sessions.size
+  rows = List.filled_by(app.router().sessions.size, at => offer_row(app, at))
+  move_selection(edit app.session, rows.size)
+  needs = rows.map(row => row.height(columns))
+  heights = offer_heights(needs, app.session, app.router().choice(), max_rows)
+  shown = List.filled_by(rows.size, at => Size(at)).filter(at => heights[at] > 0)
+
   title = if app.router().is_origin { "{name}, the origin" } else { "Offers to {name}" }
   ui.panel(title, () => {
     ui.component(name, () => {
-      app.session = ui.list(
+      picked = ui.list(
         "offers",
-        count,
-        app.session,
+        shown.size,
+        shown.find(app.session) else 0,
         takes_focus: false,
         height: :at_most(max_rows),
-        at => offer_row(app, at),
+        index => rows[shown[index]].show(heights[shown[index]]),
       )
+      if shown.get(picked) is some(at) { app.session = at }
     })
 
+    if shown.size < rows.size { ui.label("  ↑↓ {rows.size - shown.size} more", style: faint) }
     if app.router().reason() is some(reason) {
       ui.label("Why: {story.reason_text(reason)}", style: faint)
     }
   })
 }
 
-fn offer_row(app: App, at: Size) {
+// The list's own keys would only reach the offers that are in sight.
+fn move_selection(edit selected: Size, count: Size) {
+  if count == 0 { return }
+  if ui.is_pressed(:up) { selected = max(selected - 1, 0) }
+  if ui.is_pressed(:down) { selected = min(selected + 1, count - 1) }
+  if ui.is_pressed(:home) { selected = 0 }
+  if ui.is_pressed(:end) { selected = count - 1 }
+}
+
+// Returns how many rows each offer gets, which is none for one that's out of sight. The selected
+// one and the one in use come first, and then those around the selection.
+fn offer_heights(needs: [Size], selected: Size, in_use: Size?, max_rows: Size) -> List<Size> {
+  if needs.sum() <= max_rows { return needs }
+  var kept: List<Size> = [selected], heights = List.filled(needs.size, Size(0))
+  if in_use is some(at) { kept.push_unique(at) }
+
+  // One row goes to saying that there are more.
+  room = if kept.size < needs.size { max_rows - 1 } else { max_rows }
+  for index, height in wrapping.share(kept.map(at => needs[at]), room) {
+    heights[kept[index]] = height
+  }
+
+  others = List.filled_by(needs.size, at => Size(at)).filter(at => not kept.has(at))
+  for at in others.sorted_by(other => (other - selected).abs()) {
+    if heights.sum() + needs[at] > room { break }
+    heights[at] = needs[at]
+  }
+
+  heights
+}
+
+// The heading has the mark, the relation and the preference, and the offer wraps beside it.
+data OfferRow { heading: Run, offer: Run }
+
+fn OfferRow.height(self, columns: Size) -> Size {
+  wrapping.rows_for([@offer], max(columns - tui.display_width(@heading.text) - 1, 1))
+}
+
+fn OfferRow.show(self, height: Size) {
+  ui.row(height: :fixed(height), gap: 1, () => {
+    ui.label(@heading.text, style: @heading.style)
+    ui.styled_text([@offer], width: :fill)
+  })
+}
+
+fn offer_row(app: App, at: Size) -> OfferRow {
   router = app.router()
   session = router.sessions[at]
   is_chosen = router.choice() == some(at)
@@ -55,11 +108,8 @@ fn offer_row(app: App, at: Size) {
     none => span("{name} (no offer)", faint)
   }
 
-  ui.row(gap: 1, () => {
-    marker = if is_chosen { "▶" } else { " " }
-    ui.label("{marker} {relation} {preference.pad_start(3)}", style: style)
-    ui.styled_text([offer], width: :fill)
-  })
+  marker = if is_chosen { "▶" } else { " " }
+  OfferRow { heading: span("{marker} {relation} {preference.pad_start(3)}", style), offer }
 }
 
 fn was_just_refused(app: App, at: Size) -> Bool {

@@ -78,8 +78,9 @@ fn body(edit app: App, columns: Size, rows: Size) {
 fn map_and_offers(edit app: App, columns: Size, rows: Size) {
   ui.row(height: :fill, () => {
     ui.panel("Map", width: :fill, () => ui.canvas((edit frame) => map.draw(edit frame, app)))
-    ui.column(width: :fixed(min(columns / 2, max_side_width)), () => {
-      panels.offers(edit app, max(rows - 6, 1))
+    side_width = min(columns / 2, max_side_width)
+    ui.column(width: :fixed(side_width), () => {
+      panels.offers(edit app, max(side_width - 2, 0), max(rows - 6, 1))
       panels.queue(app)
     })
   })

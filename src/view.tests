@@ -394,7 +394,9 @@ test "the offer in use stays in sight beside the one that has just come" {
   offers = unwrapped(panel(screen, "Offers to Hub"))
   expect offers.contains("▶ cust 300 Home")
   expect offers.contains("cust 300 Barcelona Stockholm Frankfurt Amsterdam Home")
-  expect offers.contains("3 more")
+  expect offers.contains("2 more")
+    and not offers.contains("Lisbon")
+    and not offers.contains("Vienna")
 }
 
 // A hub some way into its run, with many customers whose paths are of up to nine hops.
@@ -437,4 +439,24 @@ test "the offers show the one in use and the selected one, and count the hidden"
       router.sessions.size - offers.words().list().count(word => word is "cust" | "peer" | "prov")
     expect if hidden > 0 { offers.contains(" {hidden} more") } else { not offers.contains("more") }
   }
+}
+
+test "the arrows reach every offer, in sight or not" {
+  var screen = open(many_offers)
+  _ = screen.press(" ".repeat(39))
+  for at in reverse 0..6 {
+    _ = screen.press(up)
+    expect screen.app.session == at
+  }
+
+  expect unwrapped(panel(screen.press("\x1b[F"), "Offers")).contains("Bucharest (no offer)")
+  expect screen.app.session == 7
+}
+
+test "two offers that are too long for the panel share it" {
+  name = "Frankfurt-am-Main-edge-"
+  text = "{chain(name)}\n{name}10 provides {name}12 {name}13"
+  offers = unwrapped(panel(screen_after(text, "\r{left}{right}{up}{up}"), "Offers"))
+  expect offers.contains("▶ cust 300 {name}13") and offers.contains("cust 300 {name}11")
+  expect offers.contains("…") and offers.contains("1 more")
 }
