@@ -121,12 +121,17 @@ fn curve(from: Point, to: Point, bend: F64) -> List<Point> {
 // Each is tried to both sides.
 const bends = [4.0, 7.0, 11.0, 16.0, 24.0, 34.0]
 
+// A wider one is hard to follow. It's only for an upright link, which would otherwise be lost among
+// the links of the networks that it passes behind.
+const widest_usual_bend = 16.0
+
 // Returns the visible points of the straightest line that keeps clear of the other labels.
 fn Sheet.best_line(self, labels: [Label], id: Id, other: Id) -> List<Point> {
   (from, to) = (labels[id].center(), labels[other].center())
   var best = curve(from, to, 0.0), fewest = @count_hidden(best, id, other)
+  is_upright = (to.0 - from.0).abs() < (to.1 - from.1).abs() / 2.0
   for bend in bends[..].flat_map(size => [size, -size]) {
-    if fewest == 0 { break }
+    if fewest == 0 or (bend.abs() > widest_usual_bend and not is_upright) { break }
     line = curve(from, to, bend)
     hidden = @count_hidden(line, id, other)
     if hidden < fewest { (best, fewest) = (line, hidden) }
