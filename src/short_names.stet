@@ -49,8 +49,11 @@ fn telling_part(names: [Text], at: Size, width: Int) -> Text? {
   forks = Set.of(differences).keys().sorted()
   for count in 1..=forks.size {
     for size in reverse 1..width {
-      middle = excerpt(letters, forks.last_items(count), size)
-      if is_telling(middle, names, width) { return middle }
+      // It keeps the letters from each fork onward, or else those that lead up to it.
+      for lead in [0, size - 1] {
+        middle = excerpt(letters, forks.last_items(count).map(fork => fork - lead), size)
+        if is_telling(middle, names, width) { return middle }
+      }
     }
   }
 
@@ -65,7 +68,7 @@ fn first_difference(letters: [Str], other: Str) -> Size {
 }
 
 // Keeps `size` letters from each of these positions, with a … for each stretch that's left out.
-fn excerpt(letters: [Str], starts: [Size], size: Int) -> Text {
+fn excerpt(letters: [Str], starts: [Int], size: Int) -> Text {
   var text = ""
   for at, letter in letters {
     if starts.any(start => start <= at < start + size) {

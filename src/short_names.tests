@@ -10,6 +10,7 @@ test fitted {
   "transit-A-core transit-B-core", 7                   => "…A-core …B-core"
   "our-west-edge-1 our-west-edge-2 our-east-edge-1", 7 => "…west…1 …edge-2 our-ea…"
   "company-London-edge company-Lisbon-edge AS1", 7     => "…ondon… …isbon… AS1"
+  "company-London-1 company-Lisbon-1 London-1", 7      => "…ny-Lo… …sbon-1 London…"
   "東京一 東京二", 4                                   => "…一 …二"
   "aaaaaaaa aaaaaaaaa", 5                              => "aa…#1 aa…#2"
   "Ash Ash\u{200b} \u{200b}", 5                        => "Ash#1 Ash#2 #3"
