@@ -137,10 +137,12 @@ fn Sheet.best_line(self, labels: [Label], id: Id, other: Id) -> List<Point> {
     if hidden < fewest { (best, fewest) = (line, hidden) }
   }
 
-  best.filter(point => @contains(cell_of(point)) and not @owners.has(cell_of(point)))
+  best.filter(point => @is_open(cell_of(point)))
 }
 
 fn Sheet.contains(self, cell: Cell) -> Bool { 0 <= cell.0 < @columns and 0 <= cell.1 < @rows }
+
+fn Sheet.is_open(self, cell: Cell) -> Bool { @contains(cell) and not @owners.has(cell) }
 
 fn Sheet.count_hidden(self, line: [Point], id: Id, other: Id) -> Size {
   line.count(point => {
@@ -160,7 +162,11 @@ fn Sheet.plot(edit self, point: Point, ink: Ink) {
 
 fn Sheet.add_sign(edit self, text: Str, style: Style, line: [Point], best: Size) {
   nearest = List.filled_by(line.size, at => at).sorted_by(at => (at - best).abs())
-  @signs.push(Sign { text, style, cells: Set.of(nearest.map(at => cell_of(line[at]))).keys() })
+  on_line = Set.of(nearest.map(at => cell_of(line[at]))).keys()
+
+  // Other signs can take up all that's visible of a link.
+  beside = on_line.flat_map(((column, row)) => [(column - 1, row), (column + 1, row)])
+  @signs.push(Sign { text, style, cells: on_line + beside.filter(cell => @is_open(cell)) })
 }
 
 fn traffic_ink(app: App, from: Id, to: Id) -> Ink {

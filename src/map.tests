@@ -168,8 +168,7 @@ fn random_app(edit rng: random.Rng) -> App {
   app
 }
 
-test "any dozen networks have a map that can be read, in 38 by 12 or more" (seed: Int) {
-  set_time_limit(120s)
+fn check_random_map(seed: Int) {
   var rng = random.new(seed)
   app = random_app(edit rng)
   size = if rng.chance(0.7) {
@@ -192,3 +191,10 @@ test "any dozen networks have a map that can be read, in 38 by 12 or more" (seed
   expect picture.char_list().count(c => c is '←'..='↙')
     == app.rehearsal.traces.count(each => each.hops.size > 1)
 }
+
+test "any dozen networks have a map that can be read, in 38 by 12 or more" (seed: Int) {
+  set_time_limit(120s)
+  check_random_map(seed)
+}
+
+test "even where a link is nearly all behind wide labels" { check_random_map(each(-19, -2863)) }
