@@ -11,6 +11,8 @@ const right = "\x1b[C"
 const up = "\x1b[A"
 const down = "\x1b[B"
 const left = "\x1b[D"
+const page_up = "\x1b[5~"
+const page_down = "\x1b[6~"
 
 type Screen { app: App, session: ui.Session }
 
@@ -459,4 +461,31 @@ test "two offers that are too long for the panel share it" {
   offers = unwrapped(panel(screen_after(text, "\r{left}{right}{up}{up}"), "Offers"))
   expect offers.contains("▶ cust 300 {name}13") and offers.contains("cust 300 {name}11")
   expect offers.contains("…") and offers.contains("1 more")
+}
+
+const eleven_customers = """
+  networks Hub Home A B C D E F G H I J
+  origin Home
+  Hub provides Home A B C D E F G H I J
+  """
+
+fn queue_top(screen: Str) -> Text { panel(screen, "Queue")[0] }
+
+test "Page Down and Page Up scroll the queue, and a step shows its front again" {
+  var screen = open(eleven_customers), seen = screen.press(" ")
+  for _ in 0..10 { seen.add(screen.press(page_down)) }
+  for name in "A B C D E F G H I J".words() { expect seen.contains("Hub→{name} ") }
+  expect screen.press("").contains("Step 1.") and screen.app.session == 0
+  expect queue_top(screen.press(page_up)).starts_with("Hub→I ")
+
+  after = screen.press(" ")
+  expect after.contains("Hub announces [Hub Home] to A.") and queue_top(after).starts_with("Hub→B ")
+  expect screen.press("?").contains("Page Up, Page Down")
+}
+
+test "a restart shows the front too, even before the first step" {
+  var screen = open("{eleven_customers.replace("origin Home", "origin Hub")}\nprobe Hub")
+  first = screen.press("")
+  expect screen.press(page_down) != first
+  expect screen.press("r") == first
 }
