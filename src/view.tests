@@ -489,3 +489,41 @@ test "a restart shows the front too, even before the first step" {
   expect screen.press(page_down) != first
   expect screen.press("r") == first
 }
+
+// Pages through the queue, and returns what was in its panel, with each row counted once.
+fn Screen.read_queue(edit self) -> Text {
+  var rows = panel(@press(""), "Queue").map(row => unwrapped([row])), page = copy rows
+  loop {
+    next = panel(@press(page_down), "Queue").map(row => unwrapped([row]))
+    if next == page { return unwrapped(rows) }
+
+    // A page may begin with the end of the one before it.
+    overlap = List
+        .filled_by(next.size, size => size)
+        .last_where(size => page.last_items(size) == next.first_items(size))
+      else 0
+    rows.extend(next[overlap..])
+    page = next
+  }
+}
+
+test "paging shows every message in full and in order, until the next move" (seed: Int) {
+  set_time_limit(120s)
+  var rng = random.new(seed), screen = random_screen(edit rng)
+
+  // This leaves b something to go back over each time.
+  _ = screen.press("ff")
+  for _ in 0..3 {
+    before = copy screen.app
+    messages = before.rehearsal.act.run.world.queue.map(message => {
+      link = story.names(before.scenario(), [message.from, message.to], "→")
+      path = message.path else return "{link} withdrawal"
+      "{link} {story.names(before.scenario(), path, " ")}"
+    })
+
+    expect screen.read_queue() == messages.join(" ")
+    expect screen.app == before
+    moves: List<Str> = [" ", "b", "f", " b", "c"]
+    _ = screen.press(moves[rng.below(moves.size)])
+  }
+}
