@@ -1,8 +1,7 @@
 # Notes
 
 ## Open questions
-SPEC.md is a short brief, so these were decided without the owner.
-- **Is 80 by 24 enough for a dozen networks?** Not for every shape. The map gives up at ten in a row or nine rows, and seven names such as AS64502 in a row all show as `AS6…`. With many neighbors the chosen offer can be scrolled out of sight, and no key scrolls the queue. A larger terminal helps. The alternative is short labels, and panels that scroll.
+None.
 
 ## What must always hold
 1. A network never accepts a path that already contains itself.
@@ -39,6 +38,7 @@ SPEC.md is a short brief, so these were decided without the owner.
 - The lines below the map leave it twelve rows there. If they'd need more room, the account of the step and any notice are cut short with a …, and the probe shortens its names but keeps every hop.
 - A name that's too long for the map keeps its start if that tells it from the others, or else its end, or else the places where it differs. If none of those fits, or two names look the same, the label ends in `#` and the network's position in `networks`.
 - At 80 by 24 and above, the offers panel always shows the offer in use and the selected neighbor's, and says how many more are out of sight. If those two alone are too long for it, they share its rows and end in a ….
+- A long message in the queue wraps, so that all of it can be read. Scrolling the queue changes nothing in the run. A restart or a planned change that alters nothing shows its front again too. While the timeline takes the queue's place, Page Down and Page Up move through the timeline's networks.
 - A rule that names an unknown network, a neighbor that isn't one, or a path that can't exist is refused with its line number.
 - A name can't be a word that begins a line, a word for a group of neighbors, `provides` or `favors`.
 - A file that can't be loaded ends the program with code 1 at the start. Later, with `l`, it only shows the reason.

@@ -16,6 +16,7 @@ It's laid out for 80 by 24 or more, where any dozen networks fit on the map. A n
 | ← →, `t` | Select a network, and trace from it with the probe |
 | ↑ ↓ | Select one of its neighbors. That one's offer and the one in use are always in sight |
 | `f`, `p`, `h` | Fail or restore that link, prefer that neighbor to all others, or hurry its next message to the front |
+| Page Down, Page Up | Scroll the queue. The next step, change or going back shows its front again |
 | `v` | Switch between the map and a timeline of every network's traffic |
 | `r`, `e`, `l` | Restart, open an example, or load the file again after editing it |
 | `?`, `q` | List the keys, or quit |
@@ -90,6 +91,7 @@ Only tested:
 - Which routes and neighbors a rule matches, and that a repeat is noticed the first time. For those, generated networks are compared step by step with a separate, plain model.
 - The timeline's marks, the Loop and Drop counts, the order of planned changes and that none is skipped if it would alter something. Those are compared with a plain ledger over generated steps and changes.
 - That a dozen networks have a map whose labels all differ and don't touch, with providers above customers and a sign for each next hop and failed link. It's read back from the picture, for generated names and shapes.
+- That the offer in use and the selected one are in sight, and that paging shows every waiting message, for generated networks and keys.
 - Where `c` stops, which is compared with taking one step at a time.
 - That the probe's line on the screen shows the proved trace, after generated keys.
 - Reading scenarios, with their `down` lines and the order of their links, going back over a change, the reason that's given for a choice, the keys and the rest of the screen.

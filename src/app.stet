@@ -21,6 +21,8 @@ pub data App {
   dialog: Dialog? = none,
   // Why the last key did nothing, or an empty text.
   notice: Text = "",
+  // How many times a scenario has been opened or started again.
+  restarts: Size = 0,
 }
 
 pub fn App.new(take scenario: Scenario) -> App {
@@ -29,7 +31,7 @@ pub fn App.new(take scenario: Scenario) -> App {
 
 // Starts a scenario from its beginning, in the view that's showing.
 pub fn App.open(edit self, take scenario: Scenario) {
-  self = App { ..App.new(scenario), shows_timeline: @shows_timeline }
+  self = App { ..App.new(scenario), shows_timeline: @shows_timeline, restarts: @restarts + 1 }
 }
 
 pub fn App.show_dialog(edit self, dialog: Dialog) {

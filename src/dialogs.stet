@@ -18,6 +18,7 @@ const keys = [
   ("f", "fail or restore the link to that neighbor"),
   ("p", "prefer that neighbor to all others, or stop"),
   ("h", "hurry that neighbor's next message to the front"),
+  ("pgup pgdn", "scroll the queue (Page Up, Page Down)"),
   ("v", "switch between the map and the timeline"),
   ("e", "open an example"),
   ("l", "load the file again, after you've edited it"),
@@ -39,7 +40,10 @@ fn handle_closing(edit app: App, opening_key: Char) {
 
 fn help(edit app: App) {
   ui.dialog("help", "Keys (Esc closes)", width: :fixed(64), () => {
-    for (key, action) in keys { ui.styled_text([span(key.pad_end(7), accent), span(action)]) }
+    for (key, action) in keys {
+      ui.styled_text([span(key.pad_end(10), accent), span(action)])
+    }
+
     ui.separator()
     ui.text(
       "On the map, providers are above their customers. Solid lines carry traffic, • is a waiting message and × a failed link.",

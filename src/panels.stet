@@ -122,13 +122,33 @@ fn was_just_refused(app: App, at: Size) -> Bool {
 pub fn queue(app: App) {
   messages = app.rehearsal.act.run.world.queue
   ui.panel("Queue: {messages.size.with_noun("message", "messages")}", height: :fill, () => {
-    ui.scroll_list("queue", messages.size, takes_focus: false, at => {
-      ui.styled_text(
-        message_row(app, messages[at], if at == 0 { strong } else { plain }),
-        wraps: false,
-      )
+    ui.with_size((_, rows) => {
+      ui.scroll_list("queue", messages.size, takes_focus: false, at => {
+        ui.styled_text(message_row(app, messages[at], if at == 0 { strong } else { plain }))
+      })
+
+      if app.dialog is none { handle_paging(rows) }
+      if ui.has_changed("instant", instant(app)) { ui.scroll_to("queue", 0) }
     })
   })
+}
+
+// The other lists on the screen would take these keys first.
+fn handle_paging(rows: Size) {
+  ui.intercept_keys(event => {
+    match event {
+      :key(:page_down, :plain) => ui.scroll_by("queue", rows)
+      :key(:page_up, :plain) => ui.scroll_by("queue", -rows)
+      else => return false
+    }
+
+    true
+  })
+}
+
+// This changes with every step, change, going back and restart.
+fn instant(app: App) -> Text {
+  "{app.restarts} {app.rehearsal.timeline.size} {app.rehearsal.act.planned}"
 }
 
 fn message_row(app: App, message: Message, style: Style) -> List<Run> {
