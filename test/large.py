@@ -80,6 +80,10 @@ def play(lines, exchanges):
 play(dozen_quarreling_peers(), [(b"", b"RUNNING"), (b"\r", b"UNDECIDED"), (b"b", b"RUNNING")])
 play(hierarchy(500), [(b"", b"RUNNING"), (b"\r", b"SETTLED"), (b"b", b"RUNNING")])
 
+# The first change looks up to 5,000 steps ahead for the usual paths.
+play(dozen_quarreling_peers(), [(b"", b"RUNNING"), (b"\rfv", b"wouldn't")])
+play(hierarchy(500), [(b"", b"RUNNING"), (b"fv", b"Usually")])
+
 
 def seconds_for(lines, keys):
     """Returns the processor time that the program takes over these keys."""
