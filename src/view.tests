@@ -244,6 +244,13 @@ test "restoring a link that's up leaves a run that's under way as it was" {
   expect screen.press("rn").contains("Nothing changes: link Birch–Home is already up.")
 }
 
+test "a plan in which the origin favors a neighbor is refused at that line" {
+  expect scenario.parse("{two_ways_home}\nthen Home favors Ash") fails scenario.Invalid {
+    line: some(7),
+    ..,
+  }
+}
+
 test "favoring the favorite keeps the verdict" {
   var screen = open(carousel.utf8_lossy().replace("then fail Birch Cove", "then Dale favors Ash"))
   expect screen.press("p\r").contains("REPEATING")
