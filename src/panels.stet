@@ -77,8 +77,9 @@ fn offer_heights(needs: [Size], selected: Size, in_use: Size?, max_rows: Size) -
 // The heading has the mark, the relation and the preference, and the offer wraps beside it.
 data OfferRow { heading: Run, offer: Run }
 
+// Besides the gap after the heading, a list always keeps a column for its scroll bar.
 fn OfferRow.height(self, columns: Size) -> Size {
-  wrapping.rows_for([@offer], max(columns - tui.display_width(@heading.text) - 1, 1))
+  wrapping.rows_for([@offer], max(columns - tui.display_width(@heading.text) - 2, 1))
 }
 
 fn OfferRow.show(self, height: Size) {

@@ -450,6 +450,19 @@ test "the offers show the one in use and the selected one, and count the hidden"
   }
 }
 
+test "an offer that would just fill the panel's width wraps, and isn't cut off" {
+  text = """
+    networks Top Second Middle Bottom Origin
+    origin Origin
+    Top provides Second
+    Second provides Middle
+    Middle provides Bottom
+    Bottom provides Origin
+    """
+  expect unwrapped(panel(screen_after(text, "\r"), "Offers"))
+    .contains("Second Middle Bottom Origin")
+}
+
 test "the arrows reach every offer, in sight or not" {
   var screen = open(many_offers)
   _ = screen.press(" ".repeat(39))
