@@ -15,6 +15,9 @@ None.
 9. Traffic is called a detour only when it arrives by another path than its usual one.
 10. A planned change that alters nothing leaves every route, message, count and verdict as it was.
 11. No two networks on the map have the same label.
+12. Every figure in the survey is what the user would see by rehearsing that failure by hand, from the scenario's start.
+13. A line that's marked for one set of rules never affects the other.
+14. Opening and closing the survey leaves the rehearsal exactly as it was.
 
 ## Other rules that a user would notice
 - The oldest message of all goes next, unless another is hurried. So "repeating" means that the run never ends under that timing.
@@ -39,7 +42,14 @@ None.
 - A name that's too long for the map keeps its start if that tells it from the others, or else its end, or else the places where it differs. If none of those fits, or two names look the same, the label ends in `#` and the network's position in `networks`.
 - At 80 by 24 and above, the offers panel always shows the offer in use and the selected neighbor's, and says how many more are out of sight. If those two alone are too long for it, they share its rows and end in a ….
 - A long message in the queue wraps, so that all of it can be read. Scrolling the queue changes nothing in the run. A restart or a planned change that alters nothing shows its front again too. While the timeline takes the queue's place, Page Down and Page Up move through the timeline's networks.
-- A rule that names an unknown network, a neighbor that isn't one, or a path that can't exist is refused with its line number.
-- A name can't be a word that begins a line, a word for a group of neighbors, `provides` or `favors`.
+- A scenario has a proposal if any line is marked, even if all of those are marked `today`. A `today` rank keeps its place among the unmarked ones.
+- `w`, and Enter in the survey, leave the probe where it was, as `r` does. An example always opens under today's rules, and so does a file that has no marked line left when `l` loads it.
+- A run that's playing waits while the survey is open, and plays on when it's closed.
+- The survey's Cut includes the networks that had no route before the failure, and Stuck includes one that's left with no route. A network that has a route on only one side has moved.
+- The survey's top row can be marked "worse" or "better", and the summary then counts it.
+- While a survey shows its progress, Esc or `s` stops and closes it, `q` quits, and other keys do nothing. It starts from scratch each time that it's opened.
+- Names that are too long for the survey are shortened as on the map. At 80 by 24 and above it names every cut, stuck and moved network of a dozen. Longer lists may end in a ….
+- A rule that names an unknown network, a neighbor that isn't one, or a path that can't exist is refused with its line number, whichever set of rules it's in.
+- A name can't be a word that begins a line, such as `today` or `proposed`, a word for a group of neighbors, `provides` or `favors`.
 - A file that can't be loaded ends the program with code 1 at the start. Later, with `l`, it only shows the reason.
 - Nothing is saved.
