@@ -1,11 +1,15 @@
 // A scenario, and the text that describes one. README.md has the format.
 import ./network { Export, Group, Id, Network, Pattern, Ranking, Relation, are_wired, connect }
+import ./rules { Policy, Rule, Rules }
 import ./world { Change }
 
 pub data Scenario {
   title: Text,
   note: Text,
+  // The networks under today's rules.
   networks: List<Network>,
+  // The same networks under the proposed rules, if any line is marked.
+  proposal: List<Network>? = none,
   // The network that every route leads to.
   origin: Id,
   // The network that the probe starts from.
@@ -14,6 +18,10 @@ pub data Scenario {
   down: List<(Id, Id)>,
   // The changes to rehearse, in order.
   plan: List<Change>,
+}
+
+pub fn Scenario.under(self, set: Rules) -> [Network] {
+  if set is :proposed and @proposal is some(networks) { networks } else { @networks }
 }
 
 pub fn Scenario.name(self, id: Id) -> Str { @networks[id].name }
@@ -35,6 +43,8 @@ const keywords: List<Text> = [
   "probe",
   "down",
   "then",
+  "today",
+  "proposed",
   "provides",
   "favors",
   "everyone",
@@ -47,18 +57,26 @@ type Line { number: Int, words: List<Str> }
 
 // Names are read first, then the links, and then the rules that are checked against both. So a
 // line can use what a later one declares. Within a stage the file's order is kept, and it matters.
+// A misplaced mark is found early, before another line can be blamed for lacking what it declares.
 fn Line.stage(self) -> Int {
   match @words {
+    ["today" | "proposed", ..] => if is_rule(@words[1..]) { 2 } else { 0 }
     ["title" | "note" | "networks", ..] => 0
     ["origin", ..] | [_, "provides" | "peers", ..] => 1
     else => 2
   }
 }
 
+fn is_rule(words: [Str]) -> Bool {
+  words is [name, "ranks" | "rejects" | "shares" | "hides", ..] and not keywords.has(name)
+}
+
 type Draft {
   title: Text? = none,
   notes: List<Text> = [],
+  // These have their links, but no policies.
   networks: List<Network> = [],
+  rules: List<Rule> = [],
   origin: Id? = none,
   probe: Id? = none,
   down: List<(Id, Id)> = [],
@@ -69,7 +87,9 @@ type Draft {
 pub fn parse(text: Str) -> Scenario {
   // A file can't describe networks that World.new would refuse.
   claim if succeeds {
-    are_wired(result.networks) and result.origin < result.networks.size
+    every set: Rules {
+      are_wired(result.under(set)) and result.origin < result.under(set).size
+    }
   }
 
   var lines = List<Line>(), draft = Draft {}
@@ -88,7 +108,12 @@ pub fn parse(text: Str) -> Scenario {
     note: draft.notes.join(" "),
     origin,
     probe: draft.probe else if origin == 0 { draft.networks.size - 1 } else { 0 },
-    networks: draft.networks,
+    networks: rules.apply(draft.networks, draft.rules, :today),
+    proposal: if draft.rules.any(rule => rule.mark is not none) {
+      rules.apply(draft.networks, draft.rules, :proposed)
+    } else {
+      none
+    },
     down: draft.down,
     plan: draft.plan,
   }
@@ -105,13 +130,19 @@ fn Draft.read_line(edit self, words: [Str]) {
     ["probe", name] => set_once(edit @probe, "probe", @id(name))
     ["down", name, other] => @down.push((@id(name), @neighbor(@id(name), other)))
     ["then", ..] => @plan.push(@change(words[1..]))
+    ["today" | "proposed", ..] if is_rule(words[1..]) => {
+      @add_rule(Rules.from_name(words[0]), words[1..])
+    }
+    ["today" | "proposed", ..] => {
+      fail invalid("only a ranks, rejects, shares or hides line can begin with `{words[0]}`")
+    }
     ["title" | "note", ..] => fail invalid("expected some text after `{words[0]}`")
     ["down", ..] => fail invalid("expected `down NAME NAME`")
     ["networks", ..] => fail invalid("expected `networks NAME...`")
     ["origin" | "probe", ..] => fail invalid("expected `{words[0]} NAME`")
     [name, "provides", _, ..] => for other in words[2..] { @add_link(name, other, :customer) }
     [name, "peers", _, ..] => for other in words[2..] { @add_link(name, other, :peer) }
-    else => @add_rule(@id(words[0]), words[1..])
+    else => @add_rule(none, words)
   }
 }
 
@@ -162,19 +193,21 @@ fn Draft.change(self, words: [Str]) -> Change {
   }
 }
 
-fn Draft.add_rule(edit self, id: Id, words: [Str]) {
+fn Draft.add_rule(edit self, mark: Rules?, words: [Str]) {
+  id = @id(words[0])
+  @rules.push(Rule { mark, id, policy: @policy(id, words[1..]) })
+}
+
+fn Draft.policy(self, id: Id, words: [Str]) -> Policy {
   match words {
     ["ranks", .., "at", number] => {
       routes = @pattern(id, words[1..words.size - 2])
       preference = number.to_u64() else fail invalid(bad_preference)
-      @networks[id].rankings.push(Ranking {
-        routes,
-        preference: u32.of(preference) else fail invalid(bad_preference),
-      })
+      :ranks(Ranking { routes, preference: u32.of(preference) else fail invalid(bad_preference) })
     }
-    ["rejects", ..] => @networks[id].rejects.push(@pattern(id, words[1..]))
-    ["shares", .., "with", _] => @networks[id].shares.push(@export(id, words))
-    ["hides", .., "from", _] => @networks[id].hides.push(@export(id, words))
+    ["rejects", ..] => :rejects(@pattern(id, words[1..]))
+    ["shares", .., "with", _] => :shares(@export(id, words))
+    ["hides", .., "from", _] => :hides(@export(id, words))
     ["ranks", ..] => fail invalid("expected `ranks ROUTES at NUMBER`")
     ["shares", ..] => fail invalid("expected `shares ROUTES with WHO`")
     ["hides", ..] => fail invalid("expected `hides ROUTES from WHO`")

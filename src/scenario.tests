@@ -1,3 +1,5 @@
+import random
+
 const triangle = """
   networks Ash Birch Cove Home
   origin Home
@@ -110,7 +112,7 @@ test "a scenario needs an origin" {
   expect parse("networks Ash") fails Invalid { line: none, .. }
 }
 
-const vocabulary = "Ash Birch Home provides peers ranks rejects shares hides all from via path at with 7 origin then fail favors"
+const vocabulary = "Ash Birch Home provides peers ranks rejects shares hides all from via path at with 7 origin then fail favors today proposed"
 
 test "any line of known words is either read or refused" (picks: List<u8>) {
   words = vocabulary.words().list()
@@ -145,6 +147,8 @@ const every_line = """
   Birch shares from Ash with Ash
   Ash hides all from providers
   Birch hides via Ash from Ash
+  today Ash ranks all at 7
+  proposed Ash rejects all
   Ash provides Home
   Birch peers Ash
   Birch provides Home
@@ -158,10 +162,83 @@ test "a word of the format is either refused as a name, or means no more than an
   name = words[each(0..words.size)]
   var expected = parse(every_line)
   expected.networks[0].name = name
+  if edit expected.proposal is some(networks) { networks[0].name = name }
   renamed = parse(every_line.replace("Ash", name)) catch e {
     expect e.message == "`{name}` is a keyword, so it can't be a name"
     return
   }
 
   expect renamed == expected
+}
+
+test "a proposed rank is tried before the others, and one for today keeps its place" {
+  ranks = """
+    Ash ranks all at 1
+    today Ash ranks all at 2
+    proposed Ash ranks all at 3
+    Ash ranks all at 4
+    proposed Ash ranks all at 5
+    """
+  scenario = parse("{triangle}\n{ranks}")
+  expect scenario.under(:today)[0].rankings.map(each => each.preference) == [1, 2, 4]
+  expect scenario.under(:proposed)[0].rankings.map(each => each.preference) == [3, 5, 1, 4]
+}
+
+test "a scenario has a proposal if any line is marked" {
+  expect parse("{triangle}\nAsh rejects all").proposal is none
+  expect parse("{triangle}\ntoday Ash rejects all").proposal == parse(triangle).networks
+}
+
+test "each set of rules is what a file with just its own lines would give" (seed: Int) {
+  marks: List<Str> = ["", "today", "proposed"]
+  var rng = random.new(seed), marked = "", today = "", proposed = "", unmarked = ""
+  for number in 0..rng.below(12) {
+    routes = "via {if rng.chance(0.5) { "Cove" } else { "Home" }}"
+    policies: List<Text> = [
+      "ranks {routes} at {number}",
+      "rejects {routes}",
+      "shares {routes} with peers",
+      "hides {routes} from everyone",
+    ]
+    line = "\n{if rng.chance(0.5) { "Ash" } else { "Birch" }} {policies[rng.below(4)]}"
+    mark = marks[rng.below(3)]
+    marked.add("\n{mark} {line.trim()}")
+    if mark == "proposed" { proposed.add(line) } else { today.add(line) }
+    if mark == "" { unmarked.add(line) }
+  }
+
+  scenario = parse("{triangle}{marked}")
+  expect scenario.under(:today) == parse("{triangle}{today}").networks
+  expect scenario.under(:proposed) == parse("{triangle}{proposed}{unmarked}").networks
+}
+
+test "no other line can be marked" {
+  mark = each("today", "proposed")
+  others: List<Str> = [
+    "",
+    "Cove peers Birch",
+    "Cove provides Home",
+    "provides Home",
+    "down Ash Home",
+    "then fail Ash Home",
+    "networks Elm",
+    "origin Home",
+    "probe Ash",
+    "title Mine",
+    "note ranks will change",
+    "today Ash rejects all",
+  ]
+  expect problem("{mark} {others[each(0..others.size)]}")
+    == "line 6: only a ranks, rejects, shares or hides line can begin with `{mark}`"
+}
+
+test "a misplaced mark is blamed, and not the line that needed what it declares" {
+  expect problem("Cove rejects from Birch\nproposed Cove peers Birch").starts_with("line 7: only")
+  expect problem("Ash peers Elm\nproposed networks Elm").starts_with("line 7: only")
+}
+
+test "a marked rule is checked like any other, and a mark isn't a name" {
+  mark = each("today", "proposed")
+  expect problem("{mark} Cove ranks from Birch at 400") == "line 6: Cove has no link to Birch"
+  expect problem("networks {mark}") == "line 6: `{mark}` is a keyword, so it can't be a name"
 }
