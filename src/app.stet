@@ -2,6 +2,7 @@
 import ./network { Id }
 import ./rehearsal { Rehearsal }
 import ./router { Router, Session }
+import ./rules { Rules }
 import ./run { patience }
 import ./scenario { Scenario }
 import ./world { Change }
@@ -25,13 +26,19 @@ pub data App {
   restarts: Size = 0,
 }
 
-pub fn App.new(take scenario: Scenario) -> App {
-  App { selected: scenario.probe, probe: scenario.probe, rehearsal: Rehearsal.new(scenario) }
+// A scenario that has no proposal is always under today's rules.
+pub fn App.new(take scenario: Scenario, wanted: Rules = :today) -> App {
+  rules: Rules = if scenario.proposal is none { :today } else { wanted }
+  App { selected: scenario.probe, probe: scenario.probe, rehearsal: Rehearsal.new(scenario, rules) }
 }
 
 // Starts a scenario from its beginning, in the view that's showing.
-pub fn App.open(edit self, take scenario: Scenario) {
-  self = App { ..App.new(scenario), shows_timeline: @shows_timeline, restarts: @restarts + 1 }
+pub fn App.open(edit self, take scenario: Scenario, rules: Rules) {
+  self = App {
+    ..App.new(scenario, rules),
+    shows_timeline: @shows_timeline,
+    restarts: @restarts + 1,
+  }
 }
 
 pub fn App.show_dialog(edit self, dialog: Dialog) {
@@ -40,6 +47,11 @@ pub fn App.show_dialog(edit self, dialog: Dialog) {
 }
 
 pub fn App.scenario(self) -> read Scenario { @rehearsal.scenario.value }
+
+// The screen names the rules in use only if there's a choice.
+pub fn App.rules_title(self) -> Str? {
+  if @scenario().proposal is none { none } else { @rehearsal.rules.title }
+}
 
 pub fn App.router(self) -> read Router { @rehearsal.act.run.world.routers[@selected] }
 
@@ -124,10 +136,15 @@ pub fn App.undo(edit self) {
   if not was_skip { @follow_latest() }
 }
 
-pub fn App.restart(edit self) {
+pub fn App.restart(edit self, rules: Rules) {
   probe = @probe
-  @open(copy @scenario())
+  @open(copy @scenario(), rules)
   @probe = probe
+}
+
+pub fn App.switch_rules(edit self) {
+  if @scenario().proposal is none { return @refuse("This scenario has no proposal.") }
+  @restart(@rehearsal.rules.other())
 }
 
 pub fn App.apply_planned(edit self) {

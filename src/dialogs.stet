@@ -11,6 +11,7 @@ const keys = [
   ("a", "play or pause"),
   ("b", "go back one step or change"),
   ("r", "restart"),
+  ("w", "restart under the other rules, today's or proposed"),
   ("n", "make the scenario's next planned change"),
   ("← →", "select a network"),
   ("t", "trace from it with the probe"),
@@ -38,8 +39,13 @@ fn handle_closing(edit app: App, opening_key: Char) {
   if ui.is_pressed(:char('q')) { ui.quit() }
 }
 
+// A tall dialog covers the line that names the rules.
+fn with_rules(app: App, title: Str) -> Text {
+  if app.rules_title() is some(rules) { "{title} · {rules}" } else { title }
+}
+
 fn help(edit app: App) {
-  ui.dialog("help", "Keys (Esc closes)", width: :fixed(64), () => {
+  ui.dialog("help", with_rules(app, "Keys (Esc closes)"), width: :fixed(64), () => {
     for (key, action) in keys {
       ui.styled_text([span(key.pad_end(10), accent), span(action)])
     }
@@ -60,7 +66,7 @@ fn menu(edit app: App, selected: Size) {
       ui.list("titles", choices.size, selected, height: :fit, at => ui.label(choices[at].title))
     app.dialog = :examples(chosen)
     ui.column(height: :fixed(3), () => ui.text(choices[chosen].note, style: faint))
-    if ui.is_pressed(:enter) { app.open(choices[chosen]) }
+    if ui.is_pressed(:enter) { app.open(choices[chosen], :today) }
     handle_closing(edit app, 'e')
   })
 }

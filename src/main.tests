@@ -83,3 +83,22 @@ test "l says so if no file was named" {
   Stdin.after(2s, "q")
   expect main() == 0 and Stdout.out.contains("no file to load")
 }
+
+test "l keeps the choice of rules, for as long as the file has a proposal" {
+  run_as_written()
+  unmarked = "networks Ash Home\norigin Home\nAsh provides Home"
+  give_file("{unmarked}\nproposed Ash rejects all")
+  file = cli.read<Options>("routes").file
+  var app = App.new(examples.all()[0])
+  reload(edit app, file)
+  expect app.rules_title() == "Today's rules"
+
+  app.switch_rules()
+  reload(edit app, file)
+  app.run_to_verdict()
+  expect app.rules_title() == "Proposed rules" and app.rehearsal.fate(0) == :dropped
+
+  give_file(unmarked)
+  reload(edit app, file)
+  expect app.rehearsal.rules == :today and app.rules_title() is none
+}

@@ -1,6 +1,7 @@
 // A scenario being played: its steps and changes so far, and what they did to everyone's traffic.
 import ./network { Id }
 import ./probe { Trace }
+import ./rules { Rules }
 import ./run { Run }
 import ./scenario { Scenario }
 import ./world { Change, World }
@@ -47,6 +48,7 @@ pub data Column { change: Change?, marks: List<Mark> }
 
 pub type Rehearsal {
   pub readonly scenario: Frozen<Scenario>,
+  pub readonly rules: Rules,
   pub readonly act: Act,
   earlier_acts: List<Frozen<Act>> = [],
   // Where each network's traffic goes now.
@@ -57,17 +59,22 @@ pub type Rehearsal {
   // The probe is never out of date, after any step, change or going back.
   claim probe.are_current(@traces, @act.run.world)
 
-  // The policies and the origin that it plays are always the scenario's.
-  claim @act.run.world.is_made_of(@scenario.networks, @scenario.origin)
+  // The policies and the origin that it plays are always the scenario's, under its set of rules.
+  claim @act.run.world.is_made_of(@scenario.under(@rules), @scenario.origin)
   claim every act in @earlier_acts {
-    act.run.world.is_made_of(@scenario.networks, @scenario.origin)
+    act.run.world.is_made_of(@scenario.under(@rules), @scenario.origin)
   }
 
-pub fn Rehearsal.new(take scenario: Scenario) -> Rehearsal {
-  var start = World.new(scenario.networks, scenario.origin)
+  claim every method { @rules == old @rules }
+
+pub fn Rehearsal.new(take scenario: Scenario, rules: Rules = :today) -> Rehearsal {
+  claim result.rules == rules
+
+  var start = World.new(scenario.under(rules), scenario.origin)
   for (id, other) in scenario.down { start.apply(:fail_link(id, other)) }
   var rehearsal = Rehearsal {
     scenario: Frozen.of(scenario),
+    rules,
     traces: probe.follow_all(start),
     act: Act { run: Run.new(start) },
   }

@@ -108,7 +108,8 @@ fn handle_keys(edit app: App) {
   }
 
   if app.is_playing and ui.every("play", play_interval) { app.play_step() }
-  if is_typed('r') { app.restart() }
+  if is_typed('r') { app.restart(app.rehearsal.rules) }
+  if is_typed('w') { app.switch_rules() }
   if ui.is_pressed(:left) { app.select_by(-1) }
   if ui.is_pressed(:right) { app.select_by(1) }
   if is_typed('t') { app.probe = app.selected }
@@ -130,6 +131,10 @@ fn can_see_link(edit app: App) -> Bool {
 fn title_line(app: App) {
   ui.row(gap: 2, () => {
     ui.label(app.scenario().title, style: strong, width: :fill)
+    if app.rules_title() is some(title) {
+      ui.label(title, style: accent, width: :fixed(tui.display_width(title)))
+    }
+
     if app.rehearsal.next_planned() is some(change) {
       plan = story.change_text(app.scenario(), change)
       ui.styled_text([span("n", accent), span(" next: {plan}")], wraps: false)

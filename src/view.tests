@@ -547,3 +547,42 @@ test "paging shows every message in full and in order, until the next move" (see
     _ = screen.press(moves[rng.below(moves.size)])
   }
 }
+
+fn outage_with_proposal() -> Text {
+  "{outage.utf8_lossy()}\nproposed Fjord ranks from Grove at 250"
+}
+
+fn Screen.offers_to(edit self, name: Str) -> Text {
+  @app.select(@app.scenario().find(name) else panic("it's in the scenario"))
+  unwrapped(panel(@press(""), "Offers"))
+}
+
+test "w restarts under the other rules, and r keeps them" {
+  var screen = open(outage_with_proposal())
+  today = screen.press("\r")
+  expect today.contains("SETTLED  Step 23.") and today.contains("Today's rules")
+  expect screen.offers_to("Fjord").contains("▶ prov 100 Bolt Ember Haven Home")
+
+  switched = screen.press("w")
+  expect switched.contains("Step 0.") and switched.contains("Proposed rules")
+  expect screen.press("\r").contains("SETTLED  Step 22.")
+  expect screen.offers_to("Fjord").contains("▶ peer 250 Grove Inlet Home")
+  expect screen.press("r") == switched
+  expect screen.press("w\r") == today
+}
+
+test "with no proposal, w only says so" {
+  var screen = open(two_ways_home)
+  expect not screen.press("  ").contains(" rules")
+  before = copy screen.app
+  expect screen.press("w").contains("This scenario has no proposal.")
+  expect screen.app == App { ..before, notice: "This scenario has no proposal." }
+}
+
+test "the rules are named on every screen, however long its title and its plan" {
+  name = "Frankfurt-am-Main-backbone-edge-"
+  lines = "title {name.repeat(3)}\nthen fail {name}10 {name}11\nproposed {name}10 rejects all"
+  keys = each("", "v", "?", "e", "\rn")
+  expect screen_after("{chain(name)}\n{lines}", keys).contains("Today's rules")
+  expect screen_after("{chain(name)}\n{lines}", "w{keys}").contains("Proposed rules")
+}
