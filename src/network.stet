@@ -7,6 +7,9 @@
 // A network's position in its scenario.
 pub type Id = Size
 
+// The two ends of a link. When it fails or comes up, the first speaks first.
+pub type Link = (Id, Id)
+
 // What a neighbor is to a network.
 pub table Relation | usual_preference: u32 {
   customer         | 300
