@@ -162,8 +162,17 @@ fn random_app(edit rng: random.Rng) -> App {
   }
 
   origin = rng.below(count)
-  var app =
-    App.new(scenario.Scenario { title: "", note: "", networks, origin, probe: 0, down, plan: [] })
+  var app = App.new(scenario.Scenario {
+    title: "",
+    note: "",
+    networks,
+    origin,
+    probe: 0,
+    links: [],
+    down,
+    plan: [],
+  })
+
   app.run_to_verdict()
   app
 }

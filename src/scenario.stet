@@ -1,5 +1,7 @@
 // A scenario, and the text that describes one. README.md has the format.
-import ./network { Export, Group, Id, Network, Pattern, Ranking, Relation, are_wired, connect }
+import ./network {
+  Export, Group, Id, Link, Network, Pattern, Ranking, Relation, are_wired, connect,
+}
 import ./rules { Policy, Rule, Rules }
 import ./world { Change }
 
@@ -14,6 +16,8 @@ pub data Scenario {
   origin: Id,
   // The network that the probe starts from.
   probe: Id,
+  // Every link, as the file's lines give them and in that order.
+  links: List<Link>,
   // The links that are down at the start.
   down: List<(Id, Id)>,
   // The changes to rehearse, in order.
@@ -76,6 +80,7 @@ type Draft {
   notes: List<Text> = [],
   // These have their links, but no policies.
   networks: List<Network> = [],
+  links: List<Link> = [],
   rules: List<Rule> = [],
   origin: Id? = none,
   probe: Id? = none,
@@ -114,6 +119,7 @@ pub fn parse(text: Str) -> Scenario {
     } else {
       none
     },
+    links: draft.links,
     down: draft.down,
     plan: draft.plan,
   }
@@ -179,6 +185,7 @@ fn Draft.add_link(edit self, name: Str, other_name: Str, relation: Relation) {
   }
 
   connect(edit @networks, id, other, relation)
+  @links.push((id, other))
 }
 
 fn Draft.change(self, words: [Str]) -> Change {

@@ -21,6 +21,7 @@ test "networks and links" {
   expect scenario.networks[0].neighbors.keys() == [1, 3, 2]
   expect scenario.networks[0].neighbors.values() == [:customer, :customer, :peer]
   expect scenario.networks[3].neighbors.values() == [:provider, :provider]
+  expect scenario.links == [(0, 1), (0, 3), (1, 3), (0, 2)]
 }
 
 test "the title, the note and the probe are optional" {

@@ -38,6 +38,8 @@ pub fn Trial.of_link(take start: Rehearsal, link: Link) -> Trial {
   Trial { rehearsal, stage: :failing(link) }
 }
 
+pub fn Trial.is_over(self) -> Bool { @stage is :over(_) }
+
 pub fn Trial.outcome(self) -> Outcome? {
   :over(outcome) = @stage else return none
   outcome

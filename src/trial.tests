@@ -6,7 +6,7 @@ const carousel: [u8] = embed "../examples/4-carousel.routes"
 
 fn finished(take trial: Trial) -> Trial {
   var running = trial
-  while running.outcome() is none { running.advance() }
+  while not running.is_over() { running.advance() }
   running
 }
 

@@ -1,5 +1,6 @@
 // A Session runs the view with no terminal.
 import random
+import ./cases { two_ways_home }
 import ./scenario
 
 const outage: [u8] = embed "../examples/1-outage.routes"
@@ -183,15 +184,6 @@ test "there the arrows choose a network, and no unseen link can be changed" {
   expect screen.press("f").contains("Press v to choose a link")
   expect screen.app.rehearsal.act.change == :fail_link(8, 11)
 }
-
-const two_ways_home = """
-  networks Ash Birch Cove Home
-  origin Home
-  probe Cove
-  Ash provides Home Cove
-  Birch provides Home
-  Ash peers Birch
-  """
 
 test "the way around a link is the detour, even if it fails before routing has settled" {
   var screen = open("{two_ways_home}\nthen fail Ash Home\nthen restore Ash Home")
@@ -548,17 +540,13 @@ test "paging shows every message in full and in order, until the next move" (see
   }
 }
 
-fn outage_with_proposal() -> Text {
-  "{outage.utf8_lossy()}\nproposed Fjord ranks from Grove at 250"
-}
-
 fn Screen.offers_to(edit self, name: Str) -> Text {
   @app.select(@app.scenario().find(name) else panic("it's in the scenario"))
   unwrapped(panel(@press(""), "Offers"))
 }
 
 test "w restarts under the other rules, and r keeps them" {
-  var screen = open(outage_with_proposal())
+  var screen = open(cases.outage_with_proposal())
   today = screen.press("\r")
   expect today.contains("SETTLED  Step 23.") and today.contains("Today's rules")
   expect screen.offers_to("Fjord").contains("▶ prov 100 Bolt Ember Haven Home")

@@ -1,0 +1,104 @@
+// A trial of every link that's up at the start, under each set of rules, with the worst first.
+import ./network { Id, Link }
+import ./rehearsal { Rehearsal }
+import ./rules { Rules }
+import ./scenario { Scenario }
+import ./trial { Outcome, Trial }
+
+// How the proposal's trial compares with today's.
+pub type Mark = worse | better
+
+pub data Row {
+  // The top row has none.
+  link: Link?,
+  today: Outcome,
+  proposed: Outcome?,
+  // The networks whose paths differ between the sides, if both have figures.
+  moved: List<Id>?,
+}
+
+// A side that the scenario doesn't have is today's.
+pub fn Row.outcome(self, side: Rules) -> read Outcome {
+  if side is :proposed and @proposed is some(outcome) { outcome } else { @today }
+}
+
+// Whether it fails to settle, and then its Cut and its Stuck. More is worse.
+fn badness(outcome: Outcome) -> (Bool, Size, Size) {
+  if outcome is :settled(figures) and figures.stuck is some(stuck) {
+    (false, figures.cut.size, stuck.size)
+  } else {
+    (true, 0, 0)
+  }
+}
+
+pub fn Row.mark(self) -> Mark? {
+  proposed = try @proposed
+  if @today is :untried or proposed is :untried { return none }
+  (before, after) = (badness(@today), badness(proposed))
+  if after > before { :worse } else if after < before { :better } else { none }
+}
+
+// A row with a higher urgency comes first.
+fn Row.urgency(self) -> (Bool, Bool, (Bool, Size, Size), Size) {
+  lost = if @today is :settled(figures) and figures.stuck is not none { figures.lost } else { 0 }
+  (@link is none, @mark() == some(Mark.worse), badness(@today), lost)
+}
+
+fn Row.of(link: Link?, trials: [Trial]) -> Row {
+  outcomes = trials.map(trial => trial.outcome() else panic("the trial is over"))
+  Row { link, today: outcomes[0], proposed: outcomes.get(1), moved: moved(trials) }
+}
+
+fn moved(trials: [Trial]) -> List<Id>? {
+  [today, proposed] = trials else return none
+  (before, after) = (try today.paths, try proposed.paths)
+  List.filled_by(before.size, id => Id(id)).filter(id => before[id] != after[id])
+}
+
+// The screen copies this for every event, so the parts that no longer change are shared.
+pub type Survey {
+  links: List<Link>,
+  // Each side's rehearsal at its first verdict, from which every link's trial goes on.
+  starts: List<Frozen<Rehearsal>> = [],
+  // The next row's trials, with today's first. There are none once the survey is done.
+  trials: List<Trial>,
+  // They're put in order when the last is added.
+  pub readonly rows: List<Frozen<Row>> = [],
+}
+
+pub fn Survey.new(scenario: Scenario) -> Survey {
+  sides: List<Rules> = if scenario.proposal is none { [:today] } else { [:today, :proposed] }
+  Survey {
+    links: scenario.links.filter(((id, other)) => {
+      not scenario.down.has((id, other)) and not scenario.down.has((other, id))
+    }),
+    trials: sides.map(side => Trial.of_start(Rehearsal.new(scenario, side))),
+  }
+}
+
+pub fn Survey.is_done(self) -> Bool { @trials.is_empty() }
+
+// How many rows it will have.
+pub fn Survey.size(self) -> Size { @links.size + 1 }
+
+pub fn Survey.count(self, mark: Mark) -> Size { @rows.count(row => row.mark() == some(mark)) }
+
+// Takes one step of a trial, or finishes a row and begins the next.
+pub fn Survey.advance(edit self) {
+  require not @is_done()
+
+  if edit @trials.first_where(trial => not trial.is_over()) is some(trial) {
+    return trial.advance()
+  }
+
+  is_top = @rows.is_empty()
+  if is_top { @starts = @trials.map(trial => Frozen.of(trial.rehearsal)) }
+  @rows.push(Frozen.of(Row.of(if is_top { none } else { @links[@rows.size - 1] }, @trials)))
+
+  if @links.get(@rows.size - 1) is some(link) {
+    @trials = @starts.map(start => Trial.of_link(start.value, link))
+  } else {
+    (@starts, @trials) = ([], [])
+    @rows.sort_with((row, other) => row.urgency() > other.urgency())
+  }
+}
