@@ -1,6 +1,7 @@
 // Invented networks for tests. Network 0 is the origin.
 import random { Rng }
-import ./network { Export, Group, Id, Network, Pattern, Ranking, Relation, connect }
+import ./network { Export, Group, Id, Link, Network, Pattern, Ranking, Relation, connect }
+import ./scenario { Scenario }
 
 // Networks with no rules of their own, in which a provider always comes after its customers.
 pub fn hierarchy(edit rng: Rng, count: Size) -> List<Network> {
@@ -45,6 +46,27 @@ pub fn tangle(edit rng: Rng, count: Size) -> List<Network> {
   }
 
   networks
+}
+
+// A tangle whose proposal drops or reorders some rules. Its links are named from either end, and a
+// few are down.
+pub fn with_proposal(edit rng: Rng, count: Size) -> Scenario {
+  var networks = tangle(edit rng, count), proposal = copy networks, links = List<Link>()
+  for id, network in networks {
+    for other in network.neighbors.keys().filter(neighbor => neighbor < id) {
+      links.push(if rng.chance(0.5) { (id, other) } else { (other, id) })
+    }
+  }
+
+  for edit each in proposal {
+    if rng.chance(0.3) { each.rankings.reverse() }
+    if rng.chance(0.3) { each.rankings.clear() }
+    if rng.chance(0.3) { (each.rejects, each.shares, each.hides) = ([], [], []) }
+  }
+
+  if rng.chance(0.5) { swap(edit networks, edit proposal) }
+  down = List.filled_by(rng.below(2), _ => link(edit rng, networks))
+  Scenario { title: "", note: "", networks, proposal, origin: 0, probe: 1, links, down, plan: [] }
 }
 
 // Returns a network and one of its neighbors.

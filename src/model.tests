@@ -133,3 +133,35 @@ pub fn Model.hurry(edit self, from: Id, to: Id) {
   @clock += 1
   if edit @links.get_or_insert((from, to), []).first() is some(letter) { letter.turn = -@clock }
 }
+
+pub fn Model.routes(self) -> List<List<Id>?> { List.filled_by(@networks.size, id => @route(id)) }
+
+fn Model.arrives(self, source: Id) -> Bool {
+  var at = source
+  for _ in 0..@networks.size {
+    route = @route(at) else return false
+    at = route.first() else return true
+  }
+
+  false
+}
+
+// A run that settles comes with the count of networks that were losing traffic before each step.
+pub type Ending = settles(lost: Size) | repeats | goes_on
+
+pub fn Model.run(edit self, max_steps: Size) -> Ending {
+  var history = List<Snapshot>(), lost = 0
+  for _ in 0..max_steps {
+    now = @snapshot()
+    if now.mail.is_empty() { return :settles(lost) }
+    if history.has(now) { return :repeats }
+    history.push(now)
+    for id in 0..@networks.size {
+      if not @arrives(id) { lost += 1 }
+    }
+
+    @deliver()
+  }
+
+  :goes_on
+}

@@ -1,4 +1,7 @@
+import random
 import ./cases
+import ./generate
+import ./model { Model }
 import ./story
 import ./trial { Figures }
 
@@ -76,4 +79,90 @@ test "Lost breaks a tie only between trials that settle fully" {
   urgencies = ladder().map(rung => rung.map(today => row_of(today, today).urgency()))
   expect urgencies[0][1] > urgencies[0][0] and urgencies[1][0] > urgencies[0][1]
   expect urgencies[5].all(urgency => urgency == urgencies[5][0])
+}
+
+// The model is too slow to wait for an undecided verdict, so it has no answer after this many.
+const model_steps = 150
+
+// A trial as the plain model has it, with the routes once the failure has settled.
+data Answer { outcome: Outcome, routes: List<List<Id>?>? = none }
+
+fn model_trial(played: Scenario, side: Rules, link: Link?) -> Answer? {
+  var model = Model.new(played.under(side), played.origin)
+  for (id, other) in played.down { model.set_link(id, other, false) }
+  start = model.run(model_steps)
+  if start is :goes_on { return none }
+  if start is :repeats {
+    return Answer { outcome: if link is none { :repeating } else { :untried } }
+  }
+
+  usual = model.routes()
+  if link is some((id, other)) { model.set_link(id, other, false) }
+  failure = model.run(model_steps)
+  if failure is :repeats { return Answer { outcome: :repeating } }
+  :settles(lost) = failure else return none
+
+  routes = model.routes()
+  if link is some((id, other)) { model.set_link(id, other, true) }
+  restoring = model.run(model_steps)
+  if restoring is :goes_on { return none }
+
+  ids = List.filled_by(usual.size, id => Id(id))
+  strayed = ids.filter(id => usual[id] is not none and model.route(id) != usual[id])
+  figures = Figures {
+    cut: ids.filter(id => routes[id] is none),
+    detours: ids.count(
+      id => usual[id] is not none and routes[id] is not none and routes[id] != usual[id]
+    ),
+    lost,
+    stuck: if restoring is :repeats { none } else { strayed },
+  }
+
+  Answer { outcome: :settled(figures), routes }
+}
+
+// Returns the rows that the model had an answer for.
+fn compare_with_model(played: Scenario) -> List<Frozen<Row>> {
+  var compared = List<Frozen<Row>>()
+  rows = surveyed(played).rows
+  expect rows[0].link is none and rows.size == 1 + played.links.size - played.down.size
+  expect Set.of(rows.map(row => row.link)).size == rows.size
+  for row in rows {
+    today = model_trial(played, :today, row.link) else continue
+    proposed = model_trial(played, :proposed, row.link) else continue
+    expect row.today == today.outcome and row.proposed == proposed.outcome
+    expect row.moved == match (today.routes, proposed.routes) {
+      (some(before), some(after)) => {
+        some(List.filled_by(before.size, id => Id(id)).filter(id => before[id] != after[id]))
+      }
+      else => none
+    }
+
+    compared.push(row)
+  }
+
+  compared
+}
+
+fn generated(seed: Int) -> Scenario {
+  var rng = random.new(seed)
+  generate.with_proposal(edit rng, rng.between(3, 6))
+}
+
+test "every row agrees with the plain model" (seed: Int) {
+  set_time_limit(120s)
+  _ = compare_with_model(generated(seed))
+}
+
+test "so do the rows that are seldom generated: stuck, repeating or with a `?`" {
+  texts: List<Text> = [cases.wedging, cases.hidden_carousel, cases.outage_with_proposal()]
+  played = scenario.parse(texts[each(0..texts.size)])
+  expect compare_with_model(played).size == played.links.size + 1
+}
+
+test "the model has an answer for most generated rows, and they vary" {
+  set_time_limit(120s)
+  rows = List.filled_by(200, seed => compare_with_model(generated(seed))).flat_map(each => each)
+  expect rows.size >= 1000 and rows.count(row => row.today is :untried) >= 10
+  expect Mark.all.all(mark => rows.count(row => row.mark() == some(mark)) >= 10)
 }
