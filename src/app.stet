@@ -5,9 +5,13 @@ import ./router { Router, Session }
 import ./rules { Rules }
 import ./run { patience }
 import ./scenario { Scenario }
+import ./survey { Survey }
 import ./world { Change }
 
-pub type Dialog = help | examples(selected: Size)
+// A survey, and which of its trials is selected.
+pub data SurveyPage { survey: Survey, row: Size = 0, side: Rules }
+
+pub type Dialog = help | examples(selected: Size) | survey(SurveyPage)
 
 pub data App {
   rehearsal: Rehearsal,
@@ -44,6 +48,13 @@ pub fn App.open(edit self, take scenario: Scenario, rules: Rules) {
 pub fn App.show_dialog(edit self, dialog: Dialog) {
   @is_playing = false
   @dialog = dialog
+}
+
+// Unlike the other dialogs, this doesn't stop a run that's playing. The run only waits.
+pub fn App.open_survey(edit self) {
+  var survey = Survey.new(@scenario())
+  while not survey.is_done() { survey.advance() }
+  @dialog = :survey(SurveyPage { survey, side: @rehearsal.rules })
 }
 
 pub fn App.scenario(self) -> read Scenario { @rehearsal.scenario.value }

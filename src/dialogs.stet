@@ -1,8 +1,9 @@
-// The list of keys, and the menu of examples.
+// The list of keys, the menu of examples, and the frame around the survey.
 import extra/term_ui as ui
 import ./app { App }
 import ./examples
 import ./look { accent, faint, span }
+import ./survey_view
 
 const keys = [
   ("space", "deliver the next message"),
@@ -21,6 +22,7 @@ const keys = [
   ("h", "hurry that neighbor's next message to the front"),
   ("pgup pgdn", "scroll the queue (Page Up, Page Down)"),
   ("v", "switch between the map and the timeline"),
+  ("s", "survey every link failure, under each set of rules"),
   ("e", "open an example"),
   ("l", "load the file again, after you've edited it"),
   ("q", "quit"),
@@ -31,6 +33,7 @@ pub fn show(edit app: App) {
   match dialog {
     :help => help(edit app)
     :examples(selected) => menu(edit app, selected)
+    :survey(_) => survey(edit app)
   }
 }
 
@@ -50,7 +53,6 @@ fn help(edit app: App) {
       ui.styled_text([span(key.pad_end(10), accent), span(action)])
     }
 
-    ui.separator()
     ui.text(
       "On the map, providers are above their customers. Solid lines carry traffic, • is a waiting message and × a failed link.",
       style: faint,
@@ -69,4 +71,22 @@ fn menu(edit app: App, selected: Size) {
     if ui.is_pressed(:enter) { app.open(choices[chosen], :today) }
     handle_closing(edit app, 'e')
   })
+}
+
+fn survey(edit app: App) {
+  ui.dialog(
+    "survey",
+    with_rules(app, "Survey of link failures"),
+    width: :fill,
+    height: :fill,
+    () => {
+      if edit app.dialog is some(:survey(page)) {
+        ui.with_size(
+          (columns, _) => survey_view.show(edit page, app.rehearsal.scenario.value, columns)
+        )
+      }
+
+      handle_closing(edit app, 's')
+    },
+  )
 }

@@ -24,6 +24,11 @@ pub table fate_word(fate: Fate) -> Str {
 
 pub fn span(text: Str, style: Style = plain) -> Run { Run { text, style } }
 
+// A line of keys, each with what it does.
+pub fn hints(keys: [(Str, Str)]) -> List<Run> {
+  keys.flat_map(((key, action)) => [span(key, accent), span(" {action}  ", faint)])
+}
+
 pub fn badge(word: Str, style: Style) -> Run {
   span(" {word} ", Style { ..style, bold: true, reverse: true })
 }

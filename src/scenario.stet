@@ -28,6 +28,10 @@ pub fn Scenario.under(self, set: Rules) -> [Network] {
   if set is :proposed and @proposal is some(networks) { networks } else { @networks }
 }
 
+pub fn Scenario.sides(self) -> List<Rules> {
+  if @proposal is none { [:today] } else { [:today, :proposed] }
+}
+
 pub fn Scenario.name(self, id: Id) -> Str { @networks[id].name }
 
 pub fn Scenario.find(self, name: Str) -> Id? { @networks.find_where(each => each.name == name) }

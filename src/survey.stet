@@ -67,12 +67,11 @@ pub type Survey {
 }
 
 pub fn Survey.new(scenario: Scenario) -> Survey {
-  sides: List<Rules> = if scenario.proposal is none { [:today] } else { [:today, :proposed] }
   Survey {
     links: scenario.links.filter(((id, other)) => {
       not scenario.down.has((id, other)) and not scenario.down.has((other, id))
     }),
-    trials: sides.map(side => Trial.of_start(Rehearsal.new(scenario, side))),
+    trials: scenario.sides().map(side => Trial.of_start(Rehearsal.new(scenario, side))),
   }
 }
 

@@ -3,7 +3,7 @@ import extra/term_ui as ui
 import extra/tui { Run, Style }
 import ./app { App }
 import ./dialogs
-import ./look { accent, badge, faint, span, strong }
+import ./look { accent, badge, span, strong }
 import ./map
 import ./panels
 import ./short_names
@@ -61,9 +61,7 @@ fn text_below(app: App, columns: Size, room: Int) {
 
 fn footer(app: App) {
   if not app.notice.is_empty() { return ui.text(app.notice, style: look.alarm) }
-  hints =
-    common_keys[..].flat_map(((key, action)) => [span(key, accent), span(" {action}  ", faint)])
-  ui.styled_text(hints, wraps: false)
+  ui.styled_text(look.hints(common_keys), wraps: false)
 }
 
 // A tall screen has room for the timeline below the map.
@@ -107,7 +105,7 @@ fn handle_keys(edit app: App) {
     app.is_playing = not app.is_playing and app.rehearsal.can_step()
   }
 
-  if app.is_playing and ui.every("play", play_interval) { app.play_step() }
+  if app.is_playing and app.dialog is none and ui.every("play", play_interval) { app.play_step() }
   if is_typed('r') { app.restart(app.rehearsal.rules) }
   if is_typed('w') { app.switch_rules() }
   if ui.is_pressed(:left) { app.select_by(-1) }
@@ -118,6 +116,7 @@ fn handle_keys(edit app: App) {
   if is_typed('f') and can_see_link(edit app) { app.toggle_link() }
   if is_typed('p') and can_see_link(edit app) { app.toggle_favorite() }
   if is_typed('h') and can_see_link(edit app) { app.hurry() }
+  if is_typed('s') { app.open_survey() }
   if is_typed('e') { app.show_dialog(:examples(0)) }
   if is_typed('?') { app.show_dialog(:help) }
   if is_typed('q') { ui.quit() }

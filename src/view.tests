@@ -1,36 +1,12 @@
-// A Session runs the view with no terminal.
 import random
 import ./cases { two_ways_home }
 import ./scenario
+import ./typist { Screen, down, left, open, page_down, page_up, right, screen_after, up }
 
 const outage: [u8] = embed "../examples/1-outage.routes"
 const standoff: [u8] = embed "../examples/3-standoff.routes"
 const carousel: [u8] = embed "../examples/4-carousel.routes"
 const storm: [u8] = embed "../examples/5-storm.routes"
-
-const right = "\x1b[C"
-const up = "\x1b[A"
-const down = "\x1b[B"
-const left = "\x1b[D"
-const page_up = "\x1b[5~"
-const page_down = "\x1b[6~"
-
-type Screen { app: App, session: ui.Session }
-
-fn open(text: [u8], size: (Int, Int) = (80, 24)) -> Screen {
-  Screen { app: App.new(scenario.parse(text.utf8_lossy())), session: ui.Session.new(size) }
-}
-
-// Returns the text on the screen after these keys are typed.
-fn Screen.press(edit self, keys: Str) -> Text {
-  @session.send_keys(keys)
-  @session.render((edit provider) => with ui.View = edit provider { show(edit @app) }).text()
-}
-
-fn screen_after(text: [u8], keys: Str) -> Text {
-  var screen = open(text)
-  screen.press(keys)
-}
 
 test "the first screen has the note, and the origin's messages in the queue" {
   screen = screen_after(outage, "")

@@ -1,0 +1,142 @@
+// The survey's table. It's given no rehearsal, so no key in it can alter one.
+import extra/term_ui as ui
+import extra/tui { Run, Style }
+import ./app { SurveyPage }
+import ./look { accent, alarm, faint, plain, span, strong }
+import ./rules { Rules }
+import ./scenario { Scenario }
+import ./short_names
+import ./story
+import ./survey { Mark, Row }
+import ./trial { Figures, Outcome }
+
+const keys = [("↑↓", "row"), ("←→", "side"), ("esc", "close")]
+const headings: List<Text> = ["Cut", "Detour", "Lost", "Stuck"]
+const top_name = "No failure"
+const mark_width = 8
+
+// A side's figures come after this many columns, which hold the ▶ if it's selected.
+const side_margin = 3
+
+table side_heading(side: Rules) -> Str {
+  :today    => "Today"
+  :proposed => "Proposed"
+}
+
+table mark_style(mark: Mark) -> Style {
+  :worse  => alarm
+  :better => Style { color: :green, bold: true }
+}
+
+// The widths of the table's columns, and the names for a link that's too long for its own.
+data Layout { sides: List<Rules>, link: Size, figures: List<Size>, short_names: List<Text> }
+
+pub fn show(edit page: SurveyPage, scenario: Scenario, columns: Size) {
+  layout = Layout.of(page.survey.rows, scenario, columns)
+  ui.label(summary(page, scenario), style: strong)
+  ui.styled_text(layout.side_headings(page.side), wraps: false)
+  ui.label(layout.headings(), style: faint)
+
+  rows = page.survey.rows
+  page.row = ui.list("trials", rows.size, page.row, at => {
+    selected: Rules? = if at == page.row { page.side } else { none }
+    ui.styled_text(layout.line(scenario, rows[at].value, selected), wraps: false)
+  })
+
+  ui.styled_text(look.hints(keys), wraps: false)
+  if ui.is_pressed(:left) { page.side = :today }
+  if ui.is_pressed(:right) and scenario.proposal is not none { page.side = :proposed }
+}
+
+fn summary(page: SurveyPage, scenario: Scenario) -> Text {
+  links = (page.survey.size() - 1).with_noun("link", "links")
+  if scenario.proposal is none { return "{links}." }
+  "{links}. Under the proposal, {page.survey.count(:worse)} worse and {page.survey.count(:better)} better."
+}
+
+fn cells(figures: Figures) -> List<Text> {
+  stuck: Text = if figures.stuck is some(ids) { "{ids.size}" } else { "?" }
+  ["{figures.cut.size}", "{figures.detours}", "{figures.lost}", stuck]
+}
+
+fn row_name(scenario: Scenario, row: Row) -> Text {
+  (id, other) = row.link else return top_name
+  story.names(scenario, [id, other], "–")
+}
+
+fn padded(text: Str, width: Size) -> Text {
+  tui.truncate(text, width) + " ".repeat(max(width - tui.display_width(text), 0))
+}
+
+fn Layout.of(rows: [Frozen<Row>], scenario: Scenario, columns: Size) -> Layout {
+  sides = scenario.sides()
+  var figures = headings.map(heading => Size(heading.size)), longest: Size = 0
+  for row in rows {
+    longest = max(longest, tui.display_width(row_name(scenario, row.value)))
+    for side in sides {
+      :settled(found) = row.outcome(side) else continue
+      for at, cell in cells(found) { figures[at] = max(figures[at], cell.size) }
+    }
+  }
+
+  // A list always keeps a column for its scroll bar.
+  side_width = side_margin + figures.sum() + figures.size - 1
+  room = max(columns - sides.size * side_width - mark_width - 1, top_name.size)
+  names = scenario.networks.map(each => each.name[..])
+  short = if longest <= room {
+    none
+  } else {
+    short_names.fit(names, names.map(_ => (room - 1) / 2))
+  }
+
+  Layout {
+    sides,
+    link: min(longest, room),
+    figures,
+    short_names: short else names.map(name => copy name),
+  }
+}
+
+fn Layout.aligned(self, texts: [Text]) -> Text {
+  List.filled_by(texts.size, at => texts[at].pad_start(@figures[at])).join(" ")
+}
+
+fn Layout.side_width(self) -> Size { @aligned(headings).size }
+
+fn Layout.side_headings(self, selected: Rules) -> List<Run> {
+  [span(" ".repeat(@link))] + @sides.map(side => {
+    heading = " ".repeat(side_margin) + padded(side_heading(side), @side_width())
+    span(heading, if side == selected { accent } else { plain })
+  })
+}
+
+fn Layout.headings(self) -> Text {
+  padded("Link", @link) + (" ".repeat(side_margin) + @aligned(headings)).repeat(@sides.size)
+}
+
+fn Layout.line(self, scenario: Scenario, row: Row, selected: Rules?) -> List<Run> {
+  var name = row_name(scenario, row)
+  if tui.display_width(name) > @link and row.link is some((id, other)) {
+    name = "{@short_names[id]}–{@short_names[other]}"
+  }
+
+  var runs: List<Run> = [span(padded(name, @link))]
+  for side in @sides {
+    runs.push(span(if selected == some(side) { " ▶ " } else { "   " }))
+    runs.push(@side(row.outcome(side)))
+  }
+
+  if row.mark() is some(mark) { runs.push(span("  {mark.name}", mark_style(mark))) }
+  runs
+}
+
+fn Layout.side(self, outcome: Outcome) -> Run {
+  (text, style): (Text, Style) = match outcome {
+    :settled(figures) => (@aligned(cells(figures)), plain)
+    :untried => (@aligned(["–"]), faint)
+    :repeating => ("REPEATING", Style { color: :magenta })
+    :undecided => ("UNDECIDED", Style { color: :yellow })
+  }
+
+  span(padded(text, @side_width()), style)
+}

@@ -1,0 +1,144 @@
+import ./cases
+import ./typist { Screen, down, left, open, page_down, right, screen_after, up }
+
+const wedged: [u8] = embed "../examples/2-wedged.routes"
+const storm: [u8] = embed "../examples/5-storm.routes"
+const escape = "\x1b"
+
+fn words_of(text: Str) -> Text {
+  text.replace("│", " ").replace("┃", " ").words().list().join(" ")
+}
+
+fn selected_row(screen: Str) -> Text {
+  words_of(screen.lines().first_where(line => line.contains("▶")) else panic("a row is selected"))
+}
+
+// Goes down the table from the top, and returns each row's words.
+fn Screen.read_table(edit self) -> List<Text> {
+  var rows: List<Text> = [selected_row(@press(""))]
+  loop {
+    next = selected_row(@press(down))
+    if rows.last() == some(next) { return rows.map(row => row.replace("▶ ", "")) }
+    rows.push(next)
+  }
+}
+
+fn table_of(text: [u8], keys: Str = "") -> List<Text> {
+  var screen = open(text)
+  _ = screen.press("{keys}s")
+  screen.read_table()
+}
+
+test "today's figures are on the left, and the proposal's on the right" {
+  expect table_of(cases.swapped_filter()) == [
+    "No failure 0 0 0 0 0 0 0 0",
+    "Ash–Home 0 2 0 0 2 0 4 0 worse",
+    "Birch–Home 1 0 1 0 0 1 0 0 better",
+    "Ash–Cove 1 0 0 0 1 0 0 0",
+    "Ash–Birch 0 0 0 0 0 0 0 0",
+  ]
+  expect table_of(cases.swapped_filter(), "w") == table_of(cases.swapped_filter())
+  expect screen_after(cases.swapped_filter(), "s").contains("1 worse and 1 better")
+}
+
+test "with no proposal, there's one side and no marks" {
+  expect table_of(cases.two_ways_home) == [
+    "No failure 0 0 0 0",
+    "Ash–Cove 1 0 0 0",
+    "Ash–Home 0 2 0 0",
+    "Birch–Home 0 1 0 0",
+    "Ash–Birch 0 0 0 0",
+  ]
+  shown = screen_after(cases.two_ways_home, "s")
+  expect not shown.contains("Proposed") and not shown.contains("worse")
+  expect screen_after(cases.two_ways_home, "s{right}") == shown
+}
+
+test "stuck networks are worse, and so is a restoring that doesn't settle" {
+  expect table_of(cases.wedging) == [
+    "No failure 0 0 0 0 0 0 0 0",
+    "Spare–Home 0 2 4 0 0 2 4 2 worse",
+    "Upper–Spare 0 1 0 0 0 1 0 ? worse",
+    "Main–Home 0 1 0 0 0 1 0 0",
+    "Upper–Main 0 0 0 0 0 0 0 0",
+  ]
+}
+
+test "a failure that doesn't settle shows its verdict" {
+  rows = table_of(cases.hidden_carousel)
+  expect rows[..3] == [
+    "No failure 0 0 0 0 0 0 0 0",
+    "Edge–Home 0 2 4 0 REPEATING worse",
+    "Ash–Edge 0 1 0 0 REPEATING worse",
+  ]
+  expect rows.size == 9
+    and rows[3..].all(row => not row.ends_with("worse") and not row.ends_with("better"))
+}
+
+test "so does a start that doesn't, and that side's other rows are blank" {
+  text = "{cases.hidden_carousel}\ndown Edge Home"
+  rows = table_of(text)
+  expect rows[0] == "No failure 0 0 0 0 REPEATING worse" and rows.size == 8
+  expect rows[1..].all(row => row.ends_with(" –") and not row.starts_with("Edge–Home"))
+  expect screen_after(text, "s").contains("1 worse and 0 better")
+}
+
+test "the storm's rows keep the order of its links" {
+  set_time_limit(120s)
+  expect table_of(storm) == [
+    "No failure UNDECIDED",
+    "Ash–Home –",
+    "Birch–Home –",
+    "Cove–Home –",
+    "Ash–Birch –",
+    "Ash–Cove –",
+    "Birch–Cove –",
+  ]
+}
+
+test "a link that's down at the start has no row" {
+  expect table_of(wedged)[1..] == ["Main–Home 3 0 6 0", "Upper–Main 2 0 2 0", "Upper–Spare 1 0 0 0"]
+}
+
+test "the down arrow reaches every row of a long table" {
+  rows = table_of(cases.outage_with_proposal())
+  expect rows[1..6] == [
+    "Delta–Juno 1 0 0 0 1 0 0 0",
+    "Fjord–Kite 1 0 0 0 1 0 0 0",
+    "Haven–Home 0 8 168 0 0 6 134 0",
+    "Inlet–Home 0 3 15 0 0 5 22 0",
+    "Grove–Inlet 0 2 6 0 0 4 10 0",
+  ]
+  expect rows.size == 18 and rows[17].starts_with("Ember–Haven ")
+  expect rows.all(row => not row.ends_with("worse") and not row.ends_with("better"))
+}
+
+test "the side that's selected is at first the rules in use" {
+  (today, proposed) = ("No failure ▶ 0 0 0 0 0 0 0 0", "No failure 0 0 0 0 ▶ 0 0 0 0")
+  expect selected_row(screen_after(cases.wedging, each("s", "ws{left}", "s{left}{up}"))) == today
+  expect selected_row(screen_after(cases.wedging, each("ws", "s{right}{right}"))) == proposed
+}
+
+test "the survey begins afresh, and leaves the screen as it was" {
+  var screen = open(cases.outage_with_proposal())
+  before = screen.press("\rn    ")
+  expect before.contains("Step 27.") and before.contains("×")
+  _ = screen.press("s")
+  expect screen.read_table() == table_of(cases.outage_with_proposal())
+  expect screen.press("{down}{right} nbw{each(escape, "s")}") == before
+  expect screen.press("b").contains("Step 26.")
+}
+
+test "it leaves the queue scrolled, and a run that's playing waits for it" {
+  names = "A B C D E F G H I J"
+  var screen = open("networks Hub Home {names}\norigin Home\nHub provides Home {names}")
+  front = screen.press(" a")
+  scrolled = screen.press(page_down)
+  expect scrolled != front
+  _ = screen.press("s{page_down}")
+  screen.session.advance(10s)
+  _ = screen.press("")
+  expect screen.press("s") == scrolled and scrolled.contains("PLAYING  Step 1.")
+  screen.session.advance(1s)
+  expect screen.press("").contains("PLAYING  Step 2.")
+}

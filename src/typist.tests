@@ -1,0 +1,29 @@
+// Types into the view in tests. A Session runs it with no terminal.
+import extra/term_ui as ui
+import ./app { App }
+import ./scenario
+import ./view
+
+pub const right = "\x1b[C"
+pub const up = "\x1b[A"
+pub const down = "\x1b[B"
+pub const left = "\x1b[D"
+pub const page_up = "\x1b[5~"
+pub const page_down = "\x1b[6~"
+
+pub data Screen { app: App, session: ui.Session }
+
+pub fn open(text: [u8], size: (Int, Int) = (80, 24)) -> Screen {
+  Screen { app: App.new(scenario.parse(text.utf8_lossy())), session: ui.Session.new(size) }
+}
+
+// Returns the text on the screen after these keys are typed.
+pub fn Screen.press(edit self, keys: Str) -> Text {
+  @session.send_keys(keys)
+  @session.render((edit provider) => with ui.View = edit provider { view.show(edit @app) }).text()
+}
+
+pub fn screen_after(text: [u8], keys: Str) -> Text {
+  var screen = open(text)
+  screen.press(keys)
+}
