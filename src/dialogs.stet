@@ -82,7 +82,12 @@ fn survey(edit app: App) {
     () => {
       if edit app.dialog is some(:survey(page)) {
         ui.with_size(
-          (columns, _) => survey_view.show(edit page, app.rehearsal.scenario.value, columns)
+          (columns, rows) => survey_view.show(
+            edit page,
+            app.rehearsal.scenario.value,
+            columns,
+            rows,
+          )
         )
       }
 

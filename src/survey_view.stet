@@ -3,17 +3,26 @@ import extra/term_ui as ui
 import extra/tui { Run, Style }
 import ./app { SurveyPage }
 import ./look { accent, alarm, faint, plain, span, strong }
+import ./network { Id }
 import ./rules { Rules }
+import ./run
 import ./scenario { Scenario }
 import ./short_names
 import ./story
 import ./survey { Mark, Row }
 import ./trial { Figures, Outcome }
+import ./wrapping
 
 const keys = [("↑↓", "row"), ("←→", "side"), ("esc", "close")]
 const headings: List<Text> = ["Cut", "Detour", "Lost", "Stuck"]
 const top_name = "No failure"
 const mark_width = 8
+
+// The lines below the table keep this many rows, so that it seldom changes height. They can have
+// all the rest but these, which at 80 by 24 is enough for three lists of a dozen names this wide.
+const min_detail_rows = 4
+const min_other_rows = 10
+const detail_name_width = 15
 
 // A side's figures come after this many columns, which hold the ▶ if it's selected.
 const side_margin = 3
@@ -21,6 +30,11 @@ const side_margin = 3
 table side_heading(side: Rules) -> Str {
   :today    => "Today"
   :proposed => "Proposed"
+}
+
+table side_phrase(side: Rules) -> Str {
+  :today    => "today"
+  :proposed => "under the proposal"
 }
 
 table mark_style(mark: Mark) -> Style {
@@ -31,7 +45,7 @@ table mark_style(mark: Mark) -> Style {
 // The widths of the table's columns, and the names for a link that's too long for its own.
 data Layout { sides: List<Rules>, link: Size, figures: List<Size>, short_names: List<Text> }
 
-pub fn show(edit page: SurveyPage, scenario: Scenario, columns: Size) {
+pub fn show(edit page: SurveyPage, scenario: Scenario, columns: Size, height: Size) {
   layout = Layout.of(page.survey.rows, scenario, columns)
   ui.label(summary(page, scenario), style: strong)
   ui.styled_text(layout.side_headings(page.side), wraps: false)
@@ -43,6 +57,8 @@ pub fn show(edit page: SurveyPage, scenario: Scenario, columns: Size) {
     ui.styled_text(layout.line(scenario, rows[at].value, selected), wraps: false)
   })
 
+  ui.separator()
+  details(scenario, rows[page.row].value, page.side, columns, height - min_other_rows)
   ui.styled_text(look.hints(keys), wraps: false)
   if ui.is_pressed(:left) { page.side = :today }
   if ui.is_pressed(:right) and scenario.proposal is not none { page.side = :proposed }
@@ -139,4 +155,50 @@ fn Layout.side(self, outcome: Outcome) -> Run {
   }
 
   span(padded(text, @side_width()), style)
+}
+
+// Names the selected trial's networks. The names are shortened before any list is cut short.
+fn details(scenario: Scenario, row: Row, side: Rules, columns: Size, room: Int) {
+  names = scenario.networks.map(each => each.name[..])
+  heading = span("{row_name(scenario, row)}, {side_phrase(side)}", strong)
+  var lines = [heading] + findings(row, side, names)
+  if rows_needed(lines, columns).sum() > room {
+    short = short_names.fit(names, names.map(_ => detail_name_width)) else panic("a number fits")
+    lines = [heading] + findings(row, side, short.map(name => name[..]))
+  }
+
+  heights = wrapping.share(rows_needed(lines, columns), room)
+  ui.column(height: :fixed(max(heights.sum(), min_detail_rows)), () => {
+    for at, line in lines {
+      ui.column(height: :at_most(heights[at]), () => ui.styled_text([line]))
+    }
+  })
+}
+
+fn rows_needed(lines: [Run], columns: Size) -> List<Size> {
+  lines.map(line => wrapping.rows_for([line], columns))
+}
+
+fn findings(row: Row, side: Rules, names: [Str]) -> List<Run> {
+  figures = match row.outcome(side) {
+    :settled(found) => found
+    :untried => return [span("It isn't tried, since routing doesn't settle at the start.")]
+    :repeating => return [span("Routing repeats, and never settles.")]
+    :undecided =>
+      return [span("Routing neither settles nor repeats in {run.patience.with_commas()} steps.")]
+  }
+
+  stuck = if figures.stuck is some(ids) {
+    listed(ids, names)
+  } else {
+    "unknown, since routing doesn't settle once the link is restored"
+  }
+
+  var lines: List<Run> = [span("Cut: {listed(figures.cut, names)}"), span("Stuck: {stuck}")]
+  if row.moved is some(ids) { lines.push(span("Moved: {listed(ids, names)}")) }
+  lines
+}
+
+fn listed(ids: [Id], names: [Str]) -> Text {
+  if ids.is_empty() { "none" } else { ids.map(id => names[id]).join(", ") }
 }

@@ -1,4 +1,6 @@
+import random
 import ./cases
+import ./generate
 import ./typist { Screen, down, left, open, page_down, right, screen_after, up }
 
 const wedged: [u8] = embed "../examples/2-wedged.routes"
@@ -141,4 +143,69 @@ test "it leaves the queue scrolled, and a run that's playing waits for it" {
   expect screen.press("s") == scrolled and scrolled.contains("PLAYING  Step 1.")
   screen.session.advance(1s)
   expect screen.press("").contains("PLAYING  Step 2.")
+}
+
+// Returns the words between the table and the line of keys.
+fn details_of(screen: Str) -> Text {
+  lines = screen.lines()
+  rule = lines[..lines.size - 1].find_last_where(line => line.contains("────"))
+    else panic("it has a separator")
+  words_of(lines[rule + 1..lines.size - 2].join(" "))
+}
+
+test "the selected trial's cut, stuck and moved networks are named" {
+  var screen = open(cases.swapped_filter())
+  expect details_of(screen.press("s{down}"))
+    == "Ash–Home, today Cut: none Stuck: none Moved: Ash, Cove"
+  expect details_of(screen.press(right))
+    == "Ash–Home, under the proposal Cut: Ash, Cove Stuck: none Moved: Ash, Cove"
+  expect details_of(screen_after(cases.wedging, "s{down}{right}"))
+    .contains("Stuck: Upper, Spare Moved")
+  expect details_of(screen_after(cases.outage_with_proposal(), "s")).ends_with("Moved: Fjord, Kite")
+}
+
+test "none is named as moved unless both sides have figures" {
+  expect details_of(screen_after(cases.two_ways_home, "s{down}"))
+    == "Ash–Cove, today Cut: Cove Stuck: none"
+  expect details_of(screen_after(cases.hidden_carousel, "s{down}"))
+    == "Edge–Home, today Cut: none Stuck: none"
+  expect details_of(screen_after(cases.hidden_carousel, "ws{down}")).ends_with("never settles.")
+  expect details_of(screen_after(cases.wedging, "ws{down}{down}"))
+    .ends_with("is restored Moved: none")
+}
+
+// A chain of twelve, whose last is the origin. Under the proposal, nobody has a route. Today, the
+// last link but one cuts off ten, which all lose their traffic while nine withdrawals are
+// delivered.
+fn chain_of(names: [Text]) -> Text {
+  links = List.filled_by(11, at => "{names[at]} provides {names[at + 1]}").join("\n")
+  "networks {names.join(" ")}\norigin {names[11]}\n{links}\nproposed {names[10]} rejects all"
+}
+
+test "names like AS64502 are shown whole" {
+  names = List.filled_by(12, at => "AS{64500 + at}")
+  expect table_of(chain_of(names))[1] == "AS64509–AS64510 10 0 90 0 11 0 0 0 worse"
+  all = names[..11].join(", ")
+  expect details_of(screen_after(chain_of(names), "ws"))
+    .ends_with("Cut: {all} Stuck: none Moved: {all}")
+}
+
+test "any dozen names leave the figures whole, the rows distinct and no network out" (seed: Int) {
+  set_time_limit(120s)
+  var rng = random.new(seed)
+  padding = "x".repeat(rng.below(3) * 20)
+  var screen = open(chain_of(generate.names(edit rng, 12).map(name => padding + name)))
+  shown = screen.press("ws")
+  expect shown.contains("esc close") and shown.contains("Proposed rules")
+  (_, some(lists)) = details_of(shown).cut_text("Cut: ") else panic("it names the cut networks")
+  expect lists.count(",") == 20
+
+  rows = screen.read_table().map(row => row.cut(' '))
+  expect Set.of(rows.map(row => copy row.0)).size == 12
+  expect rows[1].1 == "10 0 90 0 11 0 0 0 worse"
+}
+
+test "the survey can be drawn at any size" (columns: u8, rows: u8) {
+  var screen = open(cases.wedging, (Int(columns), Int(rows)))
+  for key in ["s", down, right] { _ = screen.press(key) }
 }
