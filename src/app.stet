@@ -158,6 +158,20 @@ pub fn App.switch_rules(edit self) {
   @restart(@rehearsal.rules.other())
 }
 
+// Sets up the survey's selected trial, ready to step. Restarting closes the survey.
+pub fn App.rehearse_selected(edit self) {
+  some(:survey(page)) = @dialog else return
+  row = copy page.survey.rows[page.row]
+  side = page.side
+  @restart(side)
+  (id, other) = row.link else return
+  if row.outcome(side) is :untried { return }
+
+  @run_to_verdict()
+  @rehearsal.apply(:fail_link(id, other))
+  @follow_latest()
+}
+
 pub fn App.apply_planned(edit self) {
   if @rehearsal.next_planned() is none { return @refuse("The scenario plans no more changes.") }
   @rehearsal.apply_planned()

@@ -91,6 +91,7 @@ fn survey(edit app: App) {
         )
       }
 
+      if ui.is_pressed(:enter) { app.rehearse_selected() }
       handle_closing(edit app, 's')
     },
   )

@@ -13,7 +13,7 @@ import ./survey { Mark, Row }
 import ./trial { Figures, Outcome }
 import ./wrapping
 
-const keys = [("↑↓", "row"), ("←→", "side"), ("esc", "close")]
+const keys = [("↑↓", "row"), ("←→", "side"), ("enter", "rehearse it"), ("esc", "close")]
 const headings: List<Text> = ["Cut", "Detour", "Lost", "Stuck"]
 const top_name = "No failure"
 const mark_width = 8

@@ -1,6 +1,7 @@
 import random
 import ./cases
 import ./generate
+import ./app { App }
 import ./typist { Screen, down, left, open, page_down, right, screen_after, up }
 
 const wedged: [u8] = embed "../examples/2-wedged.routes"
@@ -208,4 +209,104 @@ test "any dozen names leave the figures whole, the rows distinct and no network 
 test "the survey can be drawn at any size" (columns: u8, rows: u8) {
   var screen = open(cases.wedging, (Int(columns), Int(rows)))
   for key in ["s", down, right] { _ = screen.press(key) }
+}
+
+test "Enter rehearses the selected failure, under the selected side's rules" {
+  shown = screen_after(cases.swapped_filter(), "s{down}{right}\r\r")
+  expect shown.contains("Proposed rules") and shown.contains("SETTLED")
+  expect shown.contains("DROPPED  Cove, which has no route")
+}
+
+// Adds up the Loop and Drop columns of the timeline on the screen.
+fn timeline_losses(screen: Str) -> Int {
+  screen.lines()[2..].sum(line => words_of(line).words().filter_map(word => word.to_int()).sum())
+}
+
+test "the run is then ready to step, and ends with the table's figures" {
+  var screen = open(cases.outage_with_proposal())
+  ready = screen.press("s{down.repeat(3)}{right}\r")
+  expect ready.contains("RUNNING  Step 22.") and ready.contains("Queue: 2 messages")
+  expect ready.contains("Haven, which has no route") and ready.contains("Home (link down)")
+  ended = screen.press("\rv")
+  expect ended.contains("SETTLED  Step 64.") and timeline_losses(ended) == 134
+}
+
+test "for the top row or an untried link, Enter only restarts" {
+  text = "{cases.hidden_carousel}\ndown Edge Home"
+  expect screen_after(text, "   s\r") == screen_after(text, "")
+  expect screen_after(text, "   s{right}{each("", down)}\r") == screen_after(text, "w")
+}
+
+test "no other key or click in the survey alters anything" (choices: List<u8>) {
+  set_time_limit(120s)
+  var screen = open(cases.outage_with_proposal(), (100, 45))
+  shown = screen.press("\rn   a")
+  before = copy screen.app
+  _ = screen.press("s bcarntvfphew?\t\x7f")
+  for choice in choices.first_items(20) {
+    events = screen.session.active_events()
+      .filter(event => event is not :key(:enter | :escape | :char('s' | 'q'), _))
+    screen.session.send_event(events[choice % events.size])
+    _ = screen.press("")
+  }
+
+  expect screen.press(escape) == shown and screen.app == before
+}
+
+// Runs to a verdict as a user would, and says whether the screen then shows that it's settled.
+fn Screen.settles(edit self) -> Bool { @press("\r").contains("SETTLED") }
+
+// Selects a link at its first end, and presses f.
+fn Screen.toggle(edit self, id: Id, other: Id) {
+  @app.select(id)
+  _ = @press("\x1b[H{down.repeat(@app.router().session_index(other))}f")
+}
+
+// Each network's line of the timeline: its name, its marks, Loop, Drop and its path.
+fn Screen.traffic(edit self) -> List<List<Text>> {
+  lines =
+    @press("v").lines().filter(line => line.starts_with("│N")).map(line => line.replace("│", ""))
+  _ = @press("v")
+  lines.map(line => line.words().map(word => copy word))
+}
+
+fn verdict_word(screen: Str) -> Text { screen.lines()[1].words().first() else "" }
+
+// Rehearses a failure with the keys alone, and reads the survey's figures off the timeline.
+fn by_hand(played: Scenario, side: Rules, id: Id, other: Id) -> Text {
+  var screen = Screen { app: App.new(played, side), session: ui.Session.new((120, 24)) }
+  if not screen.settles() { return "–" }
+  usual = screen.traffic().map(words => copy words[4..])
+
+  screen.toggle(id, other)
+  if not screen.settles() { return verdict_word(screen.press("")) }
+  failed = screen.traffic()
+  cut = failed.count(words => words[1].ends_with("·"))
+  lost = failed.sum(words => words[2..4].filter_map(word => word.to_int()).sum())
+  detours = List.filled_by(usual.size, at => at).count(at => {
+    not usual[at].is_empty() and failed[at].size > 4 and failed[at][4..] != usual[at]
+  })
+
+  screen.toggle(id, other)
+  if not screen.settles() { return "{cut} {detours} {lost} ?" }
+  restored = screen.traffic()
+  stuck = List
+    .filled_by(usual.size, at => at)
+    .count(at => not usual[at].is_empty() and restored[at][4..] != usual[at])
+  "{cut} {detours} {lost} {stuck}"
+}
+
+test "a row's figures are what the timeline shows when it's rehearsed by hand" (seed: Int) {
+  set_time_limit(120s)
+  var rng = random.new(seed)
+  played = generate.with_proposal(edit rng, rng.between(3, 5))
+  (id, other) = copy played.links[rng.below(played.links.size)]
+  if played.down.has((id, other)) or played.down.has((other, id)) { return }
+
+  var screen = Screen { app: App.new(played), session: ui.Session.new((80, 24)) }
+  _ = screen.press("  f s")
+  rows = screen.read_table().map(row => row.trim_suffix(" worse").trim_suffix(" better") + "")
+  expect rows.has(
+    "N{id}–N{other} {by_hand(played, :today, id, other)} {by_hand(played, :proposed, id, other)}"
+  )
 }
