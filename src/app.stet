@@ -53,7 +53,7 @@ pub fn App.show_dialog(edit self, dialog: Dialog) {
 // Unlike the other dialogs, this doesn't stop a run that's playing. The run only waits.
 pub fn App.open_survey(edit self) {
   var survey = Survey.new(@scenario())
-  while not survey.is_done() { survey.advance() }
+  survey.work()
   @dialog = :survey(SurveyPage { survey, side: @rehearsal.rules })
 }
 
@@ -161,6 +161,7 @@ pub fn App.switch_rules(edit self) {
 // Sets up the survey's selected trial, ready to step. Restarting closes the survey.
 pub fn App.rehearse_selected(edit self) {
   some(:survey(page)) = @dialog else return
+  if not page.survey.is_done() { return }
   row = copy page.survey.rows[page.row]
   side = page.side
   @restart(side)

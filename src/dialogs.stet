@@ -74,25 +74,13 @@ fn menu(edit app: App, selected: Size) {
 }
 
 fn survey(edit app: App) {
-  ui.dialog(
-    "survey",
-    with_rules(app, "Survey of link failures"),
-    width: :fill,
-    height: :fill,
-    () => {
-      if edit app.dialog is some(:survey(page)) {
-        ui.with_size(
-          (columns, rows) => survey_view.show(
-            edit page,
-            app.rehearsal.scenario.value,
-            columns,
-            rows,
-          )
-        )
-      }
+  title = with_rules(app, "Survey of link failures")
+  ui.dialog("survey", title, width: :fill, height: :fill, () => {
+    if edit app.dialog is some(:survey(page)) {
+      survey_view.show(edit page, app.rehearsal.scenario.value)
+    }
 
-      if ui.is_pressed(:enter) { app.rehearse_selected() }
-      handle_closing(edit app, 's')
-    },
-  )
+    if ui.is_pressed(:enter) { app.rehearse_selected() }
+    handle_closing(edit app, 's')
+  })
 }

@@ -102,3 +102,12 @@ test "l keeps the choice of rules, for as long as the file has a proposal" {
   reload(edit app, file)
   expect app.rehearsal.rules == :today and app.rules_title() is none
 }
+
+test "l does nothing while the survey is open" {
+  run_as_written()
+  Stdin.after(1s, "s")
+  Stdin.after(2s, "l")
+  Stdin.after(3s, "q")
+  expect main() == 0 and Stdout.out.contains("No failure")
+  expect not Stdout.out.contains("no file to load")
+}

@@ -5,6 +5,8 @@ import ./rules { Rules }
 import ./scenario { Scenario }
 import ./trial { Outcome, Trial }
 
+const time_slice = 100ms
+
 // How the proposal's trial compares with today's.
 pub type Mark = worse | better
 
@@ -80,10 +82,19 @@ pub fn Survey.is_done(self) -> Bool { @trials.is_empty() }
 // How many rows it will have.
 pub fn Survey.size(self) -> Size { @links.size + 1 }
 
+// How far the next row's trials have come.
+pub fn Survey.steps(self) -> Size { @trials.sum(trial => trial.rehearsal.steps()) }
+
 pub fn Survey.count(self, mark: Mark) -> Size { @rows.count(row => row.mark() == some(mark)) }
 
+// Goes on until it's done, or until the screen is due a turn.
+pub fn Survey.work(edit self) {
+  began = Clock.monotonic()
+  while not @is_done() and Clock.monotonic() - began < time_slice { @advance() }
+}
+
 // Takes one step of a trial, or finishes a row and begins the next.
-pub fn Survey.advance(edit self) {
+fn Survey.advance(edit self) {
   require not @is_done()
 
   if edit @trials.first_where(trial => not trial.is_over()) is some(trial) {

@@ -9,7 +9,7 @@ import ./run
 import ./scenario { Scenario }
 import ./short_names
 import ./story
-import ./survey { Mark, Row }
+import ./survey { Mark, Row, Survey }
 import ./trial { Figures, Outcome }
 import ./wrapping
 
@@ -45,7 +45,23 @@ table mark_style(mark: Mark) -> Style {
 // The widths of the table's columns, and the names for a link that's too long for its own.
 data Layout { sides: List<Rules>, link: Size, figures: List<Size>, short_names: List<Text> }
 
-pub fn show(edit page: SurveyPage, scenario: Scenario, columns: Size, height: Size) {
+pub fn show(edit page: SurveyPage, scenario: Scenario) {
+  if not page.survey.is_done() and ui.every("work", 1ms) { page.survey.work() }
+  if not page.survey.is_done() { return progress(page.survey) }
+  ui.with_size((columns, height) => results(edit page, scenario, columns, height))
+}
+
+fn progress(survey: Survey) {
+  (done, total) = (survey.rows.size, survey.size())
+  ui.label(
+    "Surveying: {done} of {total} rows are done, and the next is at step {survey.steps().with_commas()}."
+  )
+  ui.progress_bar(done, total, style: accent)
+  ui.spacer()
+  ui.styled_text(look.hints([("esc", "stop")]), wraps: false)
+}
+
+fn results(edit page: SurveyPage, scenario: Scenario, columns: Size, height: Size) {
   layout = Layout.of(page.survey.rows, scenario, columns)
   ui.label(summary(page, scenario), style: strong)
   ui.styled_text(layout.side_headings(page.side), wraps: false)

@@ -1,3 +1,4 @@
+import clock { FakeClock }
 import random
 import ./cases
 import ./generate
@@ -7,6 +8,8 @@ import ./typist { Screen, down, left, open, page_down, right, screen_after, up }
 const wedged: [u8] = embed "../examples/2-wedged.routes"
 const storm: [u8] = embed "../examples/5-storm.routes"
 const escape = "\x1b"
+
+with Clock = FakeClock.new()
 
 fn words_of(text: Str) -> Text {
   text.replace("│", " ").replace("┃", " ").words().list().join(" ")
@@ -309,4 +312,38 @@ test "a row's figures are what the timeline shows when it's rehearsed by hand" (
   expect rows.has(
     "N{id}–N{other} {by_hand(played, :today, id, other)} {by_hand(played, :proposed, id, other)}"
   )
+}
+
+// Opens a survey on a machine where each step takes 10 ms.
+fn slow_survey() -> Screen {
+  Clock.step = 10
+  var screen = open(cases.outage_with_proposal())
+  expect screen.press("\rns").contains("Surveying: 0 of 18 rows")
+  screen
+}
+
+fn Screen.wait(edit self) -> Text {
+  @session.advance(1ms)
+  @press("")
+}
+
+test "a slow survey shows its progress, and ends with the same table" {
+  set_time_limit(120s)
+  expected = table_of(cases.outage_with_proposal())
+  var screen = slow_survey(), shown = screen.press("{down}{right}\r"), seen = ""
+  while shown.contains("Surveying") {
+    expect shown.contains("Today's rules") and shown.contains("esc stop")
+    seen.add(shown)
+    shown = screen.wait()
+  }
+
+  expect seen.contains("17 of 18 rows") and screen.session.next_timeout() is none
+  expect screen.read_table() == expected
+}
+
+test "Esc stops it, and leaves the screen as it was" {
+  var screen = slow_survey()
+  expect screen.wait().contains("Surveying")
+  expect screen.press(each(escape, "s")) == screen_after(cases.outage_with_proposal(), "\rn")
+  expect screen.session.next_timeout() is none
 }

@@ -84,6 +84,13 @@ play(hierarchy(500), [(b"", b"RUNNING"), (b"\r", b"SETTLED"), (b"b", b"RUNNING")
 play(dozen_quarreling_peers(), [(b"", b"RUNNING"), (b"\rfv", b"wouldn't")])
 play(hierarchy(500), [(b"", b"RUNNING"), (b"fv", b"Usually")])
 
+# A long survey shows its progress, and Esc stops it. Only the rehearsal's screen has a queue.
+play(hierarchy(500), [(b"", b"RUNNING"), (b"s", b"Surveying"), (b"\x1b", b"Queue")])
+play(dozen_quarreling_peers(), [(b"", b"RUNNING"), (b"s", b"UNDECIDED")])
+proposal = ["proposed N0 hides all from N1"]
+play(dozen_cut_off() + proposal, [(b"", b"RUNNING"), (b"s", b"UNDECIDED"), (b"\r", b"Queue")])
+play(hierarchy(200) + proposal, [(b"", b"RUNNING"), (b"s", b"Moved")])
+
 
 def seconds_for(lines, keys):
     """Returns the processor time that the program takes over these keys."""
