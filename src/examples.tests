@@ -1,4 +1,5 @@
 import ./rehearsal { Rehearsal }
+import ./survey { Survey }
 
 // Returns the verdict at the start, and after each planned change.
 fn verdicts(example: Scenario) -> Text {
@@ -25,5 +26,13 @@ test "each example ends as its note says" {
     "repeating",
     "repeating settled repeating",
     "undecided",
+    "settled settled settled",
   ]
+}
+
+test "the last one's proposal moves nobody, until a link fails" {
+  var filter = Survey.new(all()[5])
+  while not filter.is_done() { filter.work() }
+  expect filter.rows[0].moved == some([]) and filter.rows[0].mark() is none
+  expect filter.count(:worse) == 2 and filter.count(:better) == 0
 }
