@@ -81,9 +81,11 @@ fn results(edit page: SurveyPage, scenario: Scenario, columns: Size, height: Siz
 }
 
 fn summary(page: SurveyPage, scenario: Scenario) -> Text {
-  links = (page.survey.size() - 1).with_noun("link", "links")
-  if scenario.proposal is none { return "{links}." }
-  "{links}. Under the proposal, {page.survey.count(:worse)} worse and {page.survey.count(:better)} better."
+  if scenario.proposal is none {
+    return "{(page.survey.size() - 1).with_noun("link", "links")}."
+  }
+
+  "Under the proposal, {page.survey.count(:worse)} worse and {page.survey.count(:better)} better."
 }
 
 fn cells(figures: Figures) -> List<Text> {
