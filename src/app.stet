@@ -52,6 +52,8 @@ pub fn App.show_dialog(edit self, dialog: Dialog) {
 
 // Unlike the other dialogs, this doesn't stop a run that's playing. The run only waits.
 pub fn App.open_survey(edit self) {
+  claim identical(self, App { ..old self, dialog: @dialog })
+
   var survey = Survey.new(@scenario())
   survey.work()
   @dialog = :survey(SurveyPage { survey, side: @rehearsal.rules })
@@ -148,6 +150,9 @@ pub fn App.undo(edit self) {
 }
 
 pub fn App.restart(edit self, rules: Rules) {
+  claim identical(@scenario(), (old self).scenario())
+  claim @rehearsal.rules == if @scenario().proposal is none { :today } else { rules }
+
   probe = @probe
   @open(copy @scenario(), rules)
   @probe = probe

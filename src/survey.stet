@@ -33,7 +33,33 @@ fn badness(outcome: Outcome) -> (Bool, Size, Size) {
   }
 }
 
+spec fn is_worse(outcome: Outcome, other: Outcome) -> Bool {
+  :settled(second) = other else return false
+  second_stuck = second.stuck else return false
+  :settled(first) = outcome else return true
+  first_stuck = first.stuck else return true
+  first.cut.size > second.cut.size
+    or (first.cut.size == second.cut.size and first_stuck.size > second_stuck.size)
+}
+
 pub fn Row.mark(self) -> Mark? {
+  claim if @proposed is some(proposed) and proposed != :untried and @today != :untried {
+    (result == some(Mark.worse)) == is_worse(proposed, @today)
+      and (result == some(Mark.better)) == is_worse(@today, proposed)
+  } else {
+    result is none
+  }
+
+  // The user is never told that a proposal is better when it cuts off more networks than a trial
+  // that ends well today, or when it leaves routing unsettled.
+  claim if result == some(Mark.better) {
+    @proposed is some(:settled(after))
+      and after.stuck is not none
+      and if @today is :settled(before) and before.stuck is not none {
+        after.cut.size <= before.cut.size
+      }
+  }
+
   proposed = try @proposed
   if @today is :untried or proposed is :untried { return none }
   (before, after) = (badness(@today), badness(proposed))

@@ -87,10 +87,21 @@ fn after_failure(rehearsal: Rehearsal) -> Figures {
 }
 
 fn cut(rehearsal: Rehearsal) -> List<Id> {
+  claim every id, router in rehearsal.act.run.world.routers {
+    result.has(id) == (router.best_route() is none)
+  }
+
   ids(rehearsal).filter(id => rehearsal.act.run.world.routers[id].route() is none)
 }
 
 fn stuck(rehearsal: Rehearsal) -> List<Id> {
+  claim every id, trace in rehearsal.traces {
+    result.has(id)
+      == (rehearsal.act.usual is :paths(usual)
+        and usual[id].ending == :arrives
+        and usual[id].hops != trace.hops)
+  }
+
   ids(rehearsal).filter(id => {
     rehearsal.usual_hops(id) is some(usual) and usual != rehearsal.traces[id].hops
   })
