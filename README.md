@@ -3,7 +3,7 @@
 A full-screen terminal program for rehearsing link failures and routing preferences. You describe some invented networks as customers, providers and peers. Each step delivers one announcement or withdrawal, and shows the receiver choosing among its offers. A probe traces where traffic would go at that instant.
 
     stet build
-    tmp/main                              # five examples are built in
+    tmp/main                              # six examples are built in
     tmp/main examples/4-carousel.routes   # or name a scenario file
 
 It's laid out for 80 by 24 or more, where any dozen networks fit on the map. A name that's too long for it keeps a part that tells it from the others, or failing that gets its position in `networks`, as in `edge…#7`. For a first look, press Enter to let the routes settle, `n` to fail a link, `c` a few times to watch traffic loop, Enter again, and `v` to see what that cost each network.
@@ -18,6 +18,8 @@ It's laid out for 80 by 24 or more, where any dozen networks fit on the map. A n
 | `f`, `p`, `h` | Fail or restore that link, prefer that neighbor to all others, or hurry its next message to the front |
 | Page Down, Page Up | Scroll the queue. The next step, change or going back shows its front again |
 | `v` | Switch between the map and a timeline of every network's traffic |
+| `w` | Restart under the other set of rules, today's or proposed. `r` and `l` keep that choice |
+| `s` | Open or close the survey of every link failure |
 | `r`, `e`, `l` | Restart, open an example, or load the file again after editing it |
 | `?`, `q` | List the keys, or quit |
 
@@ -63,6 +65,37 @@ A network uses its favorite neighbor's offer if it has one. Otherwise it takes t
 
 **The order of the link lines matters.** A network tells its neighbors in the order that the `provides` and `peers` lines link them to it, from the top and from left to right. That sets the timing, so a count on the timeline is for one timing among many. In the first example, Juno's traffic loops for 10 steps, but for 4 if `Ember provides Haven` is the first link.
 
+## Surveying a proposal
+
+A `ranks`, `rejects`, `shares` or `hides` line may begin with `today` or `proposed`, and then belongs only to that set of rules. Unmarked lines belong to both, and no other line can be marked. A network's `proposed` ranks are tried before its others. A scenario opens under today's rules.
+
+    today Birch rejects from Ash
+    proposed Ash rejects from Birch
+
+`s` tries every link that's up at the start, under each set of rules. The sixth example has a proposal that looks harmless until then:
+
+                 Today                   Proposed
+    Link         Cut Detour Lost Stuck   Cut Detour Lost Stuck
+    No failure     0      0    0     0     0      0    0     0
+    Main–Home      0      3    5     0 ▶   3      0    9     0  worse
+    Apex–Main      0      2    0     0     2      0    4     0  worse
+    Apex–Juno      1      0    0     0     1      0    0     0
+
+Each trial begins afresh from the scenario's start. It runs to a verdict, fails the link, runs to a verdict, restores the link, and runs to a verdict. The end that's named first on the link's line speaks first, so select that end to do the same by hand.
+
+| Figure | What it counts |
+|-|-|
+| Cut | Networks with no route once the failure has settled |
+| Detour | Networks on a detour then |
+| Lost | All of the timeline's Loop and Drop counts then, added up |
+| Stuck | Networks that have a usual path, and aren't back on it once the restoring has settled. It's `?` if that doesn't settle |
+
+If the failure doesn't settle, REPEATING or UNDECIDED replaces the figures. "No failure" gives Cut for the settled start. If the start doesn't settle, it gives that verdict, and that side's other rows show `–`.
+
+A trial that doesn't settle, or has a `?`, is worse than any that does, and equal to another such. Otherwise more Cut is worse, and then more Stuck. A row is marked **worse** or **better** when the proposal's trial is, but never beside a `–`. The worse rows come first, and then the rest. Each group goes by today's worst trial, then by today's higher Lost if both settle fully, and then by the order of the link lines.
+
+↑ ↓ select a row and ← → a side. That trial's cut and stuck networks are named below the table, and so are those that have **moved**, whose paths differ between the sides once the failure has settled. Enter restarts under that side's rules, runs until settled and fails that link, ready for you to step. For the top row or a `–` it only restarts. `s` or Esc closes the survey, or stops one that's still showing its progress, and leaves the rehearsal as it was.
+
 ## What's proved, checked and tested
 
 Proved, for any networks, steps and changes:
@@ -78,6 +111,9 @@ Proved, for any networks, steps and changes:
 - **Settled traffic** never loops. A network that has a route reaches the origin by exactly that route.
 - **Detours.** The first change to a link or a favorite sets the usual paths to those that the run would have settled on, or to none if that would take over 5,000 steps. No step or other change moves them. Traffic is a detour exactly when it arrives, and has a usual path that's different.
 - **Going back a step** gives every network and the queue exactly as they were a step earlier.
+- **Two sets of rules.** Given the rule lines as they were read, each set has the unmarked ones and its own, with the proposed ones first. Taking away a line that's marked for one set leaves the other exactly as it was. A rehearsal plays the policies of one set throughout.
+- **Worse and better.** Given a row's figures, it's marked just as described above. A proposal is never called better if its trial doesn't settle fully, or if it cuts off more networks than a trial that does.
+- **Opening the survey** alters nothing in the rehearsal.
 
 Checked at run time, on every call: before a run is called repeating, it's replayed to the earlier step, and the two entire states are compared. It's proved that the replay gives the state that the run really had then.
 
@@ -92,6 +128,8 @@ Only tested:
 - The timeline's marks, the Loop and Drop counts, the order of planned changes and that none is skipped if it would alter something. Those are compared with a plain ledger over generated steps and changes.
 - That a dozen networks have a map whose labels all differ and don't touch, with providers above customers and a sign for each next hop and failed link. It's read back from the picture, for generated names and shapes.
 - That the offer in use and the selected one are in sight, and that paging shows every waiting message, for generated networks and keys.
+- That the survey's figures are what you'd see by hand. A trial uses the same rehearsal as the keys do, and which of its networks are cut or stuck at an instant is proved, but not that it's read at the right instants. For generated scenarios, rows are compared with the plain model, and with the timeline after pressing the keys.
+- Which rows the survey has, their order, the moved networks, its progress, and that closing it or any key in it but Enter leaves the rehearsal and its screen as they were.
 - Where `c` stops, which is compared with taking one step at a time.
 - That the probe's line on the screen shows the proved trace, after generated keys.
-- Reading scenarios, with their `down` lines and the order of their links, going back over a change, the reason that's given for a choice, the keys and the rest of the screen.
+- Reading scenarios, with their marks, their `down` lines and the order of their links, going back over a change, the reason that's given for a choice, the keys and the rest of the screen.
