@@ -83,6 +83,9 @@ fn with_lines(networks: [Network], lines: [Rule]) -> List<Network> {
 // Gives networks the policies that they have under one set of rules.
 pub fn apply(networks: [Network], lines: [Rule], rules: Rules) -> List<Network> {
   claim result.size == networks.size and if are_wired(networks) { are_wired(result) }
+  claim every id, network in result {
+    extends(network, networks[id], policies_of(lines_of(lines, rules), id))
+  }
 
   with_lines(networks, lines_of(lines, rules))
 }

@@ -92,6 +92,7 @@ type Draft {
   plan: List<Change> = [],
 }
   claim are_wired(@networks)
+  claim if @origin is some(id) { id < @networks.size }
 
 pub fn parse(text: Str) -> Scenario {
   // A file can't describe networks that World.new would refuse.
