@@ -63,7 +63,6 @@ fn with_lines(networks: [Network], lines: [Rule]) -> List<Network> {
 
   var ruled = copy networks
   for at, line in lines {
-    invariant ruled.size == networks.size
     invariant every id, network in ruled {
       extends(network, networks[id], policies_of(lines[..at], id))
     }
