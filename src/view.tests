@@ -219,6 +219,15 @@ test "a plan in which the origin favors a neighbor is refused at that line" {
   }
 }
 
+test "so is a mark on a line that can't have one, or a marked rule about a stranger" {
+  line = each(
+    "proposed Cove peers Birch",
+    "today down Ash Home",
+    "proposed Cove ranks from Birch at 400",
+  )
+  expect scenario.parse("{two_ways_home}\n{line}") fails scenario.Invalid { line: some(7), .. }
+}
+
 test "favoring the favorite keeps the verdict" {
   var screen = open(carousel.utf8_lossy().replace("then fail Birch Cove", "then Dale favors Ash"))
   expect screen.press("p\r").contains("REPEATING")
