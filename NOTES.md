@@ -1,7 +1,7 @@
 # Notes
 
 ## Open questions
-None.
+- When `x` lifts a `rejects` line, how does a network get back the offer that it had refused? The ticket doesn't say. Its neighbor has nothing new to tell it, so the run would settle without that offer, against rule 5, and a rollback wouldn't bring the routes back. For now the network takes the offer at once, like a router that keeps what it refuses. If yours have to ask for it again, that costs a message for each such offer, and the Loop and Drop counts can be higher than those shown.
 
 ## What must always hold
 1. A network never accepts a path that already contains itself.
@@ -18,6 +18,8 @@ None.
 12. Every figure in the survey is what the user would see by rehearsing that failure by hand, from the scenario's start.
 13. A line that's marked for one set of rules never affects the other.
 14. Opening and closing the survey leaves the rehearsal exactly as it was.
+15. Once `x` has put a set of rules into effect, only that set's lines apply, in every network.
+16. `b` straight after `x` gives back the rules, routes, counts and verdict exactly as they were.
 
 ## Other rules that a user would notice
 - The oldest message of all goes next, unless another is hurried. So "repeating" means that the run never ends under that timing.
@@ -33,9 +35,9 @@ None.
 - One that would fail a link that's down, restore one that's up or favor the favorite is told as "Nothing changes: …". The plan moves on, and `b` moves it back. It adds nothing to the timeline, moves no selection, and isn't the first change that sets the usual paths.
 - A `then` line in which the origin favors a neighbor is refused with its line number.
 - A network has at most one favorite, and that doesn't alter what it rejects or whom its policy lets it tell.
-- A network's usual path is the one on which the run would settle if it were left alone from just before the first change to a link or a favorite. A hurry isn't such a change. Until then nothing is a detour, and going back over that change forgets the usual paths.
+- A network's usual path is the one on which the run would settle if it were left alone from just before the first change to a link, a favorite or the rules. A hurry isn't such a change. Until then nothing is a detour, and going back over that change forgets the usual paths.
 - If the run wouldn't settle within 5,000 further steps, there are no usual paths, even once a later change lets it settle, and the timeline says so. A network that would settle with no route has none either.
-- The timeline's Loop and Drop count steps, since the last change to a link or a favorite.
+- The timeline's Loop and Drop count steps, since the last change to a link, a favorite or the rules.
 - On the map a provider is above its customer, unless their link is part of a circle of providers.
 - At 80 by 24 and above, every scenario of up to twelve networks has a map that shows them all, with labels that don't touch. A wide tier is folded into staggered rows, and a tall stack zigzags. More networks may get "There's no room for the map."
 - The lines below the map leave it twelve rows there. If they'd need more room, the account of the step and any notice are cut short with a …, and the probe shortens its names but keeps every hop.
@@ -44,6 +46,7 @@ None.
 - A long message in the queue wraps, so that all of it can be read. Scrolling the queue changes nothing in the run. A restart or a planned change that alters nothing shows its front again too. While the timeline takes the queue's place, Page Down and Page Up move through the timeline's networks.
 - A scenario has a proposal if any line is marked, even if all of those are marked `today`. A `today` rank keeps its place among the unmarked ones.
 - `w`, and Enter in the survey, leave the probe where it was, as `r` does. An example always opens under today's rules, and so does a file that has no marked line left when `l` loads it.
+- On `x`, every network chooses among what it had been told before any of them speaks. The timeline marks it `R`, since an `x` would look like a failure's `×`. Going back over it moves no selection.
 - A run that's playing waits while the survey is open, and plays on when it's closed.
 - The survey's Cut includes the networks that had no route before the failure, and Stuck includes one that's left with no route. A network that has a route on only one side has moved.
 - The survey's top row can be marked "worse" or "better", and the summary then counts it.
