@@ -12,6 +12,8 @@ pub type Model {
   networks: List<Network>,
   origin: Id,
   offers: Map<(Id, Id), List<Id>> = Map(),
+  // The last path that arrived on each link, even if it was refused.
+  heard: Map<(Id, Id), List<Id>?> = Map(),
   links: Map<(Id, Id), List<Letter>> = Map(),
   down: Set<(Id, Id)> = Set(),
   favorites: Map<Id, Id?> = Map(),
@@ -96,15 +98,25 @@ pub fn Model.snapshot(self) -> Snapshot {
 pub fn Model.deliver(edit self) {
   (from, to, _) = copy @snapshot().mail[0]
   before = @views(to)
-  letter = @links.get_or_insert((from, to), []).remove(0)
+  @heard[(from, to)] = @links.get_or_insert((from, to), []).remove(0).path
+  @consider(from, to)
+  @tell(to, before)
+}
+
+fn Model.consider(edit self, from: Id, to: Id) {
   _ = @offers.swap_remove((from, to))
-  if letter.path is some(path)
+  if @heard.get((from, to)) is some(some(path))
       and not path.has(to)
       and not @networks[to].rejects.any(pattern => @fits(to, pattern, path)) {
     @offers[(from, to)] = path
   }
+}
 
-  @tell(to, before)
+pub fn Model.adopt(edit self, networks: [Network]) {
+  before = List.filled_by(@networks.size, id => @views(id))
+  @networks = networks
+  for (from, to) in @heard.keys() { @consider(from, to) }
+  for id, views in before { @tell(id, views) }
 }
 
 pub fn Model.set_link(edit self, a: Id, b: Id, is_up: Bool) {
@@ -116,6 +128,7 @@ pub fn Model.set_link(edit self, a: Id, b: Id, is_up: Bool) {
       @down.add(link)
       _ = @links.swap_remove(link)
       _ = @offers.swap_remove(link)
+      _ = @heard.swap_remove(link)
     }
   }
 

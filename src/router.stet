@@ -99,6 +99,15 @@ pub fn Router.favor(edit self, neighbor: Id?) {
 // What a network made of a message.
 pub type Reception = accepted | withdrawn | contains_itself | rejected_by_policy
 
+fn screen(id: Id, network: Network, heard: List<Id>?) -> Reception {
+  match heard {
+    none => :withdrawn
+    some(path) if path.has(id) => :contains_itself
+    some(path) if network.is_rejected(path) => :rejected_by_policy
+    else => :accepted
+  }
+}
+
 // What a network holds from a neighbor once it has heard this from it.
 pub spec fn Router.kept(self, heard: List<Id>?) -> List<Id>? {
   if heard is some(path) and not path.has(@id) and not @network.is_rejected(path) {
@@ -124,16 +133,23 @@ pub fn Router.receive(edit self, message: Message) -> Reception {
     other == message.from or @session(other) == (old self).session(other)
   }
 
-  reception: Reception = match message.path {
-    none => :withdrawn
-    some(path) if path.has(@id) => :contains_itself
-    some(path) if @network.is_rejected(path) => :rejected_by_policy
-    else => :accepted
-  }
-
+  reception = screen(@id, @network.value, message.path)
   at = @session_index(message.from)
   @sessions[at].offer = if reception is :accepted { message.path } else { none }
   reception
+}
+
+// The same router with another policy, before it has told anyone. `heard` has the last thing that
+// it heard in each session, so that it can take an offer that the old policy refused.
+pub fn Router.under(self, network: Network, heard: [List<Id>?]) -> Router {
+  require network.neighbors.keys() == @network.neighbors.keys()
+
+  sessions = List.filled_by(@sessions.size, at => Session {
+    ..@sessions[at],
+    offer: if screen(@id, network, heard[at]) is :accepted { heard[at] } else { none },
+  })
+
+  Router { ..self, network: Frozen.of(network), sessions }
 }
 
 // How good an offer is. No two neighbors' offers are equally good.

@@ -138,39 +138,48 @@ fn random_change(edit rng: random.Rng, networks: [Network], world: World) -> Cha
   }
 }
 
+// Takes the same steps in a run and in the model, up to a verdict or the limit.
+fn run_beside(edit model: Model, world: World, max_steps: Size) -> Run {
+  var run = Run.new(world), history = List<Snapshot>()
+  for _ in 0..max_steps {
+    now = model.snapshot()
+    expect snapshot(run.world) == now
+    expect run.world.routes() == model.routes()
+    expect run.verdict == match history.find(now) {
+      _ if now.mail.is_empty() => Verdict.settled
+      some(step) => Verdict.repeating(step)
+      none => Verdict.running
+    }
+
+    if run.verdict != :running { break }
+    history.push(now)
+    run.step()
+    model.deliver()
+  }
+
+  run
+}
+
+fn apply_to_both(edit world: World, edit model: Model, change: Change) {
+  world.apply(change)
+  match change {
+    :fail_link(id, other) => model.set_link(id, other, false)
+    :restore_link(id, other) => model.set_link(id, other, true)
+    :favor(id, neighbor) => model.favor(id, neighbor)
+    :hurry(from, to) => model.hurry(from, to)
+  }
+}
+
 // Makes the same changes and steps in a run and in the model, and returns the verdicts reached.
 fn compare_with_model(seed: Int) -> List<Verdict> {
   var rng = random.new(seed), verdicts = List<Verdict>()
   networks = generate.tangle(edit rng, rng.between(2, 6))
   var world = World.new(networks, 0), model = Model.new(networks, 0)
   for _ in 0..6 {
-    var run = Run.new(world), history = List<Snapshot>()
-    for _ in 0..if rng.chance(0.5) { 80 } else { 4 } {
-      now = model.snapshot()
-      expect snapshot(run.world) == now
-      expect run.world.routes() == List.filled_by(networks.size, id => model.route(id))
-      expect run.verdict == match history.find(now) {
-        _ if now.mail.is_empty() => Verdict.settled
-        some(step) => Verdict.repeating(step)
-        none => Verdict.running
-      }
-
-      if run.verdict != :running { break }
-      history.push(now)
-      run.step()
-      model.deliver()
-    }
-
+    run = run_beside(edit model, world, if rng.chance(0.5) { 80 } else { 4 })
     verdicts.push(run.verdict)
     world = run.world
-    change = random_change(edit rng, networks, world)
-    world.apply(change)
-    match change {
-      :fail_link(id, other) => model.set_link(id, other, false)
-      :restore_link(id, other) => model.set_link(id, other, true)
-      :favor(id, neighbor) => model.favor(id, neighbor)
-      :hurry(from, to) => model.hurry(from, to)
-    }
+    apply_to_both(edit world, edit model, random_change(edit rng, networks, world))
   }
 
   verdicts
@@ -183,6 +192,36 @@ test "such runs both settle and repeat" {
   verdicts = List.filled_by(200, seed => compare_with_model(seed)).flat_map(each => each)
   expect verdicts.count(verdict => verdict is :settled) >= 100
   expect verdicts.count(verdict => verdict is :repeating(_)) >= 10
+}
+
+// Goes back and forth between two sets of rules, among other changes, in a run and in the model.
+// Returns how many offers each switch gained, which is negative if it lost them.
+fn switch_beside_model(seed: Int) -> List<Int> {
+  var rng = random.new(seed), gains = List<Int>()
+  played = generate.with_proposal(edit rng, rng.between(2, 6))
+  var world = World.new(played.networks, 0), model = Model.new(played.networks, 0)
+  for _ in 0..8 {
+    world = run_beside(edit model, world, 80).world
+    if world.queue.is_empty() and rng.chance(0.7) {
+      networks = played.under(if gains.size % 2 == 0 { :proposed } else { :today })
+      held = snapshot(world).offers.size
+      world = world.under(networks)
+      model.adopt(networks)
+      gains.push(snapshot(world).offers.size - held)
+    } else {
+      apply_to_both(edit world, edit model, random_change(edit rng, played.networks, world))
+    }
+  }
+
+  gains
+}
+
+test "a run whose rules change agrees with it too" (seed: Int) { _ = switch_beside_model(seed) }
+
+test "such switches both drop offers and bring them back" {
+  set_time_limit(120s)
+  gains = List.filled_by(200, seed => switch_beside_model(seed)).flat_map(each => each)
+  expect gains.count(gain => gain < 0) >= 10 and gains.count(gain => gain > 0) >= 10
 }
 
 // This is Gao and Rexford's theorem, so it checks the rules themselves against an outside result.

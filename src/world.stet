@@ -15,7 +15,7 @@ pub type World {
   // No network holds back an update that's due.
   claim every router in @routers { router.is_up_to_date() }
 
-  // Nothing alters a policy or moves the origin.
+  // No step or change alters a policy or moves the origin. Other rules make a new world.
   claim every method { @has_same_networks(old self) }
 
 pub spec fn World.has_same_networks(self, other: World) -> Bool {
@@ -102,6 +102,26 @@ pub fn World.new(networks: [Network], origin: Id) -> World {
 
   _ = send_updates(edit routers, edit queue, origin)
   World { routers, queue }
+}
+
+// Returns this settled world just after the networks have all taken these policies. Each has chosen
+// again, and they've told their neighbors in turn.
+pub fn World.under(self, networks: [Network]) -> World {
+  require @queue.size == 0, networks.size == @routers.size
+
+  var routers = List.filled_by(@routers.size, id => @routers[id].under(networks[id], @told_to(id)))
+  var queue = Deque<Message>()
+  for id in 0..routers.size { _ = send_updates(edit routers, edit queue, id) }
+  World { routers, queue }
+}
+
+// The last thing that each of a network's neighbors said to it. A receiver keeps no path that it
+// refuses, since that would be state which could put off a repeat. So the senders are asked.
+fn World.told_to(self, id: Id) -> List<List<Id>?> {
+  @routers[id].sessions.map(session => {
+    sender = @routers[session.neighbor]
+    sender.sessions[sender.session_index(id)].sent
+  })
 }
 
 pub fn World.routes(self) -> List<List<Id>?> { @routers.map(each => each.route()) }

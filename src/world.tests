@@ -14,9 +14,9 @@ const diamond = """
   Ash peers Birch
   """
 
-fn start(rules: Str) -> World {
-  World.new(scenario.parse("{diamond}\n{rules}").networks, home)
-}
+fn networks_with(rules: Str) -> List<Network> { scenario.parse("{diamond}\n{rules}").networks }
+
+fn start(rules: Str) -> World { World.new(networks_with(rules), home) }
 
 fn World.settle(edit self) {
   while not @queue.is_empty() { _ = @deliver() }
@@ -137,4 +137,46 @@ test "a hurried link delivers its oldest message first" {
   world.apply(:hurry(birch, cove))
   expect world.deliver().message.path == [birch, ash, home]
   expect world.deliver().message.path is none
+}
+
+test "under new rules, a network drops an offer that it now rejects, and says what has changed" {
+  world = settled().under(networks_with("Birch rejects from Home"))
+  expect world.routes() == [[home], [ash, home], [birch, home], []]
+  expect world.queue.into_list() == [
+    Message { from: birch, to: home, path: [birch, ash, home] },
+    Message { from: birch, to: cove, path: [birch, ash, home] },
+    Message { from: birch, to: ash, path: none },
+  ]
+}
+
+test "it takes an offer that it no longer rejects, though the sender has nothing new to say" {
+  var world = start("Birch rejects all")
+  world.settle()
+  world = world.under(networks_with(""))
+  expect world.routes() == [[home], [home], none, []]
+  expect world.queue.all(message => message.from == birch)
+  world.settle()
+  expect world == settled()
+}
+
+test "but not one that was lost with its link" {
+  var world = start("Birch rejects from Home")
+  world.settle()
+  world.apply(:fail_link(birch, home))
+  world = world.under(networks_with(""))
+  expect world.routes()[birch] == [ash, home] and world.queue.is_empty()
+}
+
+test "networks choose from what they'd been told, and then speak in the order of `networks`" {
+  world = settled().under(networks_with("Birch rejects from Home\nAsh hides all from Birch"))
+  expect world.routes()[birch] == [ash, home]
+  expect world.queue.map(message => message.from) == [ash, birch, birch, birch]
+}
+
+test "the same rules again alter nothing, even with a favorite and a failed link" {
+  var world = settled()
+  world.apply(:favor(birch, ash))
+  world.apply(:fail_link(birch, cove))
+  world.settle()
+  expect world.under(networks_with("")) == world
 }
