@@ -56,14 +56,14 @@ pub fn App.open_survey(edit self) {
 
   var survey = Survey.new(@scenario())
   survey.work()
-  @dialog = :survey(SurveyPage { survey, side: @rehearsal.rules })
+  @dialog = :survey(SurveyPage { survey, side: @rehearsal.act.rules })
 }
 
 pub fn App.scenario(self) -> read Scenario { @rehearsal.scenario.value }
 
 // The screen names the rules in use only if there's a choice.
 pub fn App.rules_title(self) -> Str? {
-  if @scenario().proposal is none { none } else { @rehearsal.rules.title }
+  if @scenario().proposal is none { none } else { @rehearsal.act.rules.title }
 }
 
 pub fn App.router(self) -> read Router { @rehearsal.act.run.world.routers[@selected] }
@@ -90,7 +90,7 @@ fn App.follow_latest(edit self) {
     return @select_link(delivery.message.to, delivery.message.from)
   }
 
-  change = @rehearsal.act.change else return
+  some(:change(change)) = @rehearsal.act.cause else return
   match change {
     :fail_link(id, other) | :restore_link(id, other) | :favor(id, some(other)) => {
       @select_link(id, other)
@@ -151,7 +151,7 @@ pub fn App.undo(edit self) {
 
 pub fn App.restart(edit self, rules: Rules) {
   claim identical(@scenario(), (old self).scenario())
-  claim @rehearsal.rules == if @scenario().proposal is none { :today } else { rules }
+  claim @rehearsal.act.rules == if @scenario().proposal is none { :today } else { rules }
 
   probe = @probe
   @open(copy @scenario(), rules)
@@ -160,7 +160,7 @@ pub fn App.restart(edit self, rules: Rules) {
 
 pub fn App.switch_rules(edit self) {
   if @scenario().proposal is none { return @refuse("This scenario has no proposal.") }
-  @restart(@rehearsal.rules.other())
+  @restart(@rehearsal.act.rules.other())
 }
 
 // Sets up the survey's selected trial, ready to step. Restarting closes the survey.

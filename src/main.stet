@@ -32,7 +32,7 @@ fn reload(edit app: App, file: cli.File?) {
     return
   }
 
-  app.open(load(named), app.rehearsal.rules) catch e { app.notice = e.message }
+  app.open(load(named), app.rehearsal.act.rules) catch e { app.notice = e.message }
 }
 
 // Takes over the terminal, runs the view until it ends, and then puts the terminal back.

@@ -100,7 +100,7 @@ test "l keeps the choice of rules, for as long as the file has a proposal" {
 
   give_file(unmarked)
   reload(edit app, file)
-  expect app.rehearsal.rules == :today and app.rules_title() is none
+  expect app.rehearsal.act.rules == :today and app.rules_title() is none
 }
 
 test "l does nothing while the survey is open" {

@@ -7,7 +7,7 @@ import ./scenario { Scenario }
 import ./world { Change, World }
 
 // Where traffic would have gone, if the run had been left alone from just before the first change
-// to a link or a favorite.
+// to a link, a favorite or the rules.
 pub type Usual = before_first_change | unsettled | paths(List<Trace>)
 
 spec fn Usual.is_true_of(self, world: World) -> Bool {
@@ -24,11 +24,18 @@ fn Usual.of(world: World) -> Usual {
   :paths(probe.follow_all(end))
 }
 
+// What begins an act: a change under the rules in use, or the other set taking effect.
+pub type Cause = change(Change) | new_rules(Rules)
+
+// A hurry only alters the timing, so it sets no usual paths and restarts no count.
+fn Cause.is_hurry(self) -> Bool { self is :change(:hurry(_, _)) }
+
 // A change, and the run that follows it. A state from before a change says nothing about what
 // comes after, so each act looks for a repeat by itself.
 pub data Act {
   // The first act has none.
-  change: Change? = none,
+  cause: Cause? = none,
+  rules: Rules,
   run: Run,
   earlier_steps: Size = 0,
   // How many of the scenario's planned changes have been made or skipped.
@@ -44,11 +51,10 @@ pub type Fate = arrives | detour | loops | dropped
 pub data Mark { fate: Fate, is_rerouted: Bool }
 
 // One instant of the timeline, with a mark for each network.
-pub data Column { change: Change?, marks: List<Mark> }
+pub data Column { cause: Cause?, marks: List<Mark> }
 
 pub type Rehearsal {
   pub readonly scenario: Frozen<Scenario>,
-  pub readonly rules: Rules,
   pub readonly act: Act,
   earlier_acts: List<Frozen<Act>> = [],
   // Where each network's traffic goes now.
@@ -59,24 +65,24 @@ pub type Rehearsal {
   // The probe is never out of date, after any step, change or going back.
   claim probe.are_current(@traces, @act.run.world)
 
-  // The policies and the origin that it plays are always the scenario's, under its set of rules.
-  claim @act.run.world.is_made_of(@scenario.under(@rules), @scenario.origin)
+  // The policies and the origin that it plays are always the scenario's, under one set of rules.
+  claim @act.run.world.is_made_of(@scenario.under(@act.rules), @scenario.origin)
   claim every act in @earlier_acts {
-    act.run.world.is_made_of(@scenario.under(@rules), @scenario.origin)
+    act.run.world.is_made_of(@scenario.under(act.rules), @scenario.origin)
   }
 
-  claim every method { @rules == old @rules }
+  // Only a switch changes the rules in use, or going back over one.
+  claim every method except [switch_rules, begin_act, undo] { @act.rules == old @act.rules }
 
 pub fn Rehearsal.new(take scenario: Scenario, rules: Rules = :today) -> Rehearsal {
-  claim result.rules == rules
+  claim result.act.rules == rules
 
   var start = World.new(scenario.under(rules), scenario.origin)
   for (id, other) in scenario.down { start.apply(:fail_link(id, other)) }
   var rehearsal = Rehearsal {
     scenario: Frozen.of(scenario),
-    rules,
     traces: probe.follow_all(start),
-    act: Act { run: Run.new(start) },
+    act: Act { rules, run: Run.new(start) },
   }
 
   rehearsal.record(none, rehearsal.traces)
@@ -126,10 +132,21 @@ pub fn Rehearsal.apply(edit self, change: Change) {
     @act.usual == old @act.usual
   }
 
-  is_first = @act.usual is :before_first_change and change is not :hurry(_, _)
+  @begin_act(:change(change), @act.rules, changed(@act.run.world, change))
+}
+
+// Puts the other set of rules into effect. The run has to be settled.
+pub fn Rehearsal.switch_rules(edit self) {
+  rules = @act.rules.other()
+  @begin_act(:new_rules(rules), rules, @act.run.world.under(@scenario.under(rules)))
+}
+
+fn Rehearsal.begin_act(edit self, cause: Cause, rules: Rules, take world: World) {
+  is_first = @act.usual is :before_first_change and not cause.is_hurry()
   next = Act {
-    change,
-    run: Run.new(changed(@act.run.world, change)),
+    cause,
+    rules,
+    run: Run.new(world),
     earlier_steps: @steps(),
     planned: @act.planned,
     usual: if is_first { Usual.of(@act.run.world) } else { @act.usual },
@@ -137,7 +154,7 @@ pub fn Rehearsal.apply(edit self, change: Change) {
 
   @earlier_acts.push(Frozen.of(replace(edit @act, next)))
   before = replace(edit @traces, probe.follow_all(@act.run.world))
-  @record(change, before)
+  @record(cause, before)
 }
 
 pub fn Rehearsal.next_planned(self) -> Change? { @scenario.plan.get(@act.planned) }
@@ -199,13 +216,13 @@ pub fn Rehearsal.undo(edit self) {
 }
 
 // Adds this instant to the timeline. `before` is where traffic went at the last one.
-fn Rehearsal.record(edit self, change: Change?, before: [Trace]) {
+fn Rehearsal.record(edit self, cause: Cause?, before: [Trace]) {
   marks = List.filled_by(before.size, id => Mark {
     fate: @fate(id),
     is_rerouted: @traces[id] != before[id],
   })
 
-  @timeline.push(Frozen.of(Column { change, marks }))
+  @timeline.push(Frozen.of(Column { cause, marks }))
 }
 
 // A network whose traffic wouldn't have arrived has no usual path.
@@ -235,12 +252,12 @@ pub fn Rehearsal.fate(self, id: Id) -> Fate {
 // How many steps began with a network's traffic being lost.
 pub data Losses { looped: Size = 0, dropped: Size = 0 }
 
-// Counts from the last change to a link or a preference. A hurry only alters the timing.
+// Counts from the last change to a link, a favorite or the rules.
 pub fn Rehearsal.losses(self, id: Id) -> Losses {
   var losses = Losses {}
   for at in reverse 1..@timeline.size {
-    match @timeline[at].change {
-      some(:hurry(_, _)) => continue
+    match @timeline[at].cause {
+      some(cause) if cause.is_hurry() => continue
       some(_) => break
       none => {}
     }

@@ -1,4 +1,5 @@
 import random
+import ./cases
 import ./generate
 import ./model { Model, Snapshot }
 
@@ -87,11 +88,28 @@ test "a hurry doesn't restart the count of losses" {
   expect rehearsal.losses(rehearsal.scenario.probe) == Losses { dropped: 2 }
 }
 
-type Move = step | finish | planned | favor | hurry
+test "a switch keeps the step, failed links, favorites, the plan and the usual paths" {
+  var rehearsal = start(cases.outage_with_proposal())
+  for _ in 0..2 {
+    rehearsal.finish()
+    rehearsal.apply_planned()
+  }
+
+  rehearsal.finish()
+  before = copy rehearsal
+  rehearsal.switch_rules()
+  expect rehearsal.act.rules == :proposed and rehearsal.steps() == before.steps()
+  expect rehearsal.act.usual == before.act.usual
+  expect rehearsal.next_planned() == :restore_link(8, 11)
+  expect rehearsal.act.run.world.is_in_effect(:fail_link(8, 11))
+  expect rehearsal.act.run.world.is_in_effect(:favor(5, 6))
+}
+
+type Move = step | finish | planned | favor | hurry | switch
 
 test "undo retraces every step and change exactly" (moves: List<Move>, seed: Int) {
   var rng = random.new(seed), earlier = List<Rehearsal>()
-  first = with_longer_plan(edit rng, wedged)
+  first = with_longer_plan(edit rng, "{wedged.utf8_lossy()}\nproposed Upper rejects from Main")
   var rehearsal = copy first
   for move in moves.first_items(12) {
     before = copy rehearsal
@@ -101,6 +119,7 @@ test "undo retraces every step and change exactly" (moves: List<Move>, seed: Int
       :planned => rehearsal.apply_planned()
       :favor => rehearsal.apply(:favor(0, 1))
       :hurry => rehearsal.apply(:hurry(2, 0))
+      :switch => if not rehearsal.can_step() { rehearsal.switch_rules() }
     }
 
     earlier.push(before)
@@ -132,11 +151,12 @@ test "every `down` line's link is down at the start" {
 // What an onlooker would write down, going by NOTES.md. It counts as it goes, where a rehearsal
 // looks back along its timeline.
 data Ledger {
-  // The plain model keeps pace with the run until the first change to a link or a favorite.
+  // The plain model keeps pace with the run until the first change that isn't a hurry.
   untouched: Model?,
   usual_routes: List<List<Id>?>,
   losses: List<Losses>,
   planned: Size = 0,
+  rules: Rules = :today,
 }
 
 fn Ledger.new(played: scenario.Scenario) -> Ledger {
@@ -169,8 +189,9 @@ fn Ledger.note_step(edit self, before: Rehearsal) {
   }
 }
 
-fn Ledger.note_change(edit self, change: Change) {
-  if change is :hurry(from, to) {
+fn Ledger.note_change(edit self, cause: Cause) {
+  if cause is :new_rules(rules) { @rules = rules }
+  if cause is :change(:hurry(from, to)) {
     if edit @untouched is some(model) { model.hurry(from, to) }
     return
   }
@@ -217,20 +238,27 @@ fn alters(world: World, change: Change) -> Bool { changed(world, change) != worl
 
 // Takes a step or makes a change, in both, and returns the change. It may first pass over a planned
 // change that alters nothing.
-fn random_move(edit rng: random.Rng, edit rehearsal: Rehearsal, edit ledger: Ledger) -> Change? {
+fn random_move(edit rng: random.Rng, edit rehearsal: Rehearsal, edit ledger: Ledger) -> Cause? {
   if rehearsal.can_step() and rng.chance(0.9) {
     ledger.note_step(rehearsal)
     rehearsal.step()
     return none
   }
 
+  if not rehearsal.can_step() and rehearsal.scenario.proposal is not none and rng.chance(0.5) {
+    cause: Cause = :new_rules(if ledger.rules is :today { :proposed } else { :today })
+    ledger.note_change(cause)
+    rehearsal.switch_rules()
+    return cause
+  }
+
   if rng.chance(0.3) and rehearsal.scenario.plan.get(ledger.planned) is some(planned) {
     change = copy planned
     ledger.planned += 1
     if alters(rehearsal.act.run.world, change) {
-      ledger.note_change(change)
+      ledger.note_change(:change(change))
       rehearsal.apply_planned()
-      return change
+      return :change(change)
     }
 
     before = copy rehearsal
@@ -239,27 +267,29 @@ fn random_move(edit rng: random.Rng, edit rehearsal: Rehearsal, edit ledger: Led
   }
 
   change = random_change(edit rng, rehearsal.scenario.value)
-  ledger.note_change(change)
+  ledger.note_change(:change(change))
   rehearsal.apply(change)
-  change
+  :change(change)
 }
 
 test "the timeline, the losses and the plan agree with an onlooker's ledger" (seed: Int) {
   set_time_limit(120s)
-  texts: List<[u8]> = [outage, wedged, standoff, carousel]
+  (filter, ranking) = (cases.swapped_filter(), cases.outage_with_proposal())
+  texts: List<[u8]> = [outage, wedged, standoff, carousel, filter.bytes, ranking.bytes]
   var rng = random.new(seed)
   text = texts[rng.below(texts.size)]
   var rehearsal = with_longer_plan(edit rng, text)
   var ledger = Ledger.new(rehearsal.scenario.value)
   for _ in 0..60 {
     before = copy rehearsal.traces
-    change = random_move(edit rng, edit rehearsal, edit ledger)
+    cause = random_move(edit rng, edit rehearsal, edit ledger)
     marks = List.filled_by(before.size, id => Mark {
       fate: ledger.fate(id, rehearsal.traces[id]),
       is_rerouted: rehearsal.traces[id] != before[id],
     })
 
-    expect rehearsal.timeline.last()?.value == Column { change, marks }
+    expect rehearsal.timeline.last()?.value == Column { cause, marks }
+      and rehearsal.act.rules == ledger.rules
     expect List.filled_by(before.size, id => rehearsal.losses(id)) == ledger.losses
     expect rehearsal.next_planned() == rehearsal.scenario.plan.get(ledger.planned)
   }

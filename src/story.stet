@@ -2,6 +2,7 @@
 import ./network { Id }
 import ./rehearsal { Rehearsal }
 import ./router { Message, Reason, Router }
+import ./rules { Rules }
 import ./scenario { Scenario }
 import ./world { Change, Delivery }
 
@@ -29,6 +30,11 @@ pub fn change_text(scenario: Scenario, change: Change) -> Text {
   }
 }
 
+table new_rules_text(rules: Rules) -> Str {
+  :today    => "today's rules take effect"
+  :proposed => "the proposed rules take effect"
+}
+
 fn skip_text(scenario: Scenario, change: Change) -> Text {
   match change {
     :fail_link(id, other) => "link {names(scenario, [id, other], "–")} is already down"
@@ -54,7 +60,12 @@ pub fn latest(rehearsal: Rehearsal) -> List<Text> {
     ]
   }
 
-  change = rehearsal.act.change else return []
+  change = match rehearsal.act.cause {
+    none => return []
+    some(:new_rules(rules)) => return ["Change: {new_rules_text(rules)}."]
+    some(:change(made)) => made
+  }
+
   affected: List<Id> = match change {
     :fail_link(id, other) => [id, other]
     :favor(id, _) => [id]

@@ -67,3 +67,12 @@ test "a failure is told from both ends, and then its withdrawals are" {
   ]
   expect lines.has("Cove is left with no route.") and lines.has("It withdraws its offer to Ash.")
 }
+
+test "a switch is told by the rules that take effect" {
+  var rehearsal = start("proposed Ash rejects from Birch")
+  _ = rehearsal.told()
+  rehearsal.switch_rules()
+  expect rehearsal.told()[0] == "Change: the proposed rules take effect."
+  rehearsal.switch_rules()
+  expect latest(rehearsal) == ["Change: today's rules take effect."]
+}

@@ -5,9 +5,8 @@ import extra/tui { Run }
 import ./app { App }
 import ./look { faint, span }
 import ./network { Id }
-import ./rehearsal { Column, Fate, Mark }
+import ./rehearsal { Cause, Column, Fate, Mark }
 import ./story
-import ./world { Change }
 
 const max_name_width = 16
 
@@ -22,19 +21,19 @@ table glyph(fate: Fate, is_rerouted: Bool) -> Str {
   :detour  | false => "≈"
 }
 
-table change_glyph(change: Change) -> Str {
-  :fail_link(_, _)    => "×"
-  :restore_link(_, _) => "+"
-  :favor(_, _)        => "p"
-  :hurry(_, _)        => "h"
+table cause_glyph(cause: Cause) -> Str {
+  :change(:fail_link(_, _))    => "×"
+  :change(:restore_link(_, _)) => "+"
+  :change(:favor(_, _))        => "p"
+  :change(:hurry(_, _))        => "h"
+  :new_rules(_)                => "R"
 }
 
 pub fn show(edit app: App, width: Size, height: ui.Length) {
   strip_width = max(width * 2 / 5 - 6, 1)
   recent = copy app.rehearsal.timeline.last_items(strip_width)
   name_width = app.scenario().networks.map(each => tui.display_width(each.name)).max() else 0
-  changes =
-    recent.map(column => if column.change is some(change) { change_glyph(change) } else { " " })
+  changes = recent.map(column => if column.cause is some(cause) { cause_glyph(cause) } else { " " })
   axis = changes.join("")
   columns = [
     ui.TableColumn { title: "", width: :fixed(min(name_width, max_name_width)) },

@@ -158,7 +158,7 @@ test "there the arrows choose a network, and no unseen link can be changed" {
   var screen = open(outage)
   expect screen.press("\rnv{up}").contains("Usually Juno → Delta → Haven → Home")
   expect screen.press("f").contains("Press v to choose a link")
-  expect screen.app.rehearsal.act.change == :fail_link(8, 11)
+  expect screen.app.rehearsal.act.cause == :change(:fail_link(8, 11))
 }
 
 test "the way around a link is the detour, even if it fails before routing has settled" {
