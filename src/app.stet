@@ -144,9 +144,9 @@ pub fn App.play_step(edit self) {
 
 pub fn App.undo(edit self) {
   @is_playing = false
-  was_skip = @rehearsal.has_just_skipped()
+  keeps_selection = @rehearsal.has_just_skipped() or @rehearsal.has_just_switched()
   @rehearsal.undo()
-  if not was_skip { @follow_latest() }
+  if not keeps_selection { @follow_latest() }
 }
 
 pub fn App.restart(edit self, rules: Rules) {
@@ -158,9 +158,17 @@ pub fn App.restart(edit self, rules: Rules) {
   @probe = probe
 }
 
-pub fn App.switch_rules(edit self) {
-  if @scenario().proposal is none { return @refuse("This scenario has no proposal.") }
+const no_proposal = "This scenario has no proposal."
+
+pub fn App.restart_under_other_rules(edit self) {
+  if @scenario().proposal is none { return @refuse(no_proposal) }
   @restart(@rehearsal.act.rules.other())
+}
+
+pub fn App.switch_rules(edit self) {
+  if @scenario().proposal is none { return @refuse(no_proposal) }
+  if @rehearsal.can_step() { return @refuse("Let the routes settle first.") }
+  @rehearsal.switch_rules()
 }
 
 // Sets up the survey's selected trial, ready to step. Restarting closes the survey.

@@ -11,8 +11,8 @@ const keys = [
   ("c", "continue until the probe's path changes"),
   ("a", "play or pause"),
   ("b", "go back one step or change"),
-  ("r", "restart"),
-  ("w", "restart under the other rules, today's or proposed"),
+  ("r w", "restart, or restart under the other rules"),
+  ("x", "put the other rules into effect, without a restart"),
   ("n", "make the scenario's next planned change"),
   ("← →", "select a network"),
   ("t", "trace from it with the probe"),

@@ -93,7 +93,7 @@ test "l keeps the choice of rules, for as long as the file has a proposal" {
   reload(edit app, file)
   expect app.rules_title() == "Today's rules"
 
-  app.switch_rules()
+  app.restart_under_other_rules()
   reload(edit app, file)
   app.run_to_verdict()
   expect app.rules_title() == "Proposed rules" and app.rehearsal.fate(0) == :dropped
@@ -101,6 +101,17 @@ test "l keeps the choice of rules, for as long as the file has a proposal" {
   give_file(unmarked)
   reload(edit app, file)
   expect app.rehearsal.act.rules == :today and app.rules_title() is none
+}
+
+test "l goes by the rules that x put into effect" {
+  run_as_written()
+  give_file("networks Ash Home\norigin Home\nAsh provides Home\nproposed Ash rejects all")
+  file = cli.read<Options>("routes").file
+  var app = App.new(load(file else panic("a file was named")))
+  app.run_to_verdict()
+  app.switch_rules()
+  reload(edit app, file)
+  expect app.rules_title() == "Proposed rules" and app.rehearsal.steps() == 0
 }
 
 test "l does nothing while the survey is open" {

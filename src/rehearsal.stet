@@ -191,6 +191,11 @@ pub fn Rehearsal.apply_planned(edit self) {
 // Whether the last thing that happened was a planned change that altered nothing.
 pub fn Rehearsal.has_just_skipped(self) -> Bool { @act.skips.last() == some(@act.run.steps()) }
 
+// Whether no step has been taken since the other set of rules took effect.
+pub fn Rehearsal.has_just_switched(self) -> Bool {
+  @act.cause is some(:new_rules(_)) and @act.run.steps() == 0
+}
+
 // Undoes the last step, change or skip, if there is one.
 pub fn Rehearsal.undo(edit self) {
   claim if (old self).has_just_skipped() {

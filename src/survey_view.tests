@@ -125,6 +125,19 @@ test "the side that's selected is at first the rules in use" {
   expect selected_row(screen_after(cases.wedging, each("ws", "s{right}{right}"))) == proposed
 }
 
+test "after x, it has the same table and begins on the side in use, and x does nothing there" {
+  var screen = open(cases.outage_with_proposal())
+  opened = screen.press("\rxbxs")
+  expect selected_row(opened) == "No failure 0 0 0 0 ▶ 0 0 0 0"
+  expect screen.read_table() == table_of(cases.outage_with_proposal())
+  _ = screen.press("x{escape}")
+  restarted = screen.press("r")
+  expect restarted.contains("Step 0.") and restarted.contains("Proposed rules")
+
+  // This run is settled, so x would work outside the survey.
+  expect screen_after(cases.wedging, "\rsx{escape}") == screen_after(cases.wedging, "\r")
+}
+
 test "the survey begins afresh, and leaves the screen as it was" {
   var screen = open(cases.outage_with_proposal())
   before = screen.press("\rn    ")
@@ -245,7 +258,7 @@ test "no other key or click in the survey alters anything" (choices: List<u8>) {
   var screen = open(cases.outage_with_proposal(), (100, 45))
   shown = screen.press("\rn   a")
   before = copy screen.app
-  _ = screen.press("s bcarntvfphew?\t\x7f")
+  _ = screen.press("s bcarntvfphewx?\t\x7f")
   for choice in choices.first_items(20) {
     events = screen.session.active_events()
       .filter(event => event is not :key(:enter | :escape | :char('s' | 'q'), _))

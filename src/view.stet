@@ -107,7 +107,8 @@ fn handle_keys(edit app: App) {
 
   if app.is_playing and app.dialog is none and ui.every("play", play_interval) { app.play_step() }
   if is_typed('r') { app.restart(app.rehearsal.act.rules) }
-  if is_typed('w') { app.switch_rules() }
+  if is_typed('w') { app.restart_under_other_rules() }
+  if is_typed('x') { app.switch_rules() }
   if ui.is_pressed(:left) { app.select_by(-1) }
   if ui.is_pressed(:right) { app.select_by(1) }
   if is_typed('t') { app.probe = app.selected }

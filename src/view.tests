@@ -6,6 +6,7 @@ import ./typist { Screen, down, left, open, page_down, page_up, right, screen_af
 const outage: [u8] = embed "../examples/1-outage.routes"
 const standoff: [u8] = embed "../examples/3-standoff.routes"
 const carousel: [u8] = embed "../examples/4-carousel.routes"
+const filter: [u8] = embed "../examples/6-filter.routes"
 const storm: [u8] = embed "../examples/5-storm.routes"
 
 test "the first screen has the note, and the origin's messages in the queue" {
@@ -250,6 +251,7 @@ test "e opens an example, and Esc leaves the rehearsal as it was" {
 test "? lists the keys, and all of them fit on a small screen" {
   help = screen_after(outage, "?")
   expect help.contains("deliver the next message") and help.contains("a failed link.")
+  expect help.contains("x         put the other rules into effect, without a restart")
   expect screen_after(outage, "??") == screen_after(outage, "")
   expect screen_after(outage, "").contains("? keys  q quit")
 }
@@ -558,4 +560,135 @@ test "the rules are named on every screen, however long its title and its plan" 
   keys = each("", "v", "?", "e", "\rn")
   expect screen_after("{chain(name)}\n{lines}", keys).contains("Today's rules")
   expect screen_after("{chain(name)}\n{lines}", "w{keys}").contains("Proposed rules")
+}
+
+fn Screen.detours(self) -> List<Text> {
+  networks = @app.scenario().networks
+  List
+    .filled_by(networks.size, id => id)
+    .filter(id => @app.rehearsal.fate(id) is :detour)
+    .map(id => copy networks[id].name)
+}
+
+// Each network's Loop and Drop, from the timeline of a screen that's showing the map.
+fn Screen.counts(edit self) -> Map<Text, (Int, Int)> {
+  shown = @press("v")
+  _ = @press("v")
+  Map.of(@app.scenario().networks, network => {
+    [looped, dropped] = row_of(shown, network.name).words().filter_map(word => word.to_int())
+      else panic("a row has two counts")
+    (copy network.name, (looped, dropped))
+  })
+}
+
+fn Screen.total_lost(edit self) -> Int { @counts().values().sum(each => each.0 + each.1) }
+
+test "x puts the proposal into effect, and the rehearsal goes on from there" {
+  var screen = open(cases.outage_with_proposal())
+  switched = screen.press("\rx")
+  expect switched.contains("RUNNING  Step 23.") and switched.contains("Proposed rules")
+  expect switched.contains("Change: the proposed rules take effect.")
+  expect screen.read_queue() == "Fjord→Kite Fjord Grove Inlet Home"
+
+  expect screen.press("\r").contains("SETTLED  Step 24.")
+  expect screen.detours() == ["Fjord", "Kite"] and screen.total_lost() == 0
+  expect screen.press("n\r").contains("SETTLED  Step 66.") and screen.total_lost() == 134
+}
+
+test "b undoes it" {
+  var screen = open(cases.outage_with_proposal())
+  undone = screen.press("\rxb")
+  expect undone.contains("SETTLED  Step 23.") and undone.contains("Today's rules")
+  expect screen.offers_to("Fjord").contains("▶ prov 100 Bolt Ember Haven Home")
+  expect screen.detours().is_empty() and screen.counts().get("Kite") == (0, 22)
+}
+
+test "neither x nor going back over it moves the selection or the probe" {
+  var screen = open(cases.outage_with_proposal())
+  shown = screen.press("\r{right}t{right}{down}{each("", "v")}")
+  before = copy screen.app
+  _ = screen.press("x")
+  expect screen.app == App { ..before, rehearsal: screen.app.rehearsal }
+  expect screen.press("b") == shown and screen.app == before
+}
+
+test "a filter that takes effect during a failure cuts off the detour" {
+  var screen = open(filter)
+  detour = screen.press("\rn\r")
+  expect detour.contains("SETTLED  Step 12.") and detour.contains("DETOUR  Juno")
+  expect screen.press("x").contains("DROPPED  Juno → Apex, which has no route")
+  expect screen.read_queue() == "Apex→Main withdrawal Apex→Juno withdrawal"
+
+  ended = screen.press("\r")
+  expect ended.contains("SETTLED  Step 14.") and ended.contains("next: link Main–Home comes up")
+  counts = screen.counts()
+  for name in ["Apex", "Main", "Juno"] { expect counts.get(name) == (0, 2) }
+  expect screen.offers_to("Main").contains("Home (link down)")
+}
+
+test "and rolling it back brings the detour back" {
+  var screen = open(filter)
+  expect screen.press("\rn\rx\rx").contains("Change: today's rules take effect.")
+  expect screen.read_queue() == "Apex→Main Apex Bolt Spare Home Apex→Juno Apex Bolt Spare Home"
+  ended = screen.press("\r")
+  expect ended.contains("SETTLED  Step 16.")
+  expect ended.contains("DETOUR  Juno → Apex → Bolt → Spare → Home")
+}
+
+test "x again rolls back" {
+  var screen = open("{two_ways_home}\nproposed Ash hides all from Cove")
+  hidden = screen.press("\rx\r")
+  expect hidden.contains("SETTLED  Step 6.") and hidden.contains("Cove, which has no route")
+  expect screen.press("x").contains("Change: today's rules take effect.")
+  expect screen.read_queue() == "Ash→Cove Ash Home"
+
+  ended = screen.press("\r")
+  expect ended.contains("SETTLED  Step 7.") and ended.contains("Today's rules")
+  expect ended.contains("ARRIVES  Cove → Ash → Home")
+}
+
+test "two networks that switch at once can loop, and never settle" {
+  lines = "proposed Birch ranks from Ash at 400\nproposed Ash ranks from Birch at 400"
+  var screen = open("{two_ways_home}\n{lines}")
+  expect screen.press("\rx").contains("LOOPS  Cove → Ash → Birch → Ash")
+  expect screen.read_queue()
+    == [
+      "Ash→Home Ash Birch Home",
+      "Ash→Cove Ash Birch Home",
+      "Ash→Birch withdrawal",
+      "Birch→Home Birch Ash Home",
+      "Birch→Ash withdrawal",
+    ].join(" ")
+
+  expect screen.press("\r")
+    .contains("REPEATING  Step 15. The entire state is as it was 10 steps ago.")
+  screen.expect_refusal("Let the routes settle first.")
+}
+
+test "a switch that moves no route is still a change" {
+  var screen = open("{cases.wedging}\nprobe Upper")
+  expect screen.press("\r").contains("SETTLED  Step 5.") and screen.counts().get("Upper") == (0, 3)
+  switched = screen.press("x")
+  expect switched.contains("SETTLED  Step 5.") and switched.contains("Proposed rules")
+  expect switched.contains("ARRIVES  Upper → Spare → Home")
+  expect screen.offers_to("Spare").contains("cust 50 Home") and screen.total_lost() == 0
+
+  timeline = screen.press("v")
+  expect timeline.lines()[3].contains(" R ") and timeline.contains("Usually Spare → Home")
+  restarted = screen.press("w")
+  expect restarted.contains("Step 0.") and restarted.contains("Today's rules")
+}
+
+// Presses x, which should do nothing but show this notice.
+fn Screen.expect_refusal(edit self, notice: Str) {
+  before = copy @app
+  expect @press("x").contains(notice) and @app == App { ..before, notice }
+}
+
+test "x only says so if the run isn't settled, or if there's no proposal" {
+  var unsettled = open(filter), plain = open(outage)
+  unsettled.expect_refusal("Let the routes settle first.")
+  plain.expect_refusal("This scenario has no proposal.")
+  expect plain.press("\r").contains("SETTLED")
+  plain.expect_refusal("This scenario has no proposal.")
 }
