@@ -166,6 +166,16 @@ pub fn App.restart_under_other_rules(edit self) {
 }
 
 pub fn App.switch_rules(edit self) {
+  // It takes effect just when it may, and otherwise only says why. The selection and the probe
+  // stay.
+  claim if (old self).scenario().proposal is not none
+      and old @rehearsal.act.run.verdict == :settled {
+    @rehearsal.act.rules != old @rehearsal.act.rules
+      and identical(self, App { ..old self, rehearsal: @rehearsal })
+  } else {
+    identical(self, App { ..old self, notice: @notice })
+  }
+
   if @scenario().proposal is none { return @refuse(no_proposal) }
   if @rehearsal.can_step() { return @refuse("Let the routes settle first.") }
   @rehearsal.switch_rules()

@@ -73,6 +73,10 @@ pub type Rehearsal {
 
   // Only a switch changes the rules in use, or going back over one.
   claim every method except [switch_rules, begin_act, undo] { @act.rules == old @act.rules }
+  claim every at, act in @earlier_acts {
+    next = if at + 1 < @earlier_acts.size { @earlier_acts[at + 1].value } else { @act }
+    next.cause is some(:new_rules(_)) or next.rules == act.rules
+  }
 
 pub fn Rehearsal.new(take scenario: Scenario, rules: Rules = :today) -> Rehearsal {
   claim result.act.rules == rules
@@ -137,11 +141,26 @@ pub fn Rehearsal.apply(edit self, change: Change) {
 
 // Puts the other set of rules into effect. The run has to be settled.
 pub fn Rehearsal.switch_rules(edit self) {
+  claim @act.rules != old @act.rules
+  claim identical(@act.run.world, (old @act.run.world).under(@scenario.under(@act.rules)))
+  claim @steps() == (old self).steps() and @act.planned == old @act.planned
+
+  // It's a change like any other, for finding a repeat and for the usual paths.
+  claim @act.run.steps() == 0
+  claim if old @act.usual == :before_first_change {
+    @act.usual.is_true_of(old @act.run.world)
+  } else {
+    @act.usual == old @act.usual
+  }
+
   rules = @act.rules.other()
   @begin_act(:new_rules(rules), rules, @act.run.world.under(@scenario.under(rules)))
 }
 
 fn Rehearsal.begin_act(edit self, cause: Cause, rules: Rules, take world: World) {
+  proved require world.is_made_of(@scenario.under(rules), @scenario.origin)
+  proved require cause is :new_rules(_) or rules == @act.rules
+
   is_first = @act.usual is :before_first_change and not cause.is_hurry()
   next = Act {
     cause,
@@ -204,6 +223,8 @@ pub fn Rehearsal.undo(edit self) {
     (old @act.run).follows(@act.run)
   }
 
+  claim (old self).has_just_switched() or @act.rules == old @act.rules
+
   if @has_just_skipped() {
     @act.skips.pop()
     @act.planned -= 1
@@ -218,6 +239,16 @@ pub fn Rehearsal.undo(edit self) {
 
   @timeline.pop()
   @traces = probe.follow_all(@act.run.world)
+}
+
+// This is here for its claim, which is that going back straight after a switch loses nothing. The
+// act has the rules, the routes and the verdict, and the counts are read off the timeline.
+pub fn switched_and_undone(take rehearsal: Rehearsal) -> Rehearsal {
+  claim identical(result.act, old rehearsal.act) and result.timeline == old rehearsal.timeline
+
+  rehearsal.switch_rules()
+  rehearsal.undo()
+  rehearsal
 }
 
 // Adds this instant to the timeline. `before` is where traffic went at the last one.

@@ -143,6 +143,17 @@ pub fn Router.receive(edit self, message: Message) -> Reception {
 // it heard in each session, so that it can take an offer that the old policy refused.
 pub fn Router.under(self, network: Network, heard: [List<Id>?]) -> Router {
   require network.neighbors.keys() == @network.neighbors.keys()
+  proved require heard.size == @sessions.size and every at, session in @sessions {
+    if heard[at] is some(path) { session.is_up and path.first() == some(session.neighbor) }
+  }
+
+  claim identical(result.network.value, network)
+    and (result.id, result.is_origin, result.favorite) == (@id, @is_origin, @favorite)
+  claim every at, session in @sessions {
+    result.session(session.neighbor) == some(Session { ..session, offer: result.kept(heard[at]) })
+  }
+
+  claim every other: Id { (result.session(other) is none) == (@session(other) is none) }
 
   sessions = List.filled_by(@sessions.size, at => Session {
     ..@sessions[at],

@@ -102,6 +102,13 @@ pub fn parse(text: Str) -> Scenario {
     }
   }
 
+  // Nor two sets of rules that differ in their links, which World.under would.
+  claim if succeeds and result.proposal is some(proposal) {
+    proposal.size == result.networks.size and every id, network in proposal {
+      identical(network.neighbors, result.networks[id].neighbors)
+    }
+  }
+
   var lines = List<Line>(), draft = Draft {}
   for index, line in text.trim_prefix("\u{feff}").lines() {
     words = line.cut('#').0.words().list()

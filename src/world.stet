@@ -109,15 +109,64 @@ pub fn World.new(networks: [Network], origin: Id) -> World {
 pub fn World.under(self, networks: [Network]) -> World {
   require @queue.size == 0, networks.size == @routers.size
 
+  claim @are_with_policies(result.routers, networks)
+
+  // Each says only what has changed, in the order of `networks`.
+  claim every message in result.queue.items() { result.is_current(message) and @is_news(message) }
+  claim is_in_turn(result.queue.items())
+
   var routers = List.filled_by(@routers.size, id => @routers[id].under(networks[id], @told_to(id)))
   var queue = Deque<Message>()
-  for id in 0..routers.size { _ = send_updates(edit routers, edit queue, id) }
+  for id in 0..routers.size {
+    invariant is_consistent(routers, queue.items()) and @are_with_policies(routers, networks)
+    invariant every at, router in routers {
+      if at < id {
+        router.is_up_to_date()
+      } else {
+        every to: Id { router.sent_to(to) == @routers[at].sent_to(to) }
+      }
+    }
+
+    invariant is_in_turn(queue.items()) and every message in queue.items() {
+      message.from < id
+        and message.path == routers[message.from].due_to(message.to)
+        and @is_news(message)
+    }
+
+    _ = send_updates(edit routers, edit queue, id)
+  }
+
   World { routers, queue }
+}
+
+// Whether these are this world's routers with other policies. They keep their links and favorites,
+// and hold what they'd been told, less what they now refuse.
+spec fn World.are_with_policies(self, routers: [Router], networks: [Network]) -> Bool {
+  routers.size == @routers.size == networks.size and every id, router in routers {
+    identical(router.network.value, networks[id])
+      and (router.is_origin, router.favorite) == (@routers[id].is_origin, @routers[id].favorite)
+      and every other, sender in @routers {
+        router.is_linked_to(other) == @routers[id].is_linked_to(other)
+          and router.offer_from(other) == router.kept(sender.sent_to(id))
+      }
+  }
+}
+
+spec fn World.is_news(self, message: Message) -> Bool {
+  message.from < @routers.size and message.path != @routers[message.from].sent_to(message.to)
+}
+
+spec fn is_in_turn(queue: [Message]) -> Bool {
+  every at in 1..queue.size { queue[at - 1].from <= queue[at].from }
 }
 
 // The last thing that each of a network's neighbors said to it. A receiver keeps no path that it
 // refuses, since that would be state which could put off a repeat. So the senders are asked.
 fn World.told_to(self, id: Id) -> List<List<Id>?> {
+  claim result.size == @routers[id].sessions.size and every at, session in @routers[id].sessions {
+    session.neighbor < @routers.size and result[at] == @routers[session.neighbor].sent_to(id)
+  }
+
   @routers[id].sessions.map(session => {
     sender = @routers[session.neighbor]
     sender.sessions[sender.session_index(id)].sent
@@ -161,6 +210,8 @@ fn send_updates(edit routers: [Router], edit queue: Deque<Message>, id: Id) -> L
   claim every message in result {
     message.from == id and message.path == routers[id].due_to(message.to)
   }
+
+  claim every message in result { message.path != (old routers)[id].sent_to(message.to) }
 
   messages = routers[id].send_updates()
   for message in messages { queue.push_back(message) }
