@@ -91,6 +91,11 @@ proposal = ["proposed N0 hides all from N1"]
 play(dozen_cut_off() + proposal, [(b"", b"RUNNING"), (b"s", b"UNDECIDED"), (b"\r", b"Queue")])
 play(hierarchy(200) + proposal, [(b"", b"RUNNING"), (b"s", b"Moved")])
 
+# x takes every route away, and rolling back brings them back.
+blackout = [f"proposed N{number} rejects all" for number in range(500)]
+there_and_back = [(b"\r", b"SETTLED"), (b"x", b"RUNNING")] * 2 + [(b"\r", b"ARRIVES")]
+play(hierarchy(500) + blackout, [(b"", b"RUNNING")] + there_and_back)
+
 
 def seconds_for(lines, keys):
     """Returns the processor time that the program takes over these keys."""
