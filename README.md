@@ -18,7 +18,8 @@ It's laid out for 80 by 24 or more, where any dozen networks fit on the map. A n
 | `f`, `p`, `h` | Fail or restore that link, prefer that neighbor to all others, or hurry its next message to the front |
 | Page Down, Page Up | Scroll the queue. The next step, change or going back shows its front again |
 | `v` | Switch between the map and a timeline of every network's traffic |
-| `w` | Restart under the other set of rules, today's or proposed. `r` and `l` keep that choice |
+| `w` | Restart under the other set of rules, today's or proposed. `r` and `l` keep the set in use |
+| `x` | In a settled run, put the other set of rules into effect without a restart |
 | `s` | Open or close the survey of every link failure |
 | `r`, `e`, `l` | Restart, open an example, or load the file again after editing it |
 | `?`, `q` | List the keys, or quit |
@@ -28,7 +29,7 @@ A run ends in one of three ways:
 - **Repeating:** the entire state, queued messages included, is exactly what it was at an earlier step, so it would go on for ever. The oldest message always goes next, and another timing (`h`) may settle.
 - **Undecided:** neither has happened in 5,000 steps since the last change. Enter tries 5,000 more.
 
-Traffic is on a **detour** when it arrives by another path than its usual one. That's the path on which the run would have settled, if it had been left alone from just before your first change to a link or a favorite. If it wouldn't have settled within 5,000 further steps, there are no usual paths.
+Traffic is on a **detour** when it arrives by another path than its usual one. That's the path on which the run would have settled, if it had been left alone from just before your first change to a link, a favorite or the rules. If it wouldn't have settled within 5,000 further steps, there are no usual paths.
 
 ## Describing networks
 
@@ -96,6 +97,12 @@ A trial that doesn't settle, or has a `?`, is worse than any that does, and equa
 
 ↑ ↓ select a row and ← → a side. That trial's cut and stuck networks are named below the table, and so are those that have **moved**, whose paths differ between the sides once the failure has settled. Enter restarts under that side's rules, runs until settled and fails that link, ready for you to step. For the top row or a `–` it only restarts. `s` or Esc closes the survey, or stops one that's still showing its progress, and leaves the rehearsal as it was.
 
+## Putting a proposal into effect
+
+`w` starts cold. To see what the change costs a network that's carrying traffic, let the routes settle and press `x`. The other set of rules takes effect in every network at once. Each drops any offer that it now rejects, takes any that it had refused and now accepts, and chooses again. Then they tell their neighbors what has changed, in the order of `networks`. Once that has settled, `x` rolls back.
+
+The step number, failed links, favorites, the place in the plan, the selection and where the probe starts all stay. It counts as a change even if no route moves: it's an `R` on the timeline, Loop and Drop count from it, and `b` undoes it. In the sixth example, press Enter, `n`, Enter and `x` to see the filter cut off Juno's detour.
+
 ## What's proved, checked and tested
 
 Proved, for any networks, steps and changes:
@@ -103,33 +110,34 @@ Proved, for any networks, steps and changes:
 - **Choosing.** A network that has offers uses its favorite's, or else goes by preference, then length, then the order of `networks`. A preference comes from the first `ranks` rule that matches, or else is 300, 200 or 100.
 - **Announcing.** Each announcement is the route that its sender was using when it was sent, with the sender in front. None goes against a `hides` rule, or from one peer or provider to another without a `shares` rule. Every other update that's due is sent at once, except that a route isn't offered to its own next hop.
 - **A step** takes just the front message off the queue, and new ones wait behind the rest. Its receiver takes it in place of that neighbor's last offer, and no other network changes.
-- **A change** fails, restores, favors or hurries what it names. It reorders no link's messages, and loses no message or offer unless that link fails. Nothing alters the scenario's policies or its origin.
+- **A change** other than `x` fails, restores, favors or hurries what it names. It reorders no link's messages, and loses no message or offer unless that link fails. No step or such change alters a policy or the origin.
+- **Putting rules into effect** happens exactly when there's a proposal and the run is settled. Every network then has the other set's policy, and holds what it had last been told, less what it now refuses. Only what has changed is sent, in the order of `networks`. The step number, links, favorites, the place in the plan, the selection and the probe's start stay. Going straight back gives the rules, routes, verdict, usual paths and timeline exactly as they were.
 - **A planned change that would alter nothing** leaves the routes, the queue, the verdict, the timeline and the usual paths as they were.
 - **A link that's down** is down at both ends, holds no offer and carries no message.
 - **Verdicts.** A run is called settled exactly when no message is left. Every network then holds just what its neighbors would now tell it, less what it refuses. A run has some verdict by 5,000 steps after the last change, and isn't called undecided sooner.
 - **The probe** is of the current routes, after every step, change and going back. Each network hands traffic to the neighbor whose offer it's using, and never over a failed link. Traffic arrives only at the origin, is dropped only by a network with no route, and loops only if it comes back to a network that it has crossed.
 - **Settled traffic** never loops. A network that has a route reaches the origin by exactly that route.
-- **Detours.** The first change to a link or a favorite sets the usual paths to those that the run would have settled on, or to none if that would take over 5,000 steps. No step or other change moves them. Traffic is a detour exactly when it arrives, and has a usual path that's different.
+- **Detours.** The first change to a link, a favorite or the rules sets the usual paths to those that the run would have settled on, or to none if that would take over 5,000 steps. No step or other change moves them. Traffic is a detour exactly when it arrives, and has a usual path that's different.
 - **Going back a step** gives every network and the queue exactly as they were a step earlier.
-- **Two sets of rules.** Given the rule lines as they were read, each set has the unmarked ones and its own, with the proposed ones first. Taking away a line that's marked for one set leaves the other exactly as it was. A rehearsal plays the policies of one set throughout.
+- **Two sets of rules.** Given the rule lines as they were read, each set has the unmarked ones and its own, with the proposed ones first. Taking away a line that's marked for one set leaves the other exactly as it was. At every instant, all networks have the policies of the set in use, which changes only with `x`, going back over it, or a restart.
 - **Worse and better.** Given a row's figures, it's marked just as described above. A proposal is never called better if its trial doesn't settle fully, or if it cuts off more networks than a trial that does.
 - **Opening the survey** alters nothing in the rehearsal.
 
 Checked at run time, on every call: before a run is called repeating, it's replayed to the earlier step, and the two entire states are compared. It's proved that the replay gives the state that the run really had then.
 
 Where the proofs stop:
-- They begin with a scenario that has been read. Of the reading, it's only proved that the origin exists and that each link joins two different networks that both know of it.
+- They begin with a scenario that has been read. Of the reading, it's only proved that the origin exists, that each link joins two different networks that both know of it, and that both sets of rules have the same neighbors.
 - They take on trust which routes and neighbors a rule matches, since the claims and the code share that test.
 - They end at the rehearsal's state, and don't cover the keys or the drawing.
 - They're about calls that return, and don't show that the program never panics.
 
 Only tested:
-- Which routes and neighbors a rule matches, and that a repeat is noticed the first time. For those, generated networks are compared step by step with a separate, plain model.
-- The timeline's marks, the Loop and Drop counts, the order of planned changes and that none is skipped if it would alter something. Those are compared with a plain ledger over generated steps and changes.
+- Which routes and neighbors a rule matches, and that a repeat is noticed the first time. For those, generated networks are compared step by step with a separate, plain model, also while their rules go back and forth.
+- The timeline's marks, the Loop and Drop counts, the order of planned changes and that none is skipped if it would alter something. Those are compared with a plain ledger over generated steps and changes, `x` among them.
 - That a dozen networks have a map whose labels all differ and don't touch, with providers above customers and a sign for each next hop and failed link. It's read back from the picture, for generated names and shapes.
 - That the offer in use and the selected one are in sight, and that paging shows every waiting message, for generated networks and keys.
 - That the survey's figures are what you'd see by hand. A trial uses the same rehearsal as the keys do, and which of its networks are cut or stuck at an instant is proved, but not that it's read at the right instants. For generated scenarios, rows are compared with the plain model, and with the timeline after pressing the keys.
 - Which rows the survey has, their order, the moved networks, its progress, and that closing it or any key in it but Enter leaves the rehearsal and its screen as they were.
 - Where `c` stops, which is compared with taking one step at a time.
 - That the probe's line on the screen shows the proved trace, after generated keys.
-- Reading scenarios, with their marks, their `down` lines and the order of their links, going back over a change, the reason that's given for a choice, the keys and the rest of the screen.
+- Reading scenarios, with their marks, their `down` lines and the order of their links, going back over any change but `x`, the reason that's given for a choice, the keys and the rest of the screen.
