@@ -108,27 +108,29 @@ The step number, failed links, favorites, the place in the plan, the selection a
 Proved, for any networks, steps and changes:
 - **Offers.** A network never holds a path that contains itself or that its policy rejects, and it accepts every other path that it's sent. An offer begins with the neighbor that made it.
 - **Choosing.** A network that has offers uses its favorite's, or else goes by preference, then length, then the order of `networks`. A preference comes from the first `ranks` rule that matches, or else is 300, 200 or 100.
-- **Announcing.** Each announcement is the route that its sender was using when it was sent, with the sender in front. None goes against a `hides` rule, or from one peer or provider to another without a `shares` rule. Every other update that's due is sent at once, except that a route isn't offered to its own next hop.
+- **Announcing.** Each announcement is the route that its sender was using when it was sent, with the sender in front. None goes against a `hides` rule, or from one peer or provider to another without a `shares` rule. Within those limits, a network tells its neighbors of any change at once, but never offers a route to that route's next hop.
 - **A step** takes just the front message off the queue, and new ones wait behind the rest. Its receiver takes it in place of that neighbor's last offer, and no other network changes.
 - **A change** other than `x` fails, restores, favors or hurries what it names. It reorders no link's messages, and loses no message or offer unless that link fails. No step or such change alters a policy or the origin.
-- **Putting rules into effect** happens exactly when there's a proposal and the run is settled. Every network then has the other set's policy, and holds what it had last been told, less what it now refuses. Only what has changed is sent, in the order of `networks`. The step number, links, favorites, the place in the plan, the selection and the probe's start stay. Going straight back gives the rules, routes, verdict, usual paths and timeline exactly as they were.
+- **Putting rules into effect** happens exactly when there's a proposal and the run is settled. Every network then has the other set's policy, and holds what it had last been told, less what it now refuses. Only what has changed is sent, in the order of `networks`. The step number, links, favorites, the place in the plan, the selection and the probe's start stay.
 - **A planned change that would alter nothing** leaves the routes, the queue, the verdict, the timeline and the usual paths as they were.
 - **A link that's down** is down at both ends, holds no offer and carries no message.
 - **Verdicts.** A run is called settled exactly when no message is left. Every network then holds just what its neighbors would now tell it, less what it refuses. A run has some verdict by 5,000 steps after the last change, and isn't called undecided sooner.
 - **The probe** is of the current routes, after every step, change and going back. Each network hands traffic to the neighbor whose offer it's using, and never over a failed link. Traffic arrives only at the origin, is dropped only by a network with no route, and loops only if it comes back to a network that it has crossed.
 - **Settled traffic** never loops. A network that has a route reaches the origin by exactly that route.
 - **Detours.** The first change to a link, a favorite or the rules sets the usual paths to those that the run would have settled on, or to none if that would take over 5,000 steps. No step or other change moves them. Traffic is a detour exactly when it arrives, and has a usual path that's different.
-- **Going back a step** gives every network and the queue exactly as they were a step earlier.
-- **Two sets of rules.** Given the rule lines as they were read, each set has the unmarked ones and its own, with the proposed ones first. Taking away a line that's marked for one set leaves the other exactly as it was. At every instant, all networks have the policies of the set in use, which changes only with `x`, going back over it, or a restart.
-- **Worse and better.** Given a row's figures, it's marked just as described above. A proposal is never called better if its trial doesn't settle fully, or if it cuts off more networks than a trial that does.
+- **Going back** a step gives every network and the queue exactly as they were a step earlier. Going back straight after `x` gives the rules, routes, verdict, usual paths and timeline exactly as they were.
+- **Two sets of rules.** Each set has the unmarked lines and its own, with the proposed ones first. Taking away a line that's marked for one set leaves the other exactly as it was. At every instant, all networks have the policies of the set in use, which changes only with `x`, going back over it, or a restart.
+- **Worse and better.** Given a row's figures, it's marked just as described above. A proposal's trial is called better only if both its failure and its restoring settle. If today's both settle too, a trial that's called better never has a higher Cut.
 - **Opening the survey** alters nothing in the rehearsal.
 
 Checked at run time, on every call: before a run is called repeating, it's replayed to the earlier step, and the two entire states are compared. It's proved that the replay gives the state that the run really had then.
 
 Where the proofs stop:
 - They begin with a scenario that has been read. Of the reading, it's only proved that the origin exists, that each link joins two different networks that both know of it, and that both sets of rules have the same neighbors.
+- They don't show that a network's `ranks` lines keep the file's order, or that a scenario's two sets of rules go under the right names, today's and proposed.
 - They take on trust which routes and neighbors a rule matches, since the claims and the code share that test.
-- They end at the rehearsal's state, and don't cover the keys or the drawing.
+- They cover each step and change, but not all of how a rehearsal starts: that its `down` links are down, and that it has no usual paths yet.
+- They end at the rehearsal's state, and don't cover which action a key takes, or the drawing.
 - They're about calls that return, and don't show that the program never panics.
 
 Only tested:
@@ -140,4 +142,6 @@ Only tested:
 - Which rows the survey has, their order, the moved networks, its progress, and that closing it or any key in it but Enter leaves the rehearsal and its screen as they were.
 - Where `c` stops, which is compared with taking one step at a time.
 - That the probe's line on the screen shows the proved trace, after generated keys.
-- Reading scenarios, with their marks, their `down` lines and the order of their links, going back over any change but `x`, the reason that's given for a choice, the keys and the rest of the screen.
+- Reading scenarios, with their marks and the order of their links and ranks, and how a rehearsal starts.
+- Going back over any change but `x`.
+- The reason that's given for a choice, the keys and the rest of the screen.
