@@ -58,3 +58,61 @@ None of these breaks a rule, but each could mislead.
 The proposal leaves Cove with no route while every link is up. "No failure" has a Cut of 1 on both sides, and no mark. Only the lines below the table name Cove.
 
 **A rollback can look cheaper than it is.** This is the open question in NOTES.md. In example 6, press Enter, `n`, Enter, `x`, Enter, `x` and Enter. Apex has its route back with no message, so its Drop is 0, Main's is 1 and Juno's is 2. A router that has to ask again would lose more, and the screen doesn't say so.
+
+## 2027-01-07, at 829d220
+
+The review above covered the routing and the figures, so this one looked at the rest of the screen, loading the file again, the terminal and speed. I found four small bugs, and no wrong route, verdict or count. The code hasn't changed since that review, so its two bugs are still open.
+
+### What I tried
+All of it was in the built program, under tmux.
+- 900 generated maps of 3 to 12 networks, with short and long names, at three sizes. Once settled, each had a `×` for every failed link and an arrow for every next hop.
+- `l` with a file that was cut short, broken, deleted or reached through a link that had moved, with a pipe, and under the help and the survey. Only a named pipe went wrong.
+- Ctrl-Z while playing, Ctrl-C, resizing the survey, a paste, and input or output that isn't a terminal. Escape codes in a title, a name or an error never reach the terminal.
+- Clicking an offer and then `f`, and clicking a survey row and then Enter. Each failed the link that was clicked.
+- Speed. A survey of 200 networks with long names takes 2 s. I searched about 350,000 generated scenarios for the repeat in which `c` has the most to do. Its cycle is 2,016 steps, and the slowest of 60 presses took 1.6 s.
+
+### Bugs
+**1. The map can leave out half of a loop.** The file is:
+
+    networks transit-provider-east transit-provider-west Home
+    origin Home
+    transit-provider-east provides Home
+    transit-provider-west provides Home
+    transit-provider-east peers transit-provider-west
+    transit-provider-east ranks from peers at 400
+    transit-provider-west ranks from peers at 400
+
+At 80 by 24, press Space four times. The probe says LOOPS, since each peer hands its traffic to the other. The map should have an arrow each way, as it does at 90 columns, since README.md gives it "a sign for each next hop". It draws only one, so west seems to send its traffic nowhere:
+
+    …sit-provider-east→…sit-provider-west
+
+The `•` for the messages on that link is missing too.
+
+**2. With long names, the screen doesn't say whether `n` will fail a link or restore it.** The file is:
+
+    title Maintenance
+    networks transit-provider-frankfurt-east transit-provider-frankfurt-west Home
+    origin Home
+    transit-provider-frankfurt-east provides Home transit-provider-frankfurt-west
+    then fail transit-provider-frankfurt-east transit-provider-frankfurt-west
+    then restore transit-provider-frankfurt-east transit-provider-frankfurt-west
+
+At 80 by 24, press Enter and then `n`. The top line should end in "fails" before the `n`, and in "comes up" after it. Both times it's this, with the title gone:
+
+    …  n next: link transit-provider-frankfurt-east–transit-provider-frankfurt-west…
+
+The offers panel is also headed "Offers to transit-provider-frankfur…" for both east and west, so it doesn't say whose link `f` would fail.
+
+**3. `l` freezes the program if the file is a named pipe.** Run `mkfifo p; cat examples/6-filter.routes > p & tmp/main p`, and press `l`. It should show why it can't load the file, as NOTES.md says and as it does for `tmp/main <(cat FILE)`. Instead no key works, not even `q` or Ctrl-C, until something else writes to the pipe or kills the program.
+
+**4. Enter doesn't always try 5,000 more steps.** In example 5, press Enter, Enter and `b`. It's undecided at step 9,999, and README.md says that "Enter tries 5,000 more". Enter takes one step, and stops at 10,000. It always stops at the next multiple of 5,000.
+
+### For the owner to decide
+**A rule that can never apply is accepted without a word.** In example 6, replace the `proposed` line with these, and press `s`:
+
+    proposed Home ranks from Spare at 900
+    proposed Main rejects from peers
+
+The survey says "0 worse and 0 better", which reads as a safe proposal. But neither line can do anything, since the origin chooses no route and Main has no peers. `then Home favors Spare` is refused for the first of those reasons. Should such rules be refused too?
+
+**Only three rows of a note are ever shown.** Five `note` lines of about 260 characters in all end in a … even at 80 by 60, and no key shows the rest. Neither README.md nor NOTES.md gives that limit. Should a note get more room where there is some?
