@@ -5,8 +5,10 @@ import ./generate
 import ./app { App }
 import ./typist { Screen, down, left, open, page_down, right, screen_after, up }
 
+const outage: [u8] = embed "../examples/1-outage.routes"
 const wedged: [u8] = embed "../examples/2-wedged.routes"
 const storm: [u8] = embed "../examples/5-storm.routes"
+const filter: [u8] = embed "../examples/6-filter.routes"
 const escape = "\x1b"
 
 with Clock = FakeClock.new()
@@ -189,6 +191,77 @@ test "none is named as moved unless both sides have figures" {
   expect details_of(screen_after(cases.hidden_carousel, "ws{down}")).ends_with("never settles.")
   expect details_of(screen_after(cases.wedging, "ws{down}{down}"))
     .ends_with("is restored Moved: none")
+}
+
+test "a proposal that cuts off one network is worse, even if it reconnects two" {
+  text = """
+    networks Ash Birch Cove Dune Home
+    origin Home
+    Ash provides Home Birch Cove
+    Birch provides Dune
+    today Ash hides all from Birch
+    proposed Ash hides all from Cove
+    """
+  expect table_of(text) == [
+    "No failure 2 0 0 0 1 0 0 0 worse",
+    "Ash–Birch 2 0 0 0 3 0 3 0 worse",
+    "Birch–Dune 2 0 0 0 2 0 0 0 worse",
+    "Ash–Home 4 0 4 0 4 0 8 0",
+    "Ash–Cove 3 0 0 0 1 0 0 0 better",
+  ]
+  expect newly_cut_lines(text) == [some("Cove"), some("Cove"), some("Cove"), none, none]
+
+  var screen = open(text)
+  shown = screen.press("s")
+  expect shown.contains("3 worse and 1 better")
+  expect details_of(shown).contains("Cut: Birch, Dune Stuck")
+  expect details_of(screen.press(right)).contains("Cut: Cove Stuck")
+}
+
+// Goes down the table, and returns what follows "Newly cut:" for each row, on either side.
+fn newly_cut_lines(text: [u8]) -> List<Text?> {
+  var screen = open(text), lines = List<Text?>()
+  _ = screen.press("s")
+  for _ in table_of(text) {
+    today = details_of(screen.press(left))
+    proposed = details_of(screen.press(right))
+    expect today.cut_text("Newly cut: ").1 == proposed.cut_text("Newly cut: ").1
+    lines.push(copy today.cut_text("Newly cut: ").1)
+    _ = screen.press(down)
+  }
+
+  lines
+}
+
+test "and so it is beside a `?`" {
+  harmless = """
+    networks Ash Birch Mid Cove Home
+    origin Home
+    Ash provides Home Cove
+    Mid provides Home
+    Birch provides Mid
+    Ash peers Birch
+    today Ash ranks from Birch at 400
+    today Birch ranks from Ash at 400
+    """
+  text = "{harmless}\nproposed Ash hides all from Cove"
+  expect screen_after(text, "s").contains("5 worse and 0 better")
+  expect table_of(text)[1] == "Ash–Birch 0 1 0 ? 1 0 0 0 worse"
+  expect newly_cut_lines(text)[1] == "Cove"
+
+  expect screen_after(harmless, "s").contains("0 worse and 2 better")
+  expect table_of(harmless).has("Ash–Birch 0 1 0 ? 0 0 0 0 better")
+}
+
+test "a network isn't newly cut if it's cut today too, or if there's no proposal" {
+  expect table_of(filter)[..4] == [
+    "No failure 0 0 0 0 0 0 0 0",
+    "Main–Home 0 3 5 0 3 0 9 0 worse",
+    "Apex–Main 0 2 0 0 2 0 4 0 worse",
+    "Apex–Juno 1 0 0 0 1 0 0 0",
+  ]
+  expect newly_cut_lines(filter)[..4] == [none, some("Apex, Main, Juno"), some("Apex, Juno"), none]
+  expect newly_cut_lines(outage).all(line => line is none)
 }
 
 // A chain of twelve, whose last is the origin. Under the proposal, nobody has a route. Today, the
