@@ -60,6 +60,11 @@ pub fn Row.mark(self) -> Mark? {
       }
   }
 
+  // Nothing that a proposal gains makes up for cutting off a network that has a route today.
+  claim if @today is :settled(before) and @proposed is some(:settled(after)) {
+    every id in after.cut { before.cut.has(id) or result == some(Mark.worse) }
+  }
+
   proposed = try @proposed
   if @today is :untried or proposed is :untried { return none }
   (before, after) = (badness(@today), badness(proposed))

@@ -138,6 +138,12 @@ fn compare_with_model(played: Scenario) -> List<Frozen<Row>> {
       else => none
     }
 
+    if today.routes is some(before) and proposed.routes is some(after) {
+      for id, route in before {
+        if route is not none and after[id] is none { expect row.mark() == some(Mark.worse) }
+      }
+    }
+
     compared.push(row)
   }
 
