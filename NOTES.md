@@ -20,6 +20,7 @@
 14. Opening and closing the survey leaves the rehearsal exactly as it was.
 15. Once `x` has put a set of rules into effect, only that set's lines apply, in every network.
 16. `b` straight after `x` gives back the rules, routes, counts and verdict exactly as they were.
+17. A row of the survey in which the proposal cuts off a network that has a route today is always marked worse.
 
 ## Other rules that a user would notice
 - The oldest message of all goes next, unless another is hurried. So "repeating" means that the run never ends under that timing.
@@ -51,7 +52,7 @@
 - The survey's Cut includes the networks that had no route before the failure, and Stuck includes one that's left with no route. A network that has a route on only one side has moved.
 - The survey's top row can be marked "worse" or "better", and the summary then counts it.
 - While a survey shows its progress, Esc or `s` stops and closes it, `q` quits, and other keys do nothing. It starts from scratch each time that it's opened.
-- Names that are too long for the survey are shortened as on the map. At 80 by 24 and above it names every cut, stuck and moved network of a dozen. Longer lists may end in a ….
+- Names that are too long for the survey are shortened as on the map. At 80 by 24 and above it names every cut, stuck, moved and newly cut network of a dozen. Longer lists may end in a ….
 - A rule that names an unknown network, a neighbor that isn't one, or a path that can't exist is refused with its line number, whichever set of rules it's in.
 - A name can't be a word that begins a line, such as `today` or `proposed`, a word for a group of neighbors, `provides` or `favors`.
 - A file that can't be loaded ends the program with code 1 at the start. Later, with `l`, it only shows the reason.

@@ -93,9 +93,11 @@ Each trial begins afresh from the scenario's start. It runs to a verdict, fails 
 
 If the failure doesn't settle, REPEATING or UNDECIDED replaces the figures. "No failure" gives Cut for the settled start. If the start doesn't settle, it gives that verdict, and that side's other rows show `–`.
 
-A trial that doesn't settle, or has a `?`, is worse than any that does, and equal to another such. Otherwise more Cut is worse, and then more Stuck. A row is marked **worse** or **better** when the proposal's trial is, but never beside a `–`. The worse rows come first, and then the rest. Each group goes by today's worst trial, then by today's higher Lost if both settle fully, and then by the order of the link lines.
+Where both sides of a row show a Cut, a network is **newly cut** if it's cut under the proposal and not today. A row that has one is **worse**, whatever its figures, even beside a `?`.
 
-↑ ↓ select a row and ← → a side. That trial's cut and stuck networks are named below the table, and so are those that have **moved**, whose paths differ between the sides once the failure has settled. Enter restarts under that side's rules, runs until settled and fails that link, ready for you to step. For the top row or a `–` it only restarts. `s` or Esc closes the survey, or stops one that's still showing its progress, and leaves the rehearsal as it was.
+In any other row, a trial that doesn't settle, or has a `?`, is worse than any that does, and equal to another such. Otherwise more Cut is worse, and then more Stuck. The row is marked **worse** or **better** when the proposal's trial is, but never beside a `–`. The worse rows come first, and then the rest. Each group goes by today's worst trial, then by today's higher Lost if both settle fully, and then by the order of the link lines.
+
+↑ ↓ select a row and ← → a side. That trial's cut and stuck networks are named below the table, and so are those that have **moved**, whose paths differ between the sides once the failure has settled, and any that are newly cut. Enter restarts under that side's rules, runs until settled and fails that link, ready for you to step. For the top row or a `–` it only restarts. `s` or Esc closes the survey, or stops one that's still showing its progress, and leaves the rehearsal as it was.
 
 ## Putting a proposal into effect
 
@@ -120,7 +122,7 @@ Proved, for any networks, steps and changes:
 - **Detours.** The first change to a link, a favorite or the rules sets the usual paths to those that the run would have settled on, or to none if that would take over 5,000 steps. No step or other change moves them. Traffic is a detour exactly when it arrives, and has a usual path that's different.
 - **Going back** a step gives every network and the queue exactly as they were a step earlier. Going back straight after `x` gives the rules, routes, verdict, usual paths and timeline exactly as they were.
 - **Two sets of rules.** Each set has the unmarked lines and its own, with the proposed ones first. Taking away a line that's marked for one set leaves the other exactly as it was. At every instant, all networks have the policies of the set in use, which changes only with `x`, going back over it, or a restart.
-- **Worse and better.** Given a row's figures, it's marked just as described above. A proposal's trial is called better only if both its failure and its restoring settle. If today's both settle too, a trial that's called better never has a higher Cut.
+- **Worse and better.** Given a row's figures, it's marked just as described above, and its newly cut networks are exactly those that are cut under the proposal and not today. If both sides show a Cut, a row with such a network is always worse. A proposal's trial is called better only if both its failure and its restoring settle.
 - **Opening the survey** alters nothing in the rehearsal.
 
 Checked at run time, on every call: before a run is called repeating, it's replayed to the earlier step, and the two entire states are compared. It's proved that the replay gives the state that the run really had then.
@@ -139,7 +141,7 @@ Only tested:
 - That a dozen networks have a map whose labels all differ and don't touch, with providers above customers and a sign for each next hop and failed link. It's read back from the picture, for generated names and shapes.
 - That the offer in use and the selected one are in sight, and that paging shows every waiting message, for generated networks and keys.
 - That the survey's figures are what you'd see by hand. A trial uses the same rehearsal as the keys do, and which of its networks are cut or stuck at an instant is proved, but not that it's read at the right instants. For generated scenarios, rows are compared with the plain model, and with the timeline after pressing the keys.
-- Which rows the survey has, their order, the moved networks, its progress, and that closing it or any key in it but Enter leaves the rehearsal and its screen as they were.
+- Which rows the survey has, their order, the moved networks, the lists below the table, its progress, and that closing it or any key in it but Enter leaves the rehearsal and its screen as they were.
 - Where `c` stops, which is compared with taking one step at a time.
 - That the probe's line on the screen shows the proved trace, after generated keys.
 - Reading scenarios, with their marks and the order of their links and ranks, and how a rehearsal starts.

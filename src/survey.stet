@@ -10,13 +10,32 @@ const time_slice = 100ms
 // How the proposal's trial compares with today's.
 pub type Mark = worse | better
 
-pub data Row {
+pub type Row {
   // The top row has none.
-  link: Link?,
-  today: Outcome,
-  proposed: Outcome?,
+  pub readonly link: Link?,
+  pub readonly today: Outcome,
+  pub readonly proposed: Outcome?,
   // The networks whose paths differ between the sides, if both have figures.
-  moved: List<Id>?,
+  pub readonly moved: List<Id>?,
+  // This is kept, since every row's mark is read for every frame.
+  pub readonly newly_cut: List<Id>,
+}
+  claim every id: Id {
+    @newly_cut.has(id)
+      == (@today is :settled(before)
+        and @proposed is some(:settled(after))
+        and after.cut.has(id)
+        and not before.cut.has(id))
+  }
+
+pub fn Row.new(link: Link?, today: Outcome, proposed: Outcome?, moved: List<Id>?) -> Row {
+  newly_cut: List<Id> = if today is :settled(before) and proposed is some(:settled(after)) {
+    after.cut.filter(id => not before.cut.has(id))
+  } else {
+    []
+  }
+
+  Row { link, today, proposed, moved, newly_cut }
 }
 
 // A side that the scenario doesn't have is today's.
@@ -43,7 +62,9 @@ spec fn is_worse(outcome: Outcome, other: Outcome) -> Bool {
 }
 
 pub fn Row.mark(self) -> Mark? {
-  claim if @proposed is some(proposed) and proposed != :untried and @today != :untried {
+  claim if not @newly_cut.is_empty() {
+    result == some(Mark.worse)
+  } else if @proposed is some(proposed) and proposed != :untried and @today != :untried {
     (result == some(Mark.worse)) == is_worse(proposed, @today)
       and (result == some(Mark.better)) == is_worse(@today, proposed)
   } else {
@@ -65,6 +86,7 @@ pub fn Row.mark(self) -> Mark? {
     every id in after.cut { before.cut.has(id) or result == some(Mark.worse) }
   }
 
+  if not @newly_cut.is_empty() { return :worse }
   proposed = try @proposed
   if @today is :untried or proposed is :untried { return none }
   (before, after) = (badness(@today), badness(proposed))
@@ -79,7 +101,7 @@ fn Row.urgency(self) -> (Bool, Bool, (Bool, Size, Size), Size) {
 
 fn Row.of(link: Link?, trials: [Trial]) -> Row {
   outcomes = trials.map(trial => trial.outcome() else panic("the trial is over"))
-  Row { link, today: outcomes[0], proposed: outcomes.get(1), moved: moved(trials) }
+  Row.new(link, outcomes[0], outcomes.get(1), moved(trials))
 }
 
 fn moved(trials: [Trial]) -> List<Id>? {

@@ -42,7 +42,7 @@ test "a network has moved if its path differs, or it has a route on only one sid
 
 fn settled(cut: Size, stuck: Size?, lost: Size = 0) -> Outcome {
   :settled(Figures {
-    cut: List.filled(cut, Id(0)),
+    cut: List.filled_by(cut, id => Id(id)),
     detours: lost,
     lost,
     stuck: stuck.map(count => List.filled(count, Id(0))),
@@ -61,9 +61,7 @@ fn ladder() -> List<List<Outcome>> {
   ]
 }
 
-fn row_of(today: Outcome, proposed: Outcome) -> Row {
-  Row { link: (0, 1), today, proposed, moved: none }
-}
+fn row_of(today: Outcome, proposed: Outcome) -> Row { Row.new((0, 1), today, proposed, none) }
 
 test "a row is marked by settling, then Cut and then Stuck, and never beside an untried side" {
   rungs = ladder()
@@ -71,7 +69,11 @@ test "a row is marked by settling, then Cut and then Stuck, and never beside an 
   expected: Mark? = if after > before { :worse } else if after < before { :better } else { none }
   for today in rungs[before] {
     expect row_of(today, :untried).mark() is none and row_of(:untried, today).mark() is none
-    for proposed in rungs[after] { expect row_of(today, proposed).mark() == expected }
+    for proposed in rungs[after] {
+      cuts_more =
+        today is :settled(was) and proposed is :settled(now) and now.cut.size > was.cut.size
+      expect row_of(today, proposed).mark() == if cuts_more { some(Mark.worse) } else { expected }
+    }
   }
 }
 
@@ -139,9 +141,11 @@ fn compare_with_model(played: Scenario) -> List<Frozen<Row>> {
     }
 
     if today.routes is some(before) and proposed.routes is some(after) {
-      for id, route in before {
-        if route is not none and after[id] is none { expect row.mark() == some(Mark.worse) }
-      }
+      ids = List.filled_by(before.size, id => Id(id))
+      cut_off = ids.filter(id => before[id] is not none and after[id] is none)
+      expect row.newly_cut == cut_off and (cut_off.is_empty() or row.mark() == some(Mark.worse))
+    } else {
+      expect row.newly_cut.is_empty()
     }
 
     compared.push(row)

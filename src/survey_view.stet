@@ -19,10 +19,14 @@ const top_name = "No failure"
 const mark_width = 8
 
 // The lines below the table keep this many rows, so that it seldom changes height. They can have
-// all the rest but these, which at 80 by 24 is enough for three lists of a dozen names this wide.
+// all the rest but these.
 const min_detail_rows = 4
 const min_other_rows = 10
-const detail_name_width = 15
+
+// At 80 by 24, three lists of a dozen names this wide take three rows each, and four take two each.
+fn detail_name_width(row: Row) -> Int {
+  if row.newly_cut.is_empty() { 15 } else { 11 }
+}
 
 // A side's figures come after this many columns, which hold the ▶ if it's selected.
 const side_margin = 3
@@ -181,7 +185,8 @@ fn details(scenario: Scenario, row: Row, side: Rules, columns: Size, room: Int) 
   heading = span("{row_name(scenario, row)}, {side_phrase(side)}", strong)
   var lines = [heading] + findings(row, side, names)
   if rows_needed(lines, columns).sum() > room {
-    short = short_names.fit(names, names.map(_ => detail_name_width)) else panic("a number fits")
+    short =
+      short_names.fit(names, names.map(_ => detail_name_width(row))) else panic("a number fits")
     lines = [heading] + findings(row, side, short.map(name => name[..]))
   }
 
@@ -214,6 +219,10 @@ fn findings(row: Row, side: Rules, names: [Str]) -> List<Run> {
 
   var lines: List<Run> = [span("Cut: {listed(figures.cut, names)}"), span("Stuck: {stuck}")]
   if row.moved is some(ids) { lines.push(span("Moved: {listed(ids, names)}")) }
+  if not row.newly_cut.is_empty() {
+    lines.push(span("Newly cut: {listed(row.newly_cut, names)}", mark_style(:worse)))
+  }
+
   lines
 }
 

@@ -175,9 +175,9 @@ fn details_of(screen: Str) -> Text {
 test "the selected trial's cut, stuck and moved networks are named" {
   var screen = open(cases.swapped_filter())
   expect details_of(screen.press("s{down}"))
-    == "Ash–Home, today Cut: none Stuck: none Moved: Ash, Cove"
+    == "Ash–Home, today Cut: none Stuck: none Moved: Ash, Cove Newly cut: Ash, Cove"
   expect details_of(screen.press(right))
-    == "Ash–Home, under the proposal Cut: Ash, Cove Stuck: none Moved: Ash, Cove"
+    == "Ash–Home, under the proposal Cut: Ash, Cove Stuck: none Moved: Ash, Cove Newly cut: Ash, Cove"
   expect details_of(screen_after(cases.wedging, "s{down}{right}"))
     .contains("Stuck: Upper, Spare Moved")
   expect details_of(screen_after(cases.outage_with_proposal(), "s")).ends_with("Moved: Fjord, Kite")
@@ -277,7 +277,7 @@ test "names like AS64502 are shown whole" {
   expect table_of(chain_of(names))[1] == "AS64509–AS64510 10 0 90 0 11 0 0 0 worse"
   all = names[..11].join(", ")
   expect details_of(screen_after(chain_of(names), "ws"))
-    .ends_with("Cut: {all} Stuck: none Moved: {all}")
+    .ends_with("Cut: {all} Stuck: none Moved: {all} Newly cut: {all}")
 }
 
 test "any dozen names leave the figures whole, the rows distinct and no network out" (seed: Int) {
@@ -288,11 +288,29 @@ test "any dozen names leave the figures whole, the rows distinct and no network 
   shown = screen.press("ws")
   expect shown.contains("esc close") and shown.contains("Proposed rules")
   (_, some(lists)) = details_of(shown).cut_text("Cut: ") else panic("it names the cut networks")
-  expect lists.count(",") == 20
+  expect lists.count(",") == 30
 
   rows = screen.read_table().map(row => row.cut(' '))
   expect Set.of(rows.map(row => copy row.0)).size == 12
   expect rows[1].1 == "10 0 90 0 11 0 0 0 worse"
+}
+
+test "nor is a network left out when all four lists are as long as they can be" (seed: Int) {
+  var rng = random.new(seed), session = ui.Session.new((76, 22))
+  padding = "x".repeat(rng.below(3) * 40)
+  played = scenario.parse(chain_of(generate.names(edit rng, 12).map(name => padding + name)))
+  all = List.filled_by(11, id => Id(id))
+  harmless = Figures { cut: [], detours: 0, lost: 0, stuck: [] }
+  worst = Figures { ..harmless, cut: all, stuck: all }
+  row = Row.new((10, 11), :settled(harmless), Outcome.settled(worst), all)
+
+  // That's the inside of the survey on a screen of 80 by 24.
+  frame = session.render((edit provider) => with ui.View = edit provider {
+    details(played, row, :proposed, 76, 22 - min_other_rows)
+  })
+
+  lists = frame.text().cut_text("Cut: ").1 else panic("it names the cut networks")
+  expect lists.count(",") == 40
 }
 
 test "the survey can be drawn at any size" (columns: u8, rows: u8) {
