@@ -118,6 +118,19 @@ pub fn names(edit rng: Rng, count: Size) -> List<Text> {
   found
 }
 
+// Different names, some of which look the same when they're drawn.
+pub fn lookalikes(edit rng: Rng, count: Size) -> List<Text> {
+  pieces: List<Str> = ["a", "aaaa", "b", "…", "?", "\x07", "\u{200b}", "\u{301}", "東"]
+  var found = List<Text>()
+  while found.size < count {
+    found.push_unique(
+      List.filled_by(1 + rng.below(4), _ => pieces[rng.below(pieces.size)]).join("")
+    )
+  }
+
+  found
+}
+
 // Networks in tiers of any shape, from a single row to a single column, with few links or many.
 pub fn tiered(edit rng: Rng, count: Size) -> List<Network> {
   var networks = names(edit rng, count).map(name => Network { name })

@@ -1,6 +1,7 @@
 import random
 import ./generate
 import ./scenario
+import ./typist { reads_as }
 
 fn drawn(app: App, size: (Int, Int)) -> Text {
   var frame = Frame.new(size)
@@ -88,16 +89,6 @@ test "networks with numbers for names each show their last digit" {
   }
 }
 
-// Whether a name has a label's parts in their order, with anything at all in place of each "…".
-fn reads_as(label: Str, name: Str) -> Bool {
-  (start, some(rest)) = label.cut_text("…") else return label == name
-  after = name.strip_prefix(start) else return false
-  chars = after.char_list()
-  List
-    .filled_by(chars.size + 1, at => at)
-    .any(at => { reads_as(rest, chars[at..].map(c => "{c}").join("")) })
-}
-
 // Returns each network's label, as someone who knows the names would find it.
 fn find_labels(app: App, picture: Str) -> List<Label> {
   labels = read_labels(picture)
@@ -117,14 +108,8 @@ test "every label can be read as just one network's name" (seed: Int) {
 }
 
 test "no two labels are the same, even if the names can't be told apart" (seed: Int) {
-  pieces: List<Str> = ["a", "aaaa", "b", "…", "?", "\x07", "\u{200b}", "\u{301}", "東"]
-  var rng = random.new(seed), names = List<Text>()
-  while names.size < 9 {
-    names.push_unique(
-      List.filled_by(1 + rng.below(4), _ => pieces[rng.below(pieces.size)]).join("")
-    )
-  }
-
+  var rng = random.new(seed)
+  names = generate.lookalikes(edit rng, 9)
   labels = read_labels(drawn(fan(names.join(" "), names[0]), (32 + rng.below(40), 15)))
   expect labels.size == 9 and Set.of(labels.map(label => copy label.text)).size == 9
 }

@@ -1,4 +1,6 @@
-import ./typist { open }
+import random
+import ./generate
+import ./typist { Screen, open, reads_as, right }
 
 // What can be read from a network's row.
 data Reading { label: Text, looped: Int, dropped: Int }
@@ -35,4 +37,46 @@ test "and they're whole where there's room" {
   var screen = open(three_providers, (200, 24))
   expect read_rows(screen.press("\rn\rv")).map(row => copy row.label)
     == screen.app.scenario().networks.map(network => copy network.name)
+}
+
+fn random_size(edit rng: random.Rng) -> (Int, Int) {
+  if rng.chance(0.6) { (80, 24) } else { (80 + rng.below(130), 24 + rng.below(25)) }
+}
+
+// The first network is the origin, and provides all the others.
+fn fan(names: [Text], size: (Int, Int)) -> Screen {
+  open(
+    "networks {names.join(" ")}\norigin {names[0]}\n{names[0]} provides {names[1..].join(" ")}",
+    size,
+  )
+}
+
+// Each row can be read as just one network's, and has its counts. The selected one's is among them.
+fn check_rows(app: App, screen: Str) {
+  names = app.scenario().networks.map(network => copy network.name)
+  ids = read_rows(screen).map(row => {
+    [name] = names.filter(name => reads_as(row.label, name)) else panic("whose is {row.label}?")
+    id = app.scenario().find(name) else panic("it's in the scenario")
+    losses = app.rehearsal.losses(id)
+    expect row.looped == losses.looped and row.dropped == losses.dropped
+    id
+  })
+
+  expect ids.has(app.selected) and Set.of(ids).size == ids.size
+}
+
+test "every row's label can be read as just its own network's name" (seed: Int) {
+  set_time_limit(120s)
+  var rng = random.new(seed)
+  names = generate.names(edit rng, rng.between(2, 12))
+  var screen = fan(names, random_size(edit rng))
+  shown = screen.press("\rv")
+  check_rows(screen.app, shown)
+}
+
+test "no two labels are the same, even if the names can't be told apart" (seed: Int) {
+  var rng = random.new(seed)
+  names = generate.lookalikes(edit rng, rng.between(2, 9))
+  var screen = fan(names, random_size(edit rng))
+  expect Set.of(read_rows(screen.press("v")).map(row => copy row.label)).size == names.size
 }

@@ -27,3 +27,13 @@ pub fn screen_after(text: [u8], keys: Str) -> Text {
   var screen = open(text)
   screen.press(keys)
 }
+
+// Whether a name has a label's parts in their order, with anything at all in place of each "…".
+pub fn reads_as(label: Str, name: Str) -> Bool {
+  (start, some(rest)) = label.cut_text("…") else return label == name
+  after = name.strip_prefix(start) else return false
+  chars = after.char_list()
+  List
+    .filled_by(chars.size + 1, at => at)
+    .any(at => { reads_as(rest, chars[at..].map(c => "{c}").join("")) })
+}
