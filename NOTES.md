@@ -14,7 +14,7 @@
 8. A step changes only the network that receives the message, and the queue.
 9. Traffic is called a detour only when it arrives by another path than its usual one.
 10. A planned change that alters nothing leaves every route, message, count and verdict as it was.
-11. No two networks on the map have the same label.
+11. No two networks on the map have the same label, and nor do two rows of the timeline.
 12. Every figure in the survey is what the user would see by rehearsing that failure by hand, from the scenario's start.
 13. A line that's marked for one set of rules never affects the other.
 14. Opening and closing the survey leaves the rehearsal exactly as it was.
@@ -43,6 +43,7 @@
 - At 80 by 24 and above, every scenario of up to twelve networks has a map that shows them all, with labels that don't touch. A wide tier is folded into staggered rows, and a tall stack zigzags. More networks may get "There's no room for the map."
 - The lines below the map leave it twelve rows there. If they'd need more room, the account of the step and any notice are cut short with a …, and the probe shortens its names but keeps every hop.
 - A name that's too long for the map keeps its start if that tells it from the others, or else its end, or else the places where it differs. If none of those fits, or two names look the same, the label ends in `#` and the network's position in `networks`.
+- The timeline's names are whole if that leaves 23 columns for "Goes by", and always if they're no wider than 16. Otherwise they're shortened as on the map. A path that's too long for "Goes by" ends in a ….
 - At 80 by 24 and above, the offers panel always shows the offer in use and the selected neighbor's, and says how many more are out of sight. If those two alone are too long for it, they share its rows and end in a ….
 - A long message in the queue wraps, so that all of it can be read. Scrolling the queue changes nothing in the run. A restart or a planned change that alters nothing shows its front again too. While the timeline takes the queue's place, Page Down and Page Up move through the timeline's networks.
 - A scenario has a proposal if any line is marked, even if all of those are marked `today`. A `today` rank keeps its place among the unmarked ones.

@@ -6,7 +6,7 @@ A full-screen terminal program for rehearsing link failures and routing preferen
     tmp/main                              # six examples are built in
     tmp/main examples/4-carousel.routes   # or name a scenario file
 
-It's laid out for 80 by 24 or more, where any dozen networks fit on the map. A name that's too long for it keeps a part that tells it from the others, or failing that gets its position in `networks`, as in `edge…#7`. For a first look, press Enter to let the routes settle, `n` to fail a link, `c` a few times to watch traffic loop, Enter again, and `v` to see what that cost each network.
+It's laid out for 80 by 24 or more, where any dozen networks fit on the map. A name that's too long for the map or the timeline keeps a part that tells it from the others, or failing that gets its position in `networks`, as in `edge…#7`. For a first look, press Enter to let the routes settle, `n` to fail a link, `c` a few times to watch traffic loop, Enter again, and `v` to see what that cost each network.
 
 | Key | What it does |
 |-|-|

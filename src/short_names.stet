@@ -2,15 +2,31 @@
 import unicode
 import extra/tui { Frame, Style }
 
+// Shortens one name at a time, so that a long list only pays for those that are in sight.
+pub type Shortener { names: List<Text> }
+
+pub fn Shortener.new(names: [Str]) -> Shortener {
+  Shortener { names: names.map(name => as_drawn(name)) }
+}
+
 // Returns a different text for each name. Where no part of a name that fits would tell it from the
 // others, it's given its number. The result is none if there's no room even for that.
-pub fn fit(names: [Str], widths: [Int]) -> List<Text>? {
-  drawn = names.map(name => as_drawn(name))
-  var texts = List<Text>()
-  for at, name in drawn {
-    texts.push(try (telling_part(drawn, at, widths[at]) else numbered(name, at + 1, widths[at])))
-  }
+pub fn Shortener.fit(self, at: Size, width: Int) -> Text? {
+  telling_part(@names, at, width) else numbered(@names[at], at + 1, width)
+}
 
+// In this width, every name is whole, with its number if it needs one.
+pub fn Shortener.full_width(self) -> Size {
+  longest = @names.map(name => tui.display_width(name)).max() else 0
+  are_distinct = Set.of(@names).size == @names.size and not @names.has("")
+  if are_distinct { longest } else { longest + "#{@names.size}".size }
+}
+
+// Shortens every name, each to its own width.
+pub fn fit(names: [Str], widths: [Int]) -> List<Text>? {
+  shortener = Shortener.new(names)
+  var texts = List<Text>()
+  for at, width in widths { texts.push(try shortener.fit(at, width)) }
   texts
 }
 

@@ -6,9 +6,13 @@ import ./app { App }
 import ./look { faint, span }
 import ./network { Id }
 import ./rehearsal { Cause, Column, Fate, Mark }
+import ./short_names { Shortener }
 import ./story
 
-const max_name_width = 16
+// The names can have all but this many of the columns beside the marks. Those hold the counts, the
+// borders and the start of each path.
+const other_columns = 38
+const min_name_room = 16
 
 // The rows that the panel needs besides one for each network.
 pub const extra_rows = 5
@@ -32,11 +36,12 @@ table cause_glyph(cause: Cause) -> Str {
 pub fn show(edit app: App, width: Size, height: ui.Length) {
   strip_width = max(width * 2 / 5 - 6, 1)
   recent = copy app.rehearsal.timeline.last_items(strip_width)
-  name_width = app.scenario().networks.map(each => tui.display_width(each.name)).max() else 0
+  names = Shortener.new(app.scenario().networks.map(each => each.name[..]))
+  name_width = min(names.full_width(), max(width - strip_width - other_columns, min_name_room))
   changes = recent.map(column => if column.cause is some(cause) { cause_glyph(cause) } else { " " })
   axis = changes.join("")
   columns = [
-    ui.TableColumn { title: "", width: :fixed(min(name_width, max_name_width)) },
+    ui.TableColumn { title: "", width: :fixed(name_width) },
     ui.TableColumn { title: axis, width: :fixed(strip_width) },
     ui.TableColumn { title: "Loop", width: :fixed(4), align: :right },
     ui.TableColumn { title: "Drop", width: :fixed(4), align: :right },
@@ -54,7 +59,7 @@ pub fn show(edit app: App, width: Size, height: ui.Length) {
         count,
         app.selected,
         takes_focus: false,
-        (id, column) => { cell(app, recent, id, column) },
+        (id, column) => { cell(app, names, name_width, recent, id, column) },
       )
       app.select(selected)
       ui.label(usual_path(app))
@@ -63,9 +68,16 @@ pub fn show(edit app: App, width: Size, height: ui.Length) {
   )
 }
 
-fn cell(app: App, recent: [Frozen<Column>], id: Id, column: Size) {
+fn cell(
+  app: App,
+  names: Shortener,
+  name_width: Int,
+  recent: [Frozen<Column>],
+  id: Id,
+  column: Size,
+) {
   match column {
-    0 => ui.label(app.scenario().name(id))
+    0 => ui.label(names.fit(id, name_width) else panic("a number fits"))
     1 => ui.styled_text(recent.map(each => mark_span(each.marks[id])), wraps: false)
     2 => loss_label(app.rehearsal.losses(id).looped, :loops)
     3 => loss_label(app.rehearsal.losses(id).dropped, :dropped)
