@@ -357,6 +357,22 @@ test "the map keeps a row for each of a dozen networks, however long their names
   }
 }
 
+test "a loop between peers with long names has an arrow each way" {
+  text = """
+    networks transit-provider-east transit-provider-west Home
+    origin Home
+    transit-provider-east provides Home
+    transit-provider-west provides Home
+    transit-provider-east peers transit-provider-west
+    transit-provider-east ranks from peers at 400
+    transit-provider-west ranks from peers at 400
+    """
+  screen = screen_after(text, "    ")
+  map = panel(screen, "Map").join("\n")
+  expect screen.contains("LOOPS") and map.count("→") == 1 and map.count("←") == 1
+  expect map.count("-east") == 1 and map.count("-west") == 1
+}
+
 const many_offers = """
   networks Hub Home Amsterdam Frankfurt Stockholm Marseille Barcelona Bucharest Lisbon Vienna Zurich Warsaw
   origin Home
