@@ -1,5 +1,6 @@
 import random
 import ./generate
+import ./network { Export }
 import ./scenario
 import ./typist { reads_as }
 
@@ -162,16 +163,14 @@ fn random_app(edit rng: random.Rng) -> App {
   app
 }
 
+fn random_size(edit rng: random.Rng) -> (Int, Int) {
+  if rng.chance(0.7) { (38, 12 + rng.below(4)) } else { (38 + rng.below(70), 12 + rng.below(30)) }
+}
+
 fn check_random_map(seed: Int) {
   var rng = random.new(seed)
   app = random_app(edit rng)
-  size = if rng.chance(0.7) {
-    (38, 12 + rng.below(4))
-  } else {
-    (38 + rng.below(70), 12 + rng.below(30))
-  }
-
-  picture = drawn(app, size)
+  picture = drawn(app, random_size(edit rng))
   labels = find_labels(app, picture)
   for id, network in app.scenario().networks {
     expect labels.count(label => label.touches(labels[id])) == 1
@@ -192,3 +191,115 @@ test "any dozen networks have a map that can be read, in 38 by 12 or more" (seed
 }
 
 test "even where a link is nearly all behind wide labels" { check_random_map(each(-19, -2863)) }
+
+// An arrow on a map, with the columns and rows by which it points.
+data Arrow { cell: Cell, heading: (Int, Int) }
+
+table heading(c: Char) -> (Int, Int)? {
+  '→'  => (1, 0)
+  '↘'  => (1, 1)
+  '↓'  => (0, 1)
+  '↙'  => (-1, 1)
+  '←'  => (-1, 0)
+  '↖'  => (-1, -1)
+  '↑'  => (0, -1)
+  '↗'  => (1, -1)
+  else => none
+}
+
+fn read_arrows(picture: Str) -> List<Arrow> {
+  var arrows = List<Arrow>()
+  for row, line in picture.lines() {
+    var column = 0
+    for c in line.chars {
+      if heading(c) is some(way) { arrows.push(Arrow { cell: (column, row), heading: way }) }
+      column += tui.display_width("{c}")
+    }
+  }
+
+  arrows
+}
+
+// Whether it's on or beside the link between two networks, and points along it toward the second.
+fn Arrow.could_show(self, sheet: Sheet, labels: [Label], from: Id, to: Id) -> Bool {
+  var line = sheet.best_line(labels, min(from, to), max(from, to))
+  if from > to { line.reverse() }
+  line.push(labels[to].center())
+  for at in 1..line.size {
+    (here, next) = (line[at - 1], line[at])
+    (column, row) = cell_of(here)
+    is_near = (column - @cell.0).abs() <= 1 and (row - @cell.1).abs() <= 1
+    if is_near and F64(@heading.0) * (next.0 - here.0) + F64(@heading.1) * (next.1 - here.1) > 0.0 {
+      return true
+    }
+  }
+
+  false
+}
+
+// Whether each list can be given one of its items, with none given twice.
+fn can_pair(choices: [List<Arrow>], used: [Arrow]) -> Bool {
+  first = choices.first() else return true
+  first.any(each => not used.has(each) and can_pair(choices[1..], used + [each]))
+}
+
+// Every next hop has an arrow of its own, and every failed link has its cross.
+fn check_signs(app: App, size: (Int, Int)) {
+  picture = drawn(app, size)
+  labels = find_labels(app, picture)
+  arrows = read_arrows(picture)
+  var sheet = Sheet { columns: size.0, rows: size.1 }, choices = List<List<Arrow>>()
+  for id, label in labels {
+    for offset in 0..label.width() { sheet.owners[(label.column + offset, label.row)] = id }
+  }
+
+  routers = app.rehearsal.act.run.world.routers
+  for id, router in routers {
+    some([next, ..]) = router.route() else continue
+    choices.push(arrows.filter(each => each.could_show(sheet, labels, id, next)))
+  }
+
+  expect arrows.size == choices.size and can_pair(choices, [])
+  expect 2 * picture.count("×") == routers.sum(each => each.sessions.count(link => not link.is_up))
+}
+
+// Checks the map along a run in which neighbors keep favoring each other, and links fail. Returns
+// how many of those maps had a loop.
+fn check_stormy_run(seed: Int) -> Size {
+  var rng = random.new(seed), loops = 0
+  var played = copy random_app(edit rng).scenario()
+  for edit each in played.networks {
+    each.shares.push(Export { routes: :every_route, audience: :everyone })
+  }
+
+  var app = App.new(played)
+  size = random_size(edit rng)
+  for _ in 0..12 {
+    for _ in 0..rng.below(20) { app.step() }
+    for _ in 0..rng.below(6) {
+      id = rng.below(played.networks.size)
+      other = rng.choice(played.networks[id].neighbors.keys()) else continue
+      if rng.chance(0.3) {
+        app.rehearsal.apply(:fail_link(id, other))
+      } else if id != played.origin and other != played.origin {
+        app.rehearsal.apply(:favor(id, other))
+        app.rehearsal.apply(:favor(other, id))
+      }
+    }
+
+    check_signs(app, size)
+    if app.rehearsal.traces.any(each => each.ending is :loops) { loops += 1 }
+  }
+
+  loops
+}
+
+test "every next hop has its own arrow at every step, and not only at a verdict" (seed: Int) {
+  set_time_limit(120s)
+  _ = check_stormy_run(seed)
+}
+
+test "so it has in runs where a loop is common" {
+  set_time_limit(120s)
+  expect List.filled_by(200, seed => check_stormy_run(seed)).sum() >= 400
+}
