@@ -56,7 +56,7 @@ pub fn draw(edit frame: Frame, app: App) {
     frame.put(column, row, "{glyph}", ink_style(app, ink))
   }
 
-  put_signs(edit frame, sheet.signs)
+  sheet.put_signs(edit frame)
   for id, label in labels {
     frame.put(label.column, label.row, label.text, label_style(app, id))
   }
@@ -64,13 +64,25 @@ pub fn draw(edit frame: Frame, app: App) {
 
 // A sign moves along its link if its cell is taken, so those with the fewest cells go first.
 // Messages come last, since the queue shows them too.
-fn put_signs(edit frame: Frame, signs: [Sign]) {
+fn Sheet.put_signs(self, edit frame: Frame) {
   var taken = Set<Cell>()
-  for sign in signs.sorted_by(each => (each.text == message_sign, each.cells.size)) {
-    (column, row) = copy sign.cells.first_where(cell => not taken.has(cell)) else continue
+  for sign in @signs.sorted_by(each => (each.text == message_sign, each.cells.size)) {
+    (column, row) = @free_cell(sign, taken) else continue
     taken.add((column, row))
     frame.put(column, row, sign.text, sign.style)
   }
+}
+
+// If its link is full, a message is left out, but an arrow or a cross goes as near as it can.
+fn Sheet.free_cell(self, sign: Sign, taken: Set<Cell>) -> Cell? {
+  if sign.cells.first_where(cell => not taken.has(cell)) is some(cell) { return cell }
+  if sign.text == message_sign { return none }
+
+  best = sign.cells[0]
+  List
+    .filled_by(@columns * @rows, at => (at % @columns, at / @columns))
+    .filter(cell => @is_open(cell) and not taken.has(cell))
+    .min_by(((column, row)) => (column - best.0).pow(2) + (row - best.1).pow(2))
 }
 
 fn place_labels(app: App, columns: Int, height: Int) -> List<Label>? {
