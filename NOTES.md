@@ -42,6 +42,7 @@
 - The timeline's Loop and Drop count steps, since the last change to a link, a favorite or the rules.
 - On the map a provider is above its customer, unless their link is part of a circle of providers.
 - At 80 by 24 and above, every scenario of up to twelve networks has a map that shows them all, with labels that don't touch. A wide tier is folded into staggered rows, and a tall stack zigzags. More networks may get "There's no room for the map."
+- A name that the map has to shorten gives up two more columns, though not below seven, if it has a link to the network beside it. That leaves room for the signs between them.
 - An arrow or a `×` that has no room on its link goes in the nearest free cell. A `•` is left out then, since the queue shows the message too.
 - The lines below the map leave it twelve rows there. If they'd need more room, the account of the step and any notice are cut short with a …, and the probe shortens its names but keeps every hop.
 - A name that's too long for the map keeps its start if that tells it from the others, or else its end, or else the places where it differs. If none of those fits, or two names look the same, the label ends in `#` and the network's position in `networks`.

@@ -15,6 +15,9 @@ const usual_name_width = 7
 // The columns that are kept for links between two rows that have no blank row between them.
 const link_columns = 6
 
+// With the usual gap, these hold an arrow each way and a message.
+const sign_columns = 2
+
 // Where the middle of a label goes, and how wide the label may be.
 pub data Slot { middle: Int = 0, row: Int = 0, width: Int = 0 }
 
@@ -40,11 +43,23 @@ pub fn place(networks: [Network], columns: Int, height: Int) -> List<Slot>? {
     if shelf.width < count * min_slot { return none }
     for at, id in shelf.ids {
       middle = shelf.left + (2 * at + 1) * shelf.width / (2 * count)
-      slots[id] = Slot { middle, row: rows[level], width: shelf.width / count - 1 }
+      slots[id] = Slot { middle, row: rows[level], width: label_width(networks, shelf, at) }
     }
   }
 
   slots
+}
+
+// A name that has to be shortened anyway leaves room for the signs on a link to the one beside it.
+fn label_width(networks: [Network], shelf: Shelf, at: Size) -> Int {
+  network = networks[shelf.ids[at]]
+  room = shelf.width / shelf.ids.size - 1
+  has_link_beside = [at - 1, at + 1].any(other => {
+    shelf.ids.get(other) is some(id) and network.neighbors.has(id)
+  })
+
+  if tui.display_width(network.name) <= room or not has_link_beside { return room }
+  max(room - sign_columns, min(room, usual_name_width))
 }
 
 // The columns that each network has when a tier of `count` is folded into so many rows.

@@ -370,7 +370,7 @@ test "a loop between peers with long names has an arrow each way" {
   screen = screen_after(text, "    ")
   map = panel(screen, "Map").join("\n")
   expect screen.contains("LOOPS") and map.count("→") == 1 and map.count("←") == 1
-  expect map.count("-east") == 1 and map.count("-west") == 1
+  expect map.contains("…t-provider-east→•←…t-provider-west")
 }
 
 const many_offers = """
