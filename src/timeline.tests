@@ -80,3 +80,24 @@ test "no two labels are the same, even if the names can't be told apart" (seed: 
   var screen = fan(names, random_size(edit rng))
   expect Set.of(read_rows(screen.press("v")).map(row => copy row.label)).size == names.size
 }
+
+// Each network provides the next, and the last is the origin.
+fn chain(names: [Text]) -> Text {
+  links = List.filled_by(names.size - 1, at => "{names[at]} provides {names[at + 1]}").join("\n")
+  "networks {names.join(" ")}\norigin {names[names.size - 1]}\n{links}"
+}
+
+test "long paths in the lines below it don't crowd it out" {
+  var screen = open(chain(List.filled_by(12, at => "transit-provider-frankfurt-{at.zero_pad(2)}")))
+  shown = screen.press("\rv")
+  rows = read_rows(shown).map(row => "{row.label} {row.dropped}")
+  expect shown.contains("SETTLED  Step 11.") and rows.size >= 9
+  expect rows[..2] == ["…er-frankfurt-00 11", "…er-frankfurt-01 10"]
+
+  probe = shown.cut_text("Probe ").1 else panic("it has a probe")
+  for at in 0..12 {
+    expect probe.contains(at.zero_pad(2))
+    moved = screen.press(right)
+    check_rows(screen.app, moved)
+  }
+}
