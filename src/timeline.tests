@@ -1,6 +1,6 @@
 import random
 import ./generate
-import ./typist { Screen, open, reads_as, right }
+import ./typist { Screen, left, open, page_down, page_up, reads_as, right }
 
 // What can be read from a network's row.
 data Reading { label: Text, looped: Int, dropped: Int }
@@ -99,5 +99,35 @@ test "long paths in the lines below it don't crowd it out" {
     expect probe.contains(at.zero_pad(2))
     moved = screen.press(right)
     check_rows(screen.app, moved)
+  }
+}
+
+test "it has twelve rows and shows the selected network, after any keys" (seed: Int) {
+  set_time_limit(120s)
+  var rng = random.new(seed)
+  (before, after) = ("x".repeat(rng.below(3) * 25), "y".repeat(rng.below(3) * 25))
+  names = generate.names(edit rng, 12).map(name => before + name + after)
+  plan = "then fail {names[10]} {names[11]}\nthen restore {names[10]} {names[11]}"
+  var screen = open("{chain(names)}\n{plan}\nnote {names.join(" ")}", random_size(edit rng))
+  keys: List<Str> = [
+    "   ",
+    "\r",
+    "\r",
+    "b",
+    "n",
+    "r",
+    "t",
+    "f",
+    "vhv",
+    left,
+    right,
+    page_down,
+    page_up,
+  ]
+  _ = screen.press("v")
+  for _ in 0..10 {
+    shown = screen.press(keys[rng.below(keys.size)])
+    expect shown.lines().count(line => line.starts_with("│")) >= 12 and shown.contains("Probe ")
+    check_rows(screen.app, shown)
   }
 }
