@@ -22,6 +22,7 @@
 16. `b` straight after `x` gives back the rules, routes, counts and verdict exactly as they were.
 17. A row of the survey in which the proposal cuts off a network that has a route today is always marked worse.
 18. At 80 by 24 and above, with up to twelve networks, the map has an arrow for every network's next hop, at every step.
+19. At those sizes, with up to twelve networks, the timeline shows the selected network's row and counts.
 
 ## Other rules that a user would notice
 - The oldest message of all goes next, unless another is hurried. So "repeating" means that the run never ends under that timing.
@@ -44,7 +45,7 @@
 - At 80 by 24 and above, every scenario of up to twelve networks has a map that shows them all, with labels that don't touch. A wide tier is folded into staggered rows, and a tall stack zigzags. More networks may get "There's no room for the map."
 - A name that the map has to shorten gives up two more columns, though not below seven, if it has a link to the network beside it. That leaves room for the signs between them.
 - An arrow or a `×` that has no room on its link goes in the nearest free cell. A `•` is left out then, since the queue shows the message too.
-- The lines below the map leave it twelve rows there. If they'd need more room, the account of the step and any notice are cut short with a …, and the probe shortens its names but keeps every hop.
+- The lines below the map leave it twelve rows there, and do the same for the timeline when it takes the map's place. If they'd need more room, the account of the step and any notice are cut short with a …, and the probe shortens its names but keeps every hop.
 - A name that's too long for the map keeps its start if that tells it from the others, or else its end, or else the places where it differs. If none of those fits, or two names look the same, the label ends in `#` and the network's position in `networks`.
 - The timeline's names are whole if that leaves 23 columns for "Goes by", and always if they're no wider than 16. Otherwise they're shortened as on the map. A path that's too long for "Goes by" ends in a ….
 - At 80 by 24 and above, the offers panel always shows the offer in use and the selected neighbor's, and says how many more are out of sight. If those two alone are too long for it, they share its rows and end in a ….

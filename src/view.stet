@@ -17,6 +17,9 @@ const max_side_width = 52
 const min_map_rows = 17
 const narration_rows = 3
 
+// The map keeps this many rows with its border, and so does the timeline when it takes its place.
+const min_panel_rows = slots.min_rows + 2
+
 // A screen of 80 by 24 has this many rows below a map of a dozen rows. The probe's line can have
 // four of them, which is enough for a dozen names of this width.
 const min_text_rows = 8
@@ -40,8 +43,7 @@ pub fn show(edit app: App) {
   ui.styled_text(verdict_line(app), wraps: false)
   ui.with_size((columns, rows) => {
     ui.with_size((_, body_rows) => body(edit app, columns, body_rows))
-    map_rows = if app.shows_timeline { 0 } else { slots.min_rows + 2 }
-    text_below(app, columns, max(rows - map_rows, min_text_rows))
+    text_below(app, columns, max(rows - min_panel_rows, min_text_rows))
   })
 
   dialogs.show(edit app)
