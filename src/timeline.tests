@@ -3,16 +3,21 @@ import ./generate
 import ./typist { Screen, left, open, page_down, page_up, reads_as, right }
 
 // What can be read from a network's row.
-data Reading { label: Text, looped: Int, dropped: Int }
+data Reading { label: Text, looped: Int, dropped: Int, next_hop: Text? }
 
 // The rows come after the title and the headings, and each has marks after its label.
 fn read_rows(screen: Str) -> List<Reading> {
   lines = screen.lines()
   top = lines.find_where(line => line.contains(" Traffic to ")) else panic("it has a timeline")
   lines[top + 1..].filter_map(line => {
-    [label, _, looped, dropped, ..] =
-      (try line.strip_prefix("│")).replace("│", " ").words().list() else return none
-    Reading { label, looped: try looped.to_int(), dropped: try dropped.to_int() }
+    words = (try line.strip_prefix("│")).trim_suffix("│").trim_suffix("┃").words().list()
+    [label, _, looped, dropped, ..] = words else return none
+    Reading {
+      label,
+      looped: try looped.to_int(),
+      dropped: try dropped.to_int(),
+      next_hop: words.get(4),
+    }
   })
 }
 
@@ -51,7 +56,8 @@ fn fan(names: [Text], size: (Int, Int)) -> Screen {
   )
 }
 
-// Each row can be read as just one network's, and has its counts. The selected one's is among them.
+// Each row can be read as just one network's, and has its counts and its next hop. The selected
+// one's is among them.
 fn check_rows(app: App, screen: Str) {
   names = app.scenario().networks.map(network => copy network.name)
   ids = read_rows(screen).map(row => {
@@ -59,6 +65,11 @@ fn check_rows(app: App, screen: Str) {
     id = app.scenario().find(name) else panic("it's in the scenario")
     losses = app.rehearsal.losses(id)
     expect row.looped == losses.looped and row.dropped == losses.dropped
+    if app.rehearsal.traces[id].hops.get(1) is some(next) {
+      shown = row.next_hop else panic("{row.label} has no path")
+      expect names.filter(each => reads_as(shown, each)) == [names[next]]
+    }
+
     id
   })
 
@@ -93,6 +104,7 @@ test "long paths in the lines below it don't crowd it out" {
   rows = read_rows(shown).map(row => "{row.label} {row.dropped}")
   expect shown.contains("SETTLED  Step 11.") and rows.size >= 9
   expect rows[..2] == ["…er-frankfurt-00 11", "…er-frankfurt-01 10"]
+  expect read_rows(shown)[0].next_hop == "…rovider-frankfurt-01"
 
   probe = shown.cut_text("Probe ").1 else panic("it has a probe")
   for at in 0..12 {
