@@ -47,7 +47,7 @@
 - An arrow or a `×` that has no room on its link goes in the nearest free cell. A `•` is left out then, since the queue shows the message too.
 - The lines below the map leave it twelve rows there, and do the same for the timeline when it takes the map's place. If they'd need more room, the account of the step and any notice are cut short with a …, and the probe shortens its names but keeps every hop.
 - A name that's too long for the map keeps its start if that tells it from the others, or else its end, or else the places where it differs. If none of those fits, or two names look the same, the label ends in `#` and the network's position in `networks`.
-- The timeline's names are whole if that leaves 23 columns for "Goes by", and always if they're no wider than 16. Otherwise they're shortened as on the map. A path that's too long for "Goes by" ends in a ….
+- The timeline's names are whole if that leaves 23 columns for "Goes by", and always if they're no wider than 16. Otherwise they're shortened as on the map. A path that's too long for "Goes by" ends in a …, and its next hop is shortened in the same way if it has to be.
 - At 80 by 24 and above, the offers panel always shows the offer in use and the selected neighbor's, and says how many more are out of sight. If those two alone are too long for it, they share its rows and end in a ….
 - A long message in the queue wraps, so that all of it can be read. Scrolling the queue changes nothing in the run. A restart or a planned change that alters nothing shows its front again too. While the timeline takes the queue's place, Page Down and Page Up move through the timeline's networks.
 - A scenario has a proposal if any line is marked, even if all of those are marked `today`. A `today` rank keeps its place among the unmarked ones.

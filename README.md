@@ -139,7 +139,7 @@ Only tested:
 - Which routes and neighbors a rule matches, and that a repeat is noticed the first time. For those, generated networks are compared step by step with a separate, plain model, also while their rules go back and forth.
 - The timeline's marks, the Loop and Drop counts, the order of planned changes and that none is skipped if it would alter something. Those are compared with a plain ledger over generated steps and changes, `x` among them.
 - That a dozen networks have a map whose labels all differ and don't touch, with providers above customers, a cross for each failed link, and an arrow along the link to each next hop. It's read back from the picture, for generated names and shapes, in runs that have settled and in ones that are looping.
-- That the timeline of a dozen networks keeps twelve rows, shows the selected network's row and counts, and has labels that all differ. It's read back from the screen, for generated names and keys.
+- That the timeline of a dozen networks keeps twelve rows, shows the selected network's row and counts, and has labels that all differ and next hops that can be told apart. It's read back from the screen, for generated names and keys.
 - That the offer in use and the selected one are in sight, and that paging shows every waiting message, for generated networks and keys.
 - That the survey's figures are what you'd see by hand. A trial uses the same rehearsal as the keys do, and which of its networks are cut or stuck at an instant is proved, but not that it's read at the right instants. For generated scenarios, rows are compared with the plain model, and with the timeline after pressing the keys.
 - Which rows the survey has, their order, the moved networks, the lists below the table, its progress, and that closing it or any key in it but Enter leaves the rehearsal and its screen as they were.

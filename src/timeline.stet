@@ -9,10 +9,12 @@ import ./rehearsal { Cause, Column, Fate, Mark }
 import ./short_names { Shortener }
 import ./story
 
-// The names can have all but this many of the columns beside the marks. Those hold the counts, the
-// borders and the start of each path.
-const other_columns = 38
-const min_name_room = 16
+// The counts, the borders, the gaps and the scroll bar take this many columns.
+const fixed_columns = 15
+
+// The rows' labels can always be this wide, and wider if that leaves this much for the paths.
+const usual_label_width = 16
+const usual_path_width = 23
 
 // The rows that the panel needs besides one for each network.
 pub const extra_rows = 5
@@ -33,15 +35,38 @@ table cause_glyph(cause: Cause) -> Str {
   :new_rules(_)                => "R"
 }
 
+// The two columns that hold names, which share the room that the others leave.
+data Naming { shortener: Shortener, label_width: Size, path_width: Int }
+
+fn Naming.of(app: App, room: Int) -> Naming {
+  shortener = Shortener.new(app.scenario().networks.map(each => each.name[..]))
+  label_width = min(shortener.full_width(), max(room - usual_path_width, usual_label_width))
+  Naming { shortener, label_width, path_width: room - label_width }
+}
+
+fn Naming.label(self, id: Id) -> Text {
+  @shortener.fit(id, @label_width) else panic("a number fits")
+}
+
+// A path that's too long will end in " …", and its next hop has to be told from the others by then.
+fn Naming.path(self, app: App, id: Id) -> Text {
+  hops = app.rehearsal.traces[id].hops[1..]
+  var names = hops.map(hop => copy app.scenario().name(hop))
+  if hops.first() is some(next) and tui.display_width(names.join(" ")) > @path_width {
+    if @shortener.fit(next, @path_width - 2) is some(short) { names[0] = short }
+  }
+
+  names.join(" ")
+}
+
 pub fn show(edit app: App, width: Size, height: ui.Length) {
   strip_width = max(width * 2 / 5 - 6, 1)
   recent = copy app.rehearsal.timeline.last_items(strip_width)
-  names = Shortener.new(app.scenario().networks.map(each => each.name[..]))
-  name_width = min(names.full_width(), max(width - strip_width - other_columns, min_name_room))
+  naming = Naming.of(app, width - strip_width - fixed_columns)
   changes = recent.map(column => if column.cause is some(cause) { cause_glyph(cause) } else { " " })
   axis = changes.join("")
   columns = [
-    ui.TableColumn { title: "", width: :fixed(name_width) },
+    ui.TableColumn { title: "", width: :fixed(naming.label_width) },
     ui.TableColumn { title: axis, width: :fixed(strip_width) },
     ui.TableColumn { title: "Loop", width: :fixed(4), align: :right },
     ui.TableColumn { title: "Drop", width: :fixed(4), align: :right },
@@ -59,7 +84,7 @@ pub fn show(edit app: App, width: Size, height: ui.Length) {
         count,
         app.selected,
         takes_focus: false,
-        (id, column) => { cell(app, names, name_width, recent, id, column) },
+        (id, column) => { cell(app, naming, recent, id, column) },
       )
       app.select(selected)
       ui.label(usual_path(app))
@@ -68,23 +93,13 @@ pub fn show(edit app: App, width: Size, height: ui.Length) {
   )
 }
 
-fn cell(
-  app: App,
-  names: Shortener,
-  name_width: Int,
-  recent: [Frozen<Column>],
-  id: Id,
-  column: Size,
-) {
+fn cell(app: App, naming: Naming, recent: [Frozen<Column>], id: Id, column: Size) {
   match column {
-    0 => ui.label(names.fit(id, name_width) else panic("a number fits"))
+    0 => ui.label(naming.label(id))
     1 => ui.styled_text(recent.map(each => mark_span(each.marks[id])), wraps: false)
     2 => loss_label(app.rehearsal.losses(id).looped, :loops)
     3 => loss_label(app.rehearsal.losses(id).dropped, :dropped)
-    else => ui.label(
-      story.names(app.scenario(), app.rehearsal.traces[id].hops[1..], " "),
-      style: look.fate_style(app.rehearsal.fate(id)),
-    )
+    else => ui.label(naming.path(app, id), style: look.fate_style(app.rehearsal.fate(id)))
   }
 }
 
