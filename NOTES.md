@@ -60,5 +60,5 @@
 - Names that are too long for the survey are shortened as on the map. At 80 by 24 and above it names every cut, stuck, moved and newly cut network of a dozen. Longer lists may end in a ….
 - A rule that names an unknown network, a neighbor that isn't one, or a path that can't exist is refused with its line number, whichever set of rules it's in.
 - A name can't be a word that begins a line, such as `today` or `proposed`, a word for a group of neighbors, `provides` or `favors`.
-- A file that can't be loaded ends the program with code 1 at the start. Later, with `l`, it only shows the reason.
+- A file that can't be loaded ends the program with code 1 at the start. Later, with `l`, it only shows the reason. A pipe or a device can be read at the start, but `l` refuses it at once.
 - Nothing is saved.

@@ -21,7 +21,7 @@ It's laid out for 80 by 24 or more, where any dozen networks fit on the map. A n
 | `w` | Restart under the other set of rules, today's or proposed. `r` and `l` keep the set in use |
 | `x` | In a settled run, put the other set of rules into effect without a restart |
 | `s` | Open or close the survey of every link failure |
-| `r`, `e`, `l` | Restart, open an example, or load the file again after editing it |
+| `r`, `e`, `l` | Restart, open an example, or load the file again after editing it. A pipe can't be loaded again |
 | `?`, `q` | List the keys, or quit |
 
 A run ends in one of three ways:

@@ -2,6 +2,7 @@
 //
 // Steps through the scenario in FILE, or a built-in one, until the user quits.
 import cli
+import file_details
 import io
 import screen_io { ScreenIo }
 import system
@@ -22,6 +23,30 @@ const time_to_stop = 5s
 
 fn load(file: cli.File) -> Scenario fails Invalid {
   text = io.read_text(file.path()) catch e { fail Invalid { message: "{e.unquoted()}" } }
+  parse(file, text)
+}
+
+// Only a regular file will do now, since no key would work while a pipe or a device was waited for.
+fn load_again(file: cli.File) -> Scenario fails Invalid {
+  text = read_regular_file(file.path()) catch e {
+    if e.reason is :not_file {
+      fail Invalid {
+        message: "{file.text()} can't be loaded again, since it's a pipe or a device.",
+      }
+    }
+
+    // The failure may spell the name another way, as in ./FILE.
+    fail Invalid { message: io.error(file.path(), e.reason).unquoted() }
+  }
+
+  parse(file, text)
+}
+
+fn read_regular_file(path: Path) -> Text {
+  file_details.open_regular_file(path).read_all().into_text() else fail io.error(path, :not_utf8)
+}
+
+fn parse(file: cli.File, text: Str) -> Scenario fails Invalid {
   scenario.parse(text) catch e { fail Invalid { message: "{file.text()}: {e.describe()}" } }
 }
 
@@ -32,7 +57,7 @@ fn reload(edit app: App, file: cli.File?) {
     return
   }
 
-  app.open(load(named), app.rehearsal.act.rules) catch e { app.notice = e.message }
+  app.open(load_again(named), app.rehearsal.act.rules) catch e { app.notice = e.message }
 }
 
 // Takes over the terminal, runs the view until it ends, and then puts the terminal back.

@@ -4,7 +4,7 @@ import system { FakeDisk, FakeEnv, FakeLog, FakeStdin, FakeStdout }
 import unix { FakeTerminal }
 
 with Env = FakeEnv.new(),
-  Fs = FakeDisk.new(),
+  Fs, Disk, FileInfo, FileControl = FakeDisk.new(),
   Log = FakeLog.new(),
   Signals = FakeSignals.new(),
   Stdin = FakeStdin { input: [], stays_open: true },
@@ -75,6 +75,28 @@ test "l loads the file again, and a mistake in it is shown without ending the pr
   reload(edit app, file)
   expect app.scenario().title == "Routes to Home"
   expect app.notice == "mine.routes: expected a line such as `origin NAME`"
+}
+
+test "l says why it can't read the file, and leaves the rehearsal as it was" {
+  run_as_written()
+  give_file("networks Ash Home\norigin Home\nAsh provides Home")
+  file = cli.read<Options>("routes").file
+  var app = App.new(load(file else panic("a file was named")))
+  app.run_to_verdict()
+  before = copy app
+
+  Fs.files["mine.routes"] = [0xff]
+  reload(edit app, file)
+  expect app == App { ..before, notice: "mine.routes: it isn't UTF-8 text" }
+
+  io.remove("mine.routes")
+  reload(edit app, file)
+  expect app == App { ..before, notice: "mine.routes: no such file or folder" }
+
+  file_details.make_pipe("mine.routes", 0x180)
+  reload(edit app, file)
+  notice = "mine.routes can't be loaded again, since it's a pipe or a device."
+  expect app == App { ..before, notice }
 }
 
 test "l says so if no file was named" {
