@@ -1,7 +1,7 @@
 # Notes
 
 ## Open questions
-- When `x` lifts a `rejects` line, how does a network get back the offer that it had refused? The ticket doesn't say. Its neighbor has nothing new to tell it, so the run would settle without that offer, against rule 5, and a rollback wouldn't bring the routes back. For now the network takes the offer at once, like a router that keeps what it refuses. If yours have to ask for it again, that costs a message for each such offer, and the Loop and Drop counts can be higher than those shown.
+- Should a proposal be better when it cuts off a network, and today's trial is REPEATING or UNDECIDED? Today's side then shows no Cut, so by the ticket's rule nothing is newly cut, and the row is still marked better. But that network may have a route throughout today's run: give example 3 a customer of Home, and propose that Home hides all from it. For now, rule 17 covers only the rows in which both sides show a Cut.
 
 ## What must always hold
 1. A network never accepts a path that already contains itself.
@@ -20,7 +20,7 @@
 14. Opening and closing the survey leaves the rehearsal exactly as it was.
 15. Once `x` has put a set of rules into effect, only that set's lines apply, in every network.
 16. `b` straight after `x` gives back the rules, routes, counts and verdict exactly as they were.
-17. A row of the survey in which the proposal cuts off a network that has a route today is always marked worse.
+17. A row of the survey in which the proposal cuts off a network that has a route today is always marked worse. Both sides have to show a Cut for that to be known.
 18. At 80 by 24 and above, with up to twelve networks, the map has an arrow for every network's next hop, at every step.
 19. At those sizes, with up to twelve networks, the timeline shows the selected network's row and counts.
 

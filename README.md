@@ -6,7 +6,7 @@ A full-screen terminal program for rehearsing link failures and routing preferen
     tmp/main                              # six examples are built in
     tmp/main examples/4-carousel.routes   # or name a scenario file
 
-It's laid out for 80 by 24 or more, where any dozen networks fit on the map. A name that's too long for the map or the timeline keeps a part that tells it from the others, or failing that gets its position in `networks`, as in `edge…#7`. For a first look, press Enter to let the routes settle, `n` to fail a link, `c` a few times to watch traffic loop, Enter again, and `v` to see what that cost each network.
+It's laid out for 80 by 24 or more, where any dozen networks fit on the map. A name that's too long for the map or the timeline keeps a part that tells it from the others, or failing that gets its position in `networks`, as in `edge…#7`. A note shows three rows at most, and very long names can be cut short in the top line and in a panel's title. For a first look, press Enter to let the routes settle, `n` to fail a link, `c` a few times to watch traffic loop, Enter again, and `v` to see what that cost each network.
 
 | Key | What it does |
 |-|-|
@@ -27,7 +27,7 @@ It's laid out for 80 by 24 or more, where any dozen networks fit on the map. A n
 A run ends in one of three ways:
 - **Settled:** no message is left.
 - **Repeating:** the entire state, queued messages included, is exactly what it was at an earlier step, so it would go on for ever. The oldest message always goes next, and another timing (`h`) may settle.
-- **Undecided:** neither has happened in 5,000 steps since the last change. Enter tries 5,000 more.
+- **Undecided:** neither has happened in 5,000 steps since the last change. Enter then goes on to the next multiple of 5,000 steps since that change.
 
 Traffic is on a **detour** when it arrives by another path than its usual one. That's the path on which the run would have settled, if it had been left alone from just before your first change to a link, a favorite or the rules. If it wouldn't have settled within 5,000 further steps, there are no usual paths.
 
@@ -60,7 +60,7 @@ A `#` begins a comment, even inside a word. Only `networks` and `origin` are req
 | `down A B` | The link is down at the start |
 | `then fail A B`, `then restore A B`, `then A favors B` | A change for `n` to make. The origin can't favor anyone |
 
-ROUTES is `all`, `from WHO`, `via NAME`, or `path NAME...` from the next hop to the origin. WHO is a neighbor's name, `customers`, `peers`, `providers` or `everyone`.
+ROUTES is `all`, `from WHO`, `via NAME`, or `path NAME...` from the next hop to the origin. WHO is a neighbor's name, `customers`, `peers`, `providers` or `everyone`. A rule that can never apply, such as a `ranks` line for the origin, is accepted and does nothing.
 
 A network uses its favorite neighbor's offer if it has one. Otherwise it takes the highest preference, then the shortest path, then the neighbor that comes first in `networks`. Without a rule, a customer's route has preference 300, a peer's 200 and a provider's 100. A network passes on only the route that it uses: its own or a customer's to every neighbor, and any other only to its customers.
 
@@ -82,7 +82,7 @@ A `ranks`, `rejects`, `shares` or `hides` line may begin with `today` or `propos
     Apex–Main      0      2    0     0     2      0    4     0  worse
     Apex–Juno      1      0    0     0     1      0    0     0
 
-Each trial begins afresh from the scenario's start. It runs to a verdict, fails the link, runs to a verdict, restores the link, and runs to a verdict. The end that's named first on the link's line speaks first, so select that end to do the same by hand.
+Each trial begins afresh from the scenario's start. It runs to a verdict, fails the link, runs to a verdict, restores the link, and runs to a verdict. The end that's named first on the link's line speaks first, so select that end to do the same by hand. The survey starts each side cold, so only `x` shows whether putting the proposal into effect settles.
 
 | Figure | What it counts |
 |-|-|
@@ -102,6 +102,8 @@ In any other row, a trial that doesn't settle, or has a `?`, is worse than any t
 ## Putting a proposal into effect
 
 `w` starts cold. To see what the change costs a network that's carrying traffic, let the routes settle and press `x`. The other set of rules takes effect in every network at once. Each drops any offer that it now rejects, takes any that it had refused and now accepts, and chooses again. Then they tell their neighbors what has changed, in the order of `networks`. Once that has settled, `x` rolls back.
+
+When `x` lifts a `rejects` line, the network takes the offer back at once, with no message, so a router that has to ask again would lose more than is shown.
 
 The step number, failed links, favorites, the place in the plan, the selection and where the probe starts all stay. It counts as a change even if no route moves: it's an `R` on the timeline, Loop and Drop count from it, and `b` undoes it. In the sixth example, press Enter, `n`, Enter and `x` to see the filter cut off Juno's detour.
 
@@ -146,5 +148,6 @@ Only tested:
 - Where `c` stops, which is compared with taking one step at a time.
 - That the probe's line on the screen shows the proved trace, after generated keys.
 - Reading scenarios, with their marks and the order of their links and ranks, and how a rehearsal starts.
+- That `l` refuses a pipe at once, and leaves the rehearsal as it was if it can't load the file.
 - Going back over any change but `x`.
 - The reason that's given for a choice, the keys and the rest of the screen.

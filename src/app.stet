@@ -106,7 +106,7 @@ pub fn App.step(edit self) {
   @follow_latest()
 }
 
-// An undecided run gets the same number of steps again.
+// An undecided run goes on to the next multiple of `patience` steps.
 fn App.is_at_verdict(self) -> Bool {
   match @rehearsal.act.run.verdict {
     :running => false
