@@ -143,3 +143,8 @@ test "it has twelve rows and shows the selected network, after any keys" (seed: 
     check_rows(screen.app, shown)
   }
 }
+
+test "it can be drawn at any size, however long the names" (columns: u8, rows: u8) {
+  var screen = open(three_providers, (Int(columns), Int(rows)))
+  _ = screen.press("\rn\rv")
+}
