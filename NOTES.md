@@ -1,7 +1,7 @@
 # Notes
 
 ## Open questions
-- Should a proposal be better when it cuts off a network, and today's trial is REPEATING or UNDECIDED? Today's side then shows no Cut, so by the ticket's rule nothing is newly cut, and the row is still marked better. But that network may have a route throughout today's run: give example 3 a customer of Home, and propose that Home hides all from it. For now, rule 17 covers only the rows in which both sides show a Cut.
+- Should a proposal be better when it cuts off a network, and today's trial is REPEATING or UNDECIDED? Today's side then shows no Cut, so by the ticket's rule nothing is newly cut, and the row is still marked better. But that network may have a route throughout today's run: in example 3, mark both `ranks` lines `today`, give Home a customer, and propose that Home hides all from it. For now, rule 17 covers only the rows in which both sides show a Cut.
 
 ## What must always hold
 1. A network never accepts a path that already contains itself.
