@@ -97,6 +97,8 @@ Where both sides of a row show a Cut, a network is **newly cut** if it's cut und
 
 In any other row, a trial that doesn't settle, or has a `?`, is worse than any that does, and equal to another such. Otherwise more Cut is worse, and then more Stuck. The row is marked **worse** or **better** when the proposal's trial is, but never beside a `–`. The worse rows come first, and then the rest. Each group goes by today's worst trial, then by today's higher Lost if both settle fully, and then by the order of the link lines.
 
+Where today's trial is REPEATING or UNDECIDED, nothing is newly cut, so a proposal that settles fully is marked better even if it cuts off a network. Look at that row's Cut.
+
 ↑ ↓ select a row and ← → a side. That trial's cut and stuck networks are named below the table, and so are those that have **moved**, whose paths differ between the sides once the failure has settled, and any that are newly cut. Enter restarts under that side's rules, runs until settled and fails that link, ready for you to step. For the top row or a `–` it only restarts. `s` or Esc closes the survey, or stops one that's still showing its progress, and leaves the rehearsal as it was.
 
 ## Putting a proposal into effect

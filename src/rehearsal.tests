@@ -148,8 +148,8 @@ test "every `down` line's link is down at the start" {
   expect rehearsal.traces.count(trace => trace.ending is :arrives) == 1
 }
 
-// What an onlooker would write down, going by NOTES.md. It counts as it goes, where a rehearsal
-// looks back along its timeline.
+// What an onlooker would write down, going by README.md and NOTES.md. It counts as it goes, where a
+// rehearsal looks back along its timeline.
 data Ledger {
   // The plain model keeps pace with the run until the first change that isn't a hurry.
   untouched: Model?,
