@@ -1,9 +1,7 @@
 import random
+import ./cases { carousel, standoff }
 import ./generate
 import ./scenario
-
-const standoff: [u8] = embed "../examples/3-standoff.routes"
-const carousel: [u8] = embed "../examples/4-carousel.routes"
 
 // Where someone who kept pressing Space would stop: at the first step that changes the probe's path
 // or brings a verdict. It's none if nothing happens in 150 steps, which is more than a cycle here.
@@ -23,7 +21,7 @@ fn next_news(rehearsal: Rehearsal, probe: Id) -> Size? {
 test "c goes to the next news of the probe, wherever it starts, or else stays put" (seed: Int) {
   var rng = random.new(seed)
   text = if rng.chance(0.5) { standoff } else { carousel }
-  var app = App.new(scenario.parse(text.utf8_lossy()))
+  var app = App.new(scenario.parse(text))
   if rng.chance(0.3) {
     (id, other) = generate.link(edit rng, app.scenario().networks)
     app.rehearsal.apply(:fail_link(id, other))

@@ -1,4 +1,5 @@
 import random
+import ./cases { chain, fan, named }
 import ./generate
 import ./network { Export }
 import ./scenario
@@ -10,12 +11,12 @@ fn drawn(app: App, size: (Int, Int)) -> Text {
   frame.text()
 }
 
-fn app_for(links: Str) -> App {
-  App.new(scenario.parse("networks Ash Birch Home\norigin Home\n{links}"))
-}
+fn app_of(text: Str) -> App { App.new(scenario.parse(text)) }
+
+fn app_with_links(links: Str) -> App { app_of("networks Ash Birch Home\norigin Home\n{links}") }
 
 test "a link shows a waiting message, then the traffic's direction, or that it's down" {
-  var app = app_for("Ash provides Home\nBirch provides Ash\ndown Ash Birch")
+  var app = app_with_links("Ash provides Home\nBirch provides Ash\ndown Ash Birch")
   before = drawn(app, (11, 9))
   expect before.count("•") == 1 and before.count("×") == 1 and not before.contains("↓")
 
@@ -25,7 +26,7 @@ test "a link shows a waiting message, then the traffic's direction, or that it's
 }
 
 test "a loop between peers has an arrow each way" {
-  var app = app_for("Ash provides Home\nBirch provides Home\nAsh peers Birch")
+  var app = app_with_links("Ash provides Home\nBirch provides Home\nAsh peers Birch")
   app.run_to_verdict()
   app.rehearsal.apply(:favor(0, 1))
   app.rehearsal.apply(:favor(1, 0))
@@ -34,20 +35,21 @@ test "a loop between peers has an arrow each way" {
 }
 
 test "only the links that the probe crosses are drawn as its path" {
-  var app = app_for("Ash provides Home\nBirch provides Home\nAsh peers Birch")
+  var app = app_with_links("Ash provides Home\nBirch provides Home\nAsh peers Birch")
   app.run_to_verdict()
   expect traffic_ink(app, 0, 2) == :probed and traffic_ink(app, 1, 2) == :used
   expect traffic_ink(app, 0, 1) == :idle and traffic_ink(app, 2, 0) == :idle
 }
 
 test "a link bends around a network that's between its ends" {
-  app = app_for("Ash provides Birch Home\nBirch provides Home")
+  app = app_with_links("Ash provides Birch Home\nBirch provides Home")
   middle = drawn(app, (21, 9)).lines()[4].trim()
   expect middle.contains("Birch") and middle != "Birch"
 }
 
 test "a map that doesn't fit says so" {
-  expect drawn(app_for("Ash provides Birch\nBirch provides Home"), (40, 4)).contains("no room")
+  expect drawn(app_with_links("Ash provides Birch\nBirch provides Home"), (40, 4))
+    .contains("no room")
 }
 
 // The inside of the map's panel on a screen of 80 by 24.
@@ -74,15 +76,8 @@ fn read_labels(picture: Str) -> List<Label> {
   labels
 }
 
-// The first network provides all the others.
-fn fan(names: Str, origin: Str) -> App {
-  words = names.words().list()
-  links = "{words[0]} provides {words[1..].join(" ")}"
-  App.new(scenario.parse("networks {names}\norigin {origin}\n{links}"))
-}
-
 test "networks with numbers for names each show their last digit" {
-  app = fan("AS64501 AS64502 AS64503 AS64504 AS64505 AS64506 AS64507 AS64508", "AS64508")
+  app = app_of(fan(List.filled_by(8, at => "AS{64501 + at}"), "AS64508"))
   labels = read_labels(drawn(app, usual_size))
   expect labels.size == 8 and labels[0].text == "AS64501" and labels[0].row < labels[1].row
   for digit in 1..=8 {
@@ -104,28 +99,26 @@ fn find_labels(app: App, picture: Str) -> List<Label> {
 test "every label can be read as just one network's name" (seed: Int) {
   var rng = random.new(seed)
   names = generate.names(edit rng, rng.between(2, 8))
-  app = fan(names.join(" "), names[0])
+  app = app_of(fan(names, names[0]))
   _ = find_labels(app, drawn(app, (70, 15)))
 }
 
 test "no two labels are the same, even if the names can't be told apart" (seed: Int) {
   var rng = random.new(seed)
   names = generate.lookalikes(edit rng, 9)
-  labels = read_labels(drawn(fan(names.join(" "), names[0]), (32 + rng.below(40), 15)))
+  labels = read_labels(drawn(app_of(fan(names, names[0])), (32 + rng.below(40), 15)))
   expect labels.size == 9 and Set.of(labels.map(label => copy label.text)).size == 9
 }
 
 test "a dozen networks fit, with eleven side by side" {
-  app = fan("Hub Home A B C D E F G H I J", "Home")
+  app = app_of(cases.hub())
   labels = find_labels(app, drawn(app, usual_size))
   expect labels.map(label => copy label.text).join(" ") == "Hub Home A B C D E F G H I J"
   expect labels[1..].all(label => label.row > labels[0].row)
 }
 
 test "and with each above the next" {
-  names = "A B C D E F G H I J K Home".words().list()
-  links = List.filled_by(11, at => "{names[at]} provides {names[at + 1]}").join("\n")
-  app = App.new(scenario.parse("networks {names.join(" ")}\norigin Home\n{links}"))
+  app = app_of(chain(named("A B C D E F G H I J K Home")))
   labels = find_labels(app, drawn(app, usual_size))
   for at in 1..12 { expect labels[at - 1].row < labels[at].row }
 }

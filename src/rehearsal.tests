@@ -1,14 +1,9 @@
 import random
-import ./cases
+import ./cases { carousel, outage, standoff, wedged }
 import ./generate
 import ./model { Model, Snapshot }
 
-const outage: [u8] = embed "../examples/1-outage.routes"
-const wedged: [u8] = embed "../examples/2-wedged.routes"
-const standoff: [u8] = embed "../examples/3-standoff.routes"
-const carousel: [u8] = embed "../examples/4-carousel.routes"
-
-fn start(text: [u8]) -> Rehearsal { Rehearsal.new(scenario.parse(text.utf8_lossy())) }
+fn start(text: Str) -> Rehearsal { Rehearsal.new(scenario.parse(text)) }
 
 fn Rehearsal.finish(edit self) {
   while @act.run.verdict is :running { @step() }
@@ -42,7 +37,7 @@ test "an outage drops traffic, loops it and then sends it on a detour" {
 
 // Returns the steps that Juno's traffic loops for, and its path afterward.
 fn outage_with_first_line(line: Str) -> (Size, Text) {
-  others = outage.utf8_lossy().lines().filter(each => each != line).join("\n")
+  others = outage.lines().filter(each => each != line).join("\n")
   var rehearsal = start("{line}\n{others}")
   rehearsal.finish()
   rehearsal.apply_planned()
@@ -109,7 +104,7 @@ type Move = step | finish | planned | favor | hurry | switch
 
 test "undo retraces every step and change exactly" (moves: List<Move>, seed: Int) {
   var rng = random.new(seed), earlier = List<Rehearsal>()
-  first = with_longer_plan(edit rng, "{wedged.utf8_lossy()}\nproposed Upper rejects from Main")
+  first = with_longer_plan(edit rng, "{wedged}\nproposed Upper rejects from Main")
   var rehearsal = copy first
   for move in moves.first_items(12) {
     before = copy rehearsal
@@ -143,7 +138,7 @@ test "traffic that never arrived before isn't on a detour" {
 }
 
 test "every `down` line's link is down at the start" {
-  var rehearsal = start("{outage.utf8_lossy()}\ndown Haven Home\ndown Home Inlet")
+  var rehearsal = start("{outage}\ndown Haven Home\ndown Home Inlet")
   expect not rehearsal.can_step()
   expect rehearsal.traces.count(trace => trace.ending is :arrives) == 1
 }
@@ -221,8 +216,8 @@ fn random_change(edit rng: random.Rng, played: scenario.Scenario) -> Change {
 }
 
 // Adds changes of every kind to a scenario's plan. Many come twice, and so alter nothing.
-fn with_longer_plan(edit rng: random.Rng, text: [u8]) -> Rehearsal {
-  var played = scenario.parse(text.utf8_lossy())
+fn with_longer_plan(edit rng: random.Rng, text: Str) -> Rehearsal {
+  var played = scenario.parse(text)
   for _ in 0..6 {
     change = random_change(edit rng, played)
     if change is not :hurry(_, _) {
@@ -275,7 +270,7 @@ fn random_move(edit rng: random.Rng, edit rehearsal: Rehearsal, edit ledger: Led
 test "the timeline, the losses and the plan agree with an onlooker's ledger" (seed: Int) {
   set_time_limit(120s)
   (filter, ranking) = (cases.swapped_filter(), cases.outage_with_proposal())
-  texts: List<[u8]> = [outage, wedged, standoff, carousel, filter.bytes, ranking.bytes]
+  texts: List<Str> = [outage, wedged, standoff, carousel, filter, ranking]
   var rng = random.new(seed)
   text = texts[rng.below(texts.size)]
   var rehearsal = with_longer_plan(edit rng, text)

@@ -1,16 +1,13 @@
 import random
+import ./cases { carousel, standoff, storm }
 import ./generate
 import ./model { Model, Snapshot }
 import ./network { Id, Network }
 import ./scenario
 import ./world { Change }
 
-const standoff: [u8] = embed "../examples/3-standoff.routes"
-const carousel: [u8] = embed "../examples/4-carousel.routes"
-const storm: [u8] = embed "../examples/5-storm.routes"
-
-fn start(text: [u8]) -> World {
-  parsed = scenario.parse(text.utf8_lossy())
+fn start(text: Str) -> World {
+  parsed = scenario.parse(text)
   World.new(parsed.networks, parsed.origin)
 }
 
@@ -64,16 +61,9 @@ test "a queue that keeps growing is undecided, though the routers' own states co
   expect returns > 0
 }
 
-// Eight peers that pass on everything have just lost their only way home.
+// The eight peers have just lost their only way home.
 fn cut_off_peers() -> World {
-  names = List.filled_by(8, number => "N{number}")
-  var text = "networks Home {names.join(" ")}\norigin Home\nN0 provides Home"
-  for at, name in names {
-    text.add("\n{name} shares all with everyone")
-    for other in names[..at] { text.add("\n{name} peers {other}") }
-  }
-
-  var world = finished(start(text)).world
+  var world = finished(start(cases.eight_peers())).world
   world.apply(:fail_link(1, 0))
   world
 }

@@ -1,14 +1,10 @@
 import clock { FakeClock }
 import random
-import ./cases
+import ./cases { filter, outage, storm, wedged }
 import ./generate
 import ./app { App }
 import ./typist { Screen, down, left, open, page_down, right, screen_after, up }
 
-const outage: [u8] = embed "../examples/1-outage.routes"
-const wedged: [u8] = embed "../examples/2-wedged.routes"
-const storm: [u8] = embed "../examples/5-storm.routes"
-const filter: [u8] = embed "../examples/6-filter.routes"
 const escape = "\x1b"
 
 with Clock = FakeClock.new()
@@ -31,7 +27,7 @@ fn Screen.read_table(edit self) -> List<Text> {
   }
 }
 
-fn table_of(text: [u8], keys: Str = "") -> List<Text> {
+fn table_of(text: Str, keys: Str = "") -> List<Text> {
   var screen = open(text)
   _ = screen.press("{keys}s")
   screen.read_table()
@@ -151,8 +147,7 @@ test "the survey begins afresh, and leaves the screen as it was" {
 }
 
 test "it leaves the queue scrolled, and a run that's playing waits for it" {
-  names = "A B C D E F G H I J"
-  var screen = open("networks Hub Home {names}\norigin Home\nHub provides Home {names}")
+  var screen = open(cases.hub())
   front = screen.press(" a")
   scrolled = screen.press(page_down)
   expect scrolled != front
@@ -219,7 +214,7 @@ test "a proposal that cuts off one network is worse, even if it reconnects two" 
 }
 
 // Goes down the table, and returns what follows "Newly cut:" for each row, on either side.
-fn newly_cut_lines(text: [u8]) -> List<Text?> {
+fn newly_cut_lines(text: Str) -> List<Text?> {
   var screen = open(text), lines = List<Text?>()
   _ = screen.press("s")
   for _ in table_of(text) {
@@ -267,16 +262,13 @@ test "a network isn't newly cut if it's cut today too, or if there's no proposal
 // A chain of twelve, whose last is the origin. Under the proposal, nobody has a route. Today, the
 // last link but one cuts off ten, which all lose their traffic while nine withdrawals are
 // delivered.
-fn chain_of(names: [Text]) -> Text {
-  links = List.filled_by(11, at => "{names[at]} provides {names[at + 1]}").join("\n")
-  "networks {names.join(" ")}\norigin {names[11]}\n{links}\nproposed {names[10]} rejects all"
-}
+fn blocked_chain(names: [Text]) -> Text { "{cases.chain(names)}\nproposed {names[10]} rejects all" }
 
 test "names like AS64502 are shown whole" {
-  names = List.filled_by(12, at => "AS{64500 + at}")
-  expect table_of(chain_of(names))[1] == "AS64509–AS64510 10 0 90 0 11 0 0 0 worse"
+  names = cases.dozen("AS645")
+  expect table_of(blocked_chain(names))[1] == "AS64509–AS64510 10 0 90 0 11 0 0 0 worse"
   all = names[..11].join(", ")
-  expect details_of(screen_after(chain_of(names), "ws"))
+  expect details_of(screen_after(blocked_chain(names), "ws"))
     .ends_with("Cut: {all} Stuck: none Moved: {all} Newly cut: {all}")
 }
 
@@ -284,7 +276,7 @@ test "any dozen names leave the figures whole, the rows distinct and no network 
   set_time_limit(120s)
   var rng = random.new(seed)
   padding = "x".repeat(rng.below(3) * 20)
-  var screen = open(chain_of(generate.names(edit rng, 12).map(name => padding + name)))
+  var screen = open(blocked_chain(generate.names(edit rng, 12).map(name => padding + name)))
   shown = screen.press("ws")
   expect shown.contains("esc close") and shown.contains("Proposed rules")
   (_, some(lists)) = details_of(shown).cut_text("Cut: ") else panic("it names the cut networks")
@@ -298,7 +290,7 @@ test "any dozen names leave the figures whole, the rows distinct and no network 
 test "nor is a network left out when all four lists are as long as they can be" (seed: Int) {
   var rng = random.new(seed), session = ui.Session.new((76, 22))
   padding = "x".repeat(rng.below(3) * 40)
-  played = scenario.parse(chain_of(generate.names(edit rng, 12).map(name => padding + name)))
+  played = scenario.parse(blocked_chain(generate.names(edit rng, 12).map(name => padding + name)))
   all = List.filled_by(11, id => Id(id))
   harmless = Figures { cut: [], detours: 0, lost: 0, stuck: [] }
   worst = Figures { ..harmless, cut: all, stuck: all }

@@ -1,4 +1,5 @@
 import random
+import ./cases { chain, dozen, fan }
 import ./generate
 import ./typist { Screen, left, open, page_down, page_up, reads_as, right }
 
@@ -48,14 +49,6 @@ fn random_size(edit rng: random.Rng) -> (Int, Int) {
   if rng.chance(0.6) { (80, 24) } else { (80 + rng.below(130), 24 + rng.below(25)) }
 }
 
-// The first network is the origin, and provides all the others.
-fn fan(names: [Text], size: (Int, Int)) -> Screen {
-  open(
-    "networks {names.join(" ")}\norigin {names[0]}\n{names[0]} provides {names[1..].join(" ")}",
-    size,
-  )
-}
-
 // Each row can be read as just one network's, and has its counts and its next hop. The selected
 // one's is among them.
 fn check_rows(app: App, screen: Str) {
@@ -80,7 +73,7 @@ test "every row's label can be read as just its own network's name" (seed: Int) 
   set_time_limit(120s)
   var rng = random.new(seed)
   names = generate.names(edit rng, rng.between(2, 12))
-  var screen = fan(names, random_size(edit rng))
+  var screen = open(fan(names, names[0]), random_size(edit rng))
   shown = screen.press("\rv")
   check_rows(screen.app, shown)
 }
@@ -88,18 +81,12 @@ test "every row's label can be read as just its own network's name" (seed: Int) 
 test "no two labels are the same, even if the names can't be told apart" (seed: Int) {
   var rng = random.new(seed)
   names = generate.lookalikes(edit rng, rng.between(2, 9))
-  var screen = fan(names, random_size(edit rng))
+  var screen = open(fan(names, names[0]), random_size(edit rng))
   expect Set.of(read_rows(screen.press("v")).map(row => copy row.label)).size == names.size
 }
 
-// Each network provides the next, and the last is the origin.
-fn chain(names: [Text]) -> Text {
-  links = List.filled_by(names.size - 1, at => "{names[at]} provides {names[at + 1]}").join("\n")
-  "networks {names.join(" ")}\norigin {names[names.size - 1]}\n{links}"
-}
-
 test "long paths in the lines below it don't crowd it out" {
-  var screen = open(chain(List.filled_by(12, at => "transit-provider-frankfurt-{at.zero_pad(2)}")))
+  var screen = open(chain(dozen("transit-provider-frankfurt-")))
   shown = screen.press("\rv")
   rows = read_rows(shown).map(row => "{row.label} {row.dropped}")
   expect shown.contains("SETTLED  Step 11.") and rows.size >= 9

@@ -1,8 +1,6 @@
+import ./cases { carousel, storm }
 import ./rules { Rules }
 import ./scenario
-
-const storm: [u8] = embed "../examples/5-storm.routes"
-const carousel: [u8] = embed "../examples/4-carousel.routes"
 
 fn finished(take trial: Trial) -> Trial {
   var running = trial
@@ -10,21 +8,13 @@ fn finished(take trial: Trial) -> Trial {
   running
 }
 
-fn outcome_of(text: [u8], link: Link?, rules: Rules = :today) -> Outcome? {
-  start = finished(Trial.of_start(Rehearsal.new(scenario.parse(text.utf8_lossy()), rules)))
+fn outcome_of(text: Str, link: Link?, rules: Rules = :today) -> Outcome? {
+  start = finished(Trial.of_start(Rehearsal.new(scenario.parse(text), rules)))
   failing = link else return start.outcome()
   finished(Trial.of_link(start.rehearsal, failing)).outcome()
 }
 
-const backup = """
-  networks Upper Main Spare Home Lone
-  origin Home
-  Spare provides Home
-  Main provides Home
-  Upper peers Main
-  Upper provides Spare
-  proposed Spare ranks from Home at 50
-  """
+const backup = "{cases.wedging}\nnetworks Lone"
 
 test "with no failure, only the networks that have no route are counted" {
   expect outcome_of(backup, none) == :settled(Figures { cut: [4], detours: 0, lost: 0, stuck: [] })
@@ -49,19 +39,10 @@ test "no link is tried if the start doesn't settle" {
 
 test "a failure that sets off a quarrel is repeating" {
   way_out = "Ash provides Edge\nEdge provides Home\nAsh ranks from Edge at 900"
-  expect outcome_of("{way_out}\n{carousel.utf8_lossy()}\nnetworks Edge", (0, 5)) == :repeating
+  expect outcome_of("{way_out}\n{carousel}\nnetworks Edge", (0, 5)) == :repeating
 }
 
 test "one that takes over 5,000 steps to settle is undecided" {
   set_time_limit(120s)
-
-  // Eight peers that pass on everything lose their only way home.
-  names = List.filled_by(8, number => "N{number}")
-  var text = "networks Home {names.join(" ")}\norigin Home\nN0 provides Home"
-  for at, name in names {
-    text.add("\n{name} shares all with everyone")
-    for other in names[..at] { text.add("\n{name} peers {other}") }
-  }
-
-  expect outcome_of(text, (1, 0)) == :undecided
+  expect outcome_of(cases.eight_peers(), (1, 0)) == :undecided
 }

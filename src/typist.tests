@@ -13,8 +13,8 @@ pub const page_down = "\x1b[6~"
 
 pub data Screen { app: App, session: ui.Session }
 
-pub fn open(text: [u8], size: (Int, Int) = (80, 24)) -> Screen {
-  Screen { app: App.new(scenario.parse(text.utf8_lossy())), session: ui.Session.new(size) }
+pub fn open(text: Str, size: (Int, Int) = (80, 24)) -> Screen {
+  Screen { app: App.new(scenario.parse(text)), session: ui.Session.new(size) }
 }
 
 // Returns the text on the screen after these keys are typed.
@@ -23,7 +23,7 @@ pub fn Screen.press(edit self, keys: Str) -> Text {
   @session.render((edit provider) => with ui.View = edit provider { view.show(edit @app) }).text()
 }
 
-pub fn screen_after(text: [u8], keys: Str) -> Text {
+pub fn screen_after(text: Str, keys: Str) -> Text {
   var screen = open(text)
   screen.press(keys)
 }

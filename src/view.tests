@@ -1,13 +1,7 @@
 import random
-import ./cases { two_ways_home }
+import ./cases { carousel, chain, dozen, filter, outage, standoff, storm, two_ways_home }
 import ./scenario
 import ./typist { Screen, down, left, open, page_down, page_up, right, screen_after, up }
-
-const outage: [u8] = embed "../examples/1-outage.routes"
-const standoff: [u8] = embed "../examples/3-standoff.routes"
-const carousel: [u8] = embed "../examples/4-carousel.routes"
-const filter: [u8] = embed "../examples/6-filter.routes"
-const storm: [u8] = embed "../examples/5-storm.routes"
 
 test "the first screen has the note, and the origin's messages in the queue" {
   screen = screen_after(outage, "")
@@ -189,7 +183,7 @@ test "nothing is a detour if routing wouldn't have settled, and the timeline say
 
 test "failing a link that's down keeps the counts, and b moves only the plan back" {
   line = "then fail Haven Home\n"
-  var screen = open(outage.utf8_lossy().replace(line, line.repeat(2)))
+  var screen = open(outage.replace(line, line.repeat(2)))
   before = screen.press("\rn\rv")
   expect before.contains("SETTLED  Step 68.") and before.contains("next: link Haven–Home fails")
   expect row_of(before, "Juno").words().list()[2..4] == ["10", "10"]
@@ -230,7 +224,7 @@ test "so is a mark on a line that can't have one, or a marked rule about a stran
 }
 
 test "favoring the favorite keeps the verdict" {
-  var screen = open(carousel.utf8_lossy().replace("then fail Birch Cove", "then Dale favors Ash"))
+  var screen = open(carousel.replace("then fail Birch Cove", "then Dale favors Ash"))
   expect screen.press("p\r").contains("REPEATING")
   after = screen.press("n")
   expect after.contains("Nothing changes: Dale already favors Ash.") and after.contains("REPEATING")
@@ -330,15 +324,9 @@ fn panel(screen: Str, title: Str) -> List<Text> {
   inside
 }
 
-// Twelve networks, each of which provides the next. The last is the origin.
-fn chain(prefix: Str) -> Text {
-  names = List.filled_by(12, at => "{prefix}{10 + at}")
-  links = List.filled_by(11, at => "{names[at]} provides {names[at + 1]}").join("\n")
-  "networks {names.join(" ")}\norigin {names[11]}\n{links}"
-}
-
 test "long paths in the lines below the map don't crowd it out" {
-  screen = screen_after(chain(each("Frankfurt-edge-", "Frankfurt-am-Main-backbone-edge-")), "\r")
+  prefix = each("Frankfurt-edge-", "Frankfurt-am-Main-backbone-edge-")
+  screen = screen_after(chain(dozen(prefix, 10)), "\r")
   probe = screen.cut_text("Probe ").1 else panic("it has a probe")
   for number in 10..22 {
     expect panel(screen, "Map").any(line => line.contains("-{number}"))
@@ -349,7 +337,8 @@ test "long paths in the lines below the map don't crowd it out" {
 test "the map keeps a row for each of a dozen networks, however long their names" (seed: Int) {
   set_time_limit(120s)
   var rng = random.new(seed)
-  var screen = open(chain("x".repeat(rng.below(60))), (80 + rng.below(3), 24 + rng.below(3)))
+  names = dozen("x".repeat(rng.below(60)), 10)
+  var screen = open(chain(names), (80 + rng.below(3), 24 + rng.below(3)))
   for keys in [" ".repeat(rng.below(11)), "\r", "h", "f"] {
     shown = screen.press(keys)
     expect panel(shown, "Map").size >= 12 and not shown.contains("no room")
@@ -446,14 +435,7 @@ test "the offers show the one in use and the selected one, and count the hidden"
 }
 
 test "an offer that would just fill the panel's width wraps, and isn't cut off" {
-  text = """
-    networks Top Second Middle Bottom Origin
-    origin Origin
-    Top provides Second
-    Second provides Middle
-    Middle provides Bottom
-    Bottom provides Origin
-    """
+  text = chain(cases.named("Top Second Middle Bottom Origin"))
   expect unwrapped(panel(screen_after(text, "\r"), "Offers"))
     .contains("Second Middle Bottom Origin")
 }
@@ -472,22 +454,16 @@ test "the arrows reach every offer, in sight or not" {
 
 test "two offers that are too long for the panel share it" {
   name = "Frankfurt-am-Main-edge-"
-  text = "{chain(name)}\n{name}10 provides {name}12 {name}13"
+  text = "{chain(dozen(name, 10))}\n{name}10 provides {name}12 {name}13"
   offers = unwrapped(panel(screen_after(text, "\r{left}{right}{up}{up}"), "Offers"))
   expect offers.contains("▶ cust 300 {name}13") and offers.contains("cust 300 {name}11")
   expect offers.contains("…") and offers.contains("1 more")
 }
 
-const eleven_customers = """
-  networks Hub Home A B C D E F G H I J
-  origin Home
-  Hub provides Home A B C D E F G H I J
-  """
-
 fn queue_top(screen: Str) -> Text { panel(screen, "Queue")[0] }
 
 test "Page Down and Page Up scroll the queue, and a step shows its front again" {
-  var screen = open(eleven_customers), seen = screen.press(" ")
+  var screen = open(cases.hub()), seen = screen.press(" ")
   for _ in 0..10 { seen.add(screen.press(page_down)) }
   for name in "A B C D E F G H I J".words() { expect seen.contains("Hub→{name} ") }
   expect screen.press("").contains("Step 1.") and screen.app.session == 0
@@ -499,7 +475,7 @@ test "Page Down and Page Up scroll the queue, and a step shows its front again" 
 }
 
 test "a restart shows the front too, even before the first step" {
-  var screen = open("{eleven_customers.replace("origin Home", "origin Hub")}\nprobe Hub")
+  var screen = open("{cases.hub(origin: "Hub")}\nprobe Hub")
   first = screen.press("")
   expect screen.press(page_down) != first
   expect screen.press("r") == first
@@ -574,8 +550,8 @@ test "the rules are named on every screen, however long its title and its plan" 
   name = "Frankfurt-am-Main-backbone-edge-"
   lines = "title {name.repeat(3)}\nthen fail {name}10 {name}11\nproposed {name}10 rejects all"
   keys = each("", "v", "?", "e", "\rn")
-  expect screen_after("{chain(name)}\n{lines}", keys).contains("Today's rules")
-  expect screen_after("{chain(name)}\n{lines}", "w{keys}").contains("Proposed rules")
+  expect screen_after("{chain(dozen(name, 10))}\n{lines}", keys).contains("Today's rules")
+  expect screen_after("{chain(dozen(name, 10))}\n{lines}", "w{keys}").contains("Proposed rules")
 }
 
 fn Screen.detours(self) -> List<Text> {
