@@ -2,8 +2,8 @@ import random
 import ./cases { chain, fan, named }
 import ./generate
 import ./network { Export }
+import ./reader { reads_as }
 import ./scenario
-import ./typist { reads_as }
 
 fn drawn(app: App, size: (Int, Int)) -> Text {
   var frame = Frame.new(size)

@@ -3,15 +3,12 @@ import random
 import ./cases { filter, outage, storm, wedged }
 import ./generate
 import ./app { App }
+import ./reader { timeline_rows, total_lost, words_of }
 import ./typist { Screen, down, left, open, page_down, right, screen_after, up }
 
 const escape = "\x1b"
 
 with Clock = FakeClock.new()
-
-fn words_of(text: Str) -> Text {
-  text.replace("│", " ").replace("┃", " ").words().list().join(" ")
-}
 
 fn selected_row(screen: Str) -> Text {
   words_of(screen.lines().first_where(line => line.contains("▶")) else panic("a row is selected"))
@@ -316,18 +313,13 @@ test "Enter rehearses the selected failure, under the selected side's rules" {
   expect shown.contains("DROPPED  Cove, which has no route")
 }
 
-// Adds up the Loop and Drop columns of the timeline on the screen.
-fn timeline_losses(screen: Str) -> Int {
-  screen.lines()[2..].sum(line => words_of(line).words().filter_map(word => word.to_int()).sum())
-}
-
 test "the run is then ready to step, and ends with the table's figures" {
   var screen = open(cases.outage_with_proposal())
   ready = screen.press("s{down.repeat(3)}{right}\r")
   expect ready.contains("RUNNING  Step 22.") and ready.contains("Queue: 2 messages")
   expect ready.contains("Haven, which has no route") and ready.contains("Home (link down)")
   ended = screen.press("\rv")
-  expect ended.contains("SETTLED  Step 64.") and timeline_losses(ended) == 134
+  expect ended.contains("SETTLED  Step 64.") and total_lost(timeline_rows(ended)) == 134
 }
 
 test "for the top row or an untried link, Enter only restarts" {
@@ -361,37 +353,29 @@ fn Screen.toggle(edit self, id: Id, other: Id) {
   _ = @press("\x1b[H{down.repeat(@app.router().session_index(other))}f")
 }
 
-// Each network's line of the timeline: its name, its marks, Loop, Drop and its path.
-fn Screen.traffic(edit self) -> List<List<Text>> {
-  lines =
-    @press("v").lines().filter(line => line.starts_with("│N")).map(line => line.replace("│", ""))
-  _ = @press("v")
-  lines.map(line => line.words().map(word => copy word))
-}
-
 fn verdict_word(screen: Str) -> Text { screen.lines()[1].words().first() else "" }
 
 // Rehearses a failure with the keys alone, and reads the survey's figures off the timeline.
 fn by_hand(played: Scenario, side: Rules, id: Id, other: Id) -> Text {
   var screen = Screen { app: App.new(played, side), session: ui.Session.new((120, 24)) }
   if not screen.settles() { return "–" }
-  usual = screen.traffic().map(words => copy words[4..])
+  usual = screen.read_timeline().map(row => copy row.path)
 
   screen.toggle(id, other)
   if not screen.settles() { return verdict_word(screen.press("")) }
-  failed = screen.traffic()
-  cut = failed.count(words => words[1].ends_with("·"))
-  lost = failed.sum(words => words[2..4].filter_map(word => word.to_int()).sum())
+  failed = screen.read_timeline()
+  cut = failed.count(row => row.strip.ends_with("·"))
+  lost = total_lost(failed)
   detours = List.filled_by(usual.size, at => at).count(at => {
-    not usual[at].is_empty() and failed[at].size > 4 and failed[at][4..] != usual[at]
+    not usual[at].is_empty() and not failed[at].path.is_empty() and failed[at].path != usual[at]
   })
 
   screen.toggle(id, other)
   if not screen.settles() { return "{cut} {detours} {lost} ?" }
-  restored = screen.traffic()
+  restored = screen.read_timeline()
   stuck = List
     .filled_by(usual.size, at => at)
-    .count(at => not usual[at].is_empty() and restored[at][4..] != usual[at])
+    .count(at => not usual[at].is_empty() and restored[at].path != usual[at])
   "{cut} {detours} {lost} {stuck}"
 }
 

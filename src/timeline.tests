@@ -1,26 +1,8 @@
 import random
 import ./cases { chain, dozen, fan }
 import ./generate
-import ./typist { Screen, left, open, page_down, page_up, reads_as, right }
-
-// What can be read from a network's row.
-data Reading { label: Text, looped: Int, dropped: Int, next_hop: Text? }
-
-// The rows come after the title and the headings, and each has marks after its label.
-fn read_rows(screen: Str) -> List<Reading> {
-  lines = screen.lines()
-  top = lines.find_where(line => line.contains(" Traffic to ")) else panic("it has a timeline")
-  lines[top + 1..].filter_map(line => {
-    words = (try line.strip_prefix("│")).trim_suffix("│").trim_suffix("┃").words().list()
-    [label, _, looped, dropped, ..] = words else return none
-    Reading {
-      label,
-      looped: try looped.to_int(),
-      dropped: try dropped.to_int(),
-      next_hop: words.get(4),
-    }
-  })
-}
+import ./reader { reads_as, timeline_rows }
+import ./typist { Screen, left, open, page_down, page_up, right }
 
 const three_providers = """
   networks transit-provider-east transit-provider-west transit-provider-core Home
@@ -35,13 +17,13 @@ test "names that begin alike are told apart" {
   var screen = open(three_providers)
   shown = screen.press("\rn\rv")
   expect shown.contains("SETTLED  Step 8.")
-  expect read_rows(shown).map(row => "{row.label} {row.dropped}")
+  expect timeline_rows(shown).map(row => "{row.label} {row.dropped}")
     == ["…t-provider-east 2", "…t-provider-west 0", "…t-provider-core 1", "Home 0"]
 }
 
 test "and they're whole where there's room" {
   var screen = open(three_providers, (200, 24))
-  expect read_rows(screen.press("\rn\rv")).map(row => copy row.label)
+  expect timeline_rows(screen.press("\rn\rv")).map(row => copy row.label)
     == screen.app.scenario().networks.map(network => copy network.name)
 }
 
@@ -53,13 +35,13 @@ fn random_size(edit rng: random.Rng) -> (Int, Int) {
 // one's is among them.
 fn check_rows(app: App, screen: Str) {
   names = app.scenario().networks.map(network => copy network.name)
-  ids = read_rows(screen).map(row => {
+  ids = timeline_rows(screen).map(row => {
     [name] = names.filter(name => reads_as(row.label, name)) else panic("whose is {row.label}?")
     id = app.scenario().find(name) else panic("it's in the scenario")
     losses = app.rehearsal.losses(id)
-    expect row.looped == losses.looped and row.dropped == losses.dropped
+    expect row.counts() == (losses.looped, losses.dropped)
     if app.rehearsal.traces[id].hops.get(1) is some(next) {
-      shown = row.next_hop else panic("{row.label} has no path")
+      shown = row.path.first() else panic("{row.label} has no path")
       expect names.filter(each => reads_as(shown, each)) == [names[next]]
     }
 
@@ -82,16 +64,16 @@ test "no two labels are the same, even if the names can't be told apart" (seed: 
   var rng = random.new(seed)
   names = generate.lookalikes(edit rng, rng.between(2, 9))
   var screen = open(fan(names, names[0]), random_size(edit rng))
-  expect Set.of(read_rows(screen.press("v")).map(row => copy row.label)).size == names.size
+  expect Set.of(timeline_rows(screen.press("v")).map(row => copy row.label)).size == names.size
 }
 
 test "long paths in the lines below it don't crowd it out" {
   var screen = open(chain(dozen("transit-provider-frankfurt-")))
   shown = screen.press("\rv")
-  rows = read_rows(shown).map(row => "{row.label} {row.dropped}")
+  rows = timeline_rows(shown).map(row => "{row.label} {row.dropped}")
   expect shown.contains("SETTLED  Step 11.") and rows.size >= 9
   expect rows[..2] == ["…er-frankfurt-00 11", "…er-frankfurt-01 10"]
-  expect read_rows(shown)[0].next_hop == "…rovider-frankfurt-01"
+  expect timeline_rows(shown)[0].path[0] == "…rovider-frankfurt-01"
 
   probe = shown.cut_text("Probe ").1 else panic("it has a probe")
   for at in 0..12 {

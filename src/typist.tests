@@ -1,6 +1,7 @@
 // Types into the view in tests. A Session runs it with no terminal.
 import extra/term_ui as ui
 import ./app { App }
+import ./reader { TimelineRow, panel, words_of }
 import ./scenario
 import ./view
 
@@ -28,12 +29,27 @@ pub fn screen_after(text: Str, keys: Str) -> Text {
   screen.press(keys)
 }
 
-// Whether a name has a label's parts in their order, with anything at all in place of each "…".
-pub fn reads_as(label: Str, name: Str) -> Bool {
-  (start, some(rest)) = label.cut_text("…") else return label == name
-  after = name.strip_prefix(start) else return false
-  chars = after.char_list()
-  List
-    .filled_by(chars.size + 1, at => at)
-    .any(at => { reads_as(rest, chars[at..].map(c => "{c}").join("")) })
+// Switches from the map to the timeline and back, and returns every network's row.
+pub fn Screen.read_timeline(edit self) -> List<TimelineRow> {
+  rows = reader.timeline_rows(@press("v"))
+  _ = @press("v")
+  expect rows.size == @app.scenario().networks.size
+  rows
+}
+
+// Pages through the queue, and returns what was in its panel, with each row counted once.
+pub fn Screen.read_queue(edit self) -> Text {
+  var rows = panel(@press(""), "Queue").map(row => words_of(row)), page = copy rows
+  loop {
+    next = panel(@press(page_down), "Queue").map(row => words_of(row))
+    if next == page { return words_of(rows.join(" ")) }
+
+    // A page may begin with the end of the one before it.
+    overlap = List
+        .filled_by(next.size, size => size)
+        .last_where(size => page.last_items(size) == next.first_items(size))
+      else 0
+    rows.extend(next[overlap..])
+    page = next
+  }
 }

@@ -1,5 +1,6 @@
 import random
 import ./cases { carousel, chain, dozen, filter, outage, standoff, storm, two_ways_home }
+import ./reader { panel, panel_words, row_of, timeline_rows, total_lost, words_of }
 import ./scenario
 import ./typist { Screen, down, left, open, page_down, page_up, right, screen_after, up }
 
@@ -125,27 +126,22 @@ test "a network with no links has none to change" {
   expect screen.contains("Lone has no links.")
 }
 
-fn row_of(screen: Str, name: Str) -> Text {
-  screen.lines().first_where(line => line.starts_with("│{name} ")) else ""
-}
-
 test "the timeline shows what a failure did to each network's traffic" {
   var screen = open(outage, (160, 24))
-  after = screen.press("\rn\rv")
-  juno = row_of(after, "Juno")
-  expect juno.contains("━·") and juno.contains("o") and juno.contains("┃≈")
-  expect juno.contains("Delta Apex Crest Grove Inlet Home")
-  expect row_of(after, "Inlet").words().list()[2..5] == ["0", "0", "Home"]
+  rows = timeline_rows(screen.press("\rn\rv"))
+  (juno, inlet) = (row_of(rows, "Juno"), row_of(rows, "Inlet"))
+  expect juno.strip.contains("━·") and juno.strip.contains("o") and juno.strip.contains("┃≈")
+  expect juno.path.join(" ") == "Delta Apex Crest Grove Inlet Home"
+  expect inlet.counts() == (0, 0) and inlet.path == ["Home"]
   expect screen.press("rv\rn\rv").contains("×")
 }
 
 test "each row has its own network's Loop and Drop" {
   var screen = open(outage, (160, 24))
-  after = screen.press("\rn\rv")
+  rows = timeline_rows(screen.press("\rn\rv"))
   for id, network in screen.app.scenario().networks {
     losses = screen.app.rehearsal.losses(id)
-    shown = row_of(after, network.name).words().list()[2..4].join(" ")
-    expect shown == "{losses.looped} {losses.dropped}"
+    expect row_of(rows, network.name).counts() == (losses.looped, losses.dropped)
   }
 }
 
@@ -174,8 +170,8 @@ test "nothing is a detour if routing wouldn't have settled, and the timeline say
   shown = screen.press("v")
   expect shown.contains("No usual paths: routing wouldn't have settled.")
   for network in screen.app.scenario().networks {
-    row = row_of(shown, network.name)
-    expect row.contains("━") and not row.contains("≈")
+    row = row_of(timeline_rows(shown), network.name)
+    expect row.strip.contains("━") and not row.strip.contains("≈")
   }
 
   expect not screen_after(carousel, "\rnbv").contains("No usual paths")
@@ -186,8 +182,8 @@ test "failing a link that's down keeps the counts, and b moves only the plan bac
   var screen = open(outage.replace(line, line.repeat(2)))
   before = screen.press("\rn\rv")
   expect before.contains("SETTLED  Step 68.") and before.contains("next: link Haven–Home fails")
-  expect row_of(before, "Juno").words().list()[2..4] == ["10", "10"]
-  expect row_of(before, "Haven").words().list()[2..4] == ["0", "41"]
+  expect row_of(timeline_rows(before), "Juno").counts() == (10, 10)
+  expect row_of(timeline_rows(before), "Haven").counts() == (0, 41)
 
   after = screen.press("n")
   expect after.contains("Nothing changes: link Haven–Home is already down.")
@@ -283,8 +279,7 @@ test "the probe's line is of the current routes, after any keys" (seed: Int) {
   var rng = random.new(seed), screen = open(outage, (120, 24))
   _ = screen.press("\rnc")
   for _ in 0..12 {
-    lines =
-      screen.press(keys[rng.below(keys.size)]).lines().map(line => line.words().list().join(" "))
+    lines = screen.press(keys[rng.below(keys.size)]).lines().map(line => words_of(line))
     shown = lines.first_where(line => line.starts_with("Probe ")) else panic("it has a probe")
     expect shown.replace("DETOUR", "ARRIVES") == expected_probe_line(screen.app)
   }
@@ -307,21 +302,6 @@ test "long, wide and unprintable names are drawn" {
   var screen = open(text)
   expect screen.press("\r").contains("ARRIVES  東京 → ? → Home")
   expect screen.press("v").contains("LongLong")
-}
-
-// Returns the lines inside the panel whose title begins like this.
-fn panel(screen: Str, title: Str) -> List<Text> {
-  lines = screen.lines()
-  var inside = List<Text>()
-  top = lines.find_where(line => line.contains("╭ {title}"))
-    else panic("no panel is called {title}")
-  edge = lines[top].cut_text("╭ {title}").0.char_count()
-  for line in lines[top + 1..] {
-    rest = line.char_list()[edge..].map(c => "{c}").join("").strip_prefix("│") else break
-    inside.push(rest.cut_text("│").0)
-  }
-
-  inside
 }
 
 test "long paths in the lines below the map don't crowd it out" {
@@ -378,13 +358,10 @@ const many_offers = """
   Bucharest provides Stockholm
   """
 
-// The same words, however they were wrapped.
-fn unwrapped(lines: [Text]) -> Text { lines.join(" ").replace("┃", " ").words().list().join(" ") }
-
 test "the offer in use stays in sight beside the one that has just come" {
   screen = screen_after(many_offers, " ".repeat(39))
   expect screen.contains("Barcelona announces")
-  offers = unwrapped(panel(screen, "Offers to Hub"))
+  offers = panel_words(screen, "Offers to Hub")
   expect offers.contains("▶ cust 300 Home")
   expect offers.contains("cust 300 Barcelona Stockholm Frankfurt Amsterdam Home")
   expect offers.contains("2 more")
@@ -420,8 +397,7 @@ test "the offers show the one in use and the selected one, and count the hidden"
     shown = screen.press(keys[rng.below(keys.size)])
     (app, router) = (screen.app, screen.app.router())
     title: Text = if router.is_origin { app.scenario().name(app.selected) } else { "Offers" }
-    lines = panel(shown, title)
-    offers = unwrapped(lines)
+    offers = panel_words(shown, title)
     for at, session in router.sessions {
       if at != app.session and router.choice() != some(at) { continue }
       path = story.names(app.scenario(), session.offer else [session.neighbor], " ")
@@ -436,8 +412,7 @@ test "the offers show the one in use and the selected one, and count the hidden"
 
 test "an offer that would just fill the panel's width wraps, and isn't cut off" {
   text = chain(cases.named("Top Second Middle Bottom Origin"))
-  expect unwrapped(panel(screen_after(text, "\r"), "Offers"))
-    .contains("Second Middle Bottom Origin")
+  expect panel_words(screen_after(text, "\r"), "Offers").contains("Second Middle Bottom Origin")
 }
 
 test "the arrows reach every offer, in sight or not" {
@@ -448,14 +423,14 @@ test "the arrows reach every offer, in sight or not" {
     expect screen.app.session == at
   }
 
-  expect unwrapped(panel(screen.press("\x1b[F"), "Offers")).contains("Bucharest (no offer)")
+  expect panel_words(screen.press("\x1b[F"), "Offers").contains("Bucharest (no offer)")
   expect screen.app.session == 7
 }
 
 test "two offers that are too long for the panel share it" {
   name = "Frankfurt-am-Main-edge-"
   text = "{chain(dozen(name, 10))}\n{name}10 provides {name}12 {name}13"
-  offers = unwrapped(panel(screen_after(text, "\r{left}{right}{up}{up}"), "Offers"))
+  offers = panel_words(screen_after(text, "\r{left}{right}{up}{up}"), "Offers")
   expect offers.contains("▶ cust 300 {name}13") and offers.contains("cust 300 {name}11")
   expect offers.contains("…") and offers.contains("1 more")
 }
@@ -481,23 +456,6 @@ test "a restart shows the front too, even before the first step" {
   expect screen.press("r") == first
 }
 
-// Pages through the queue, and returns what was in its panel, with each row counted once.
-fn Screen.read_queue(edit self) -> Text {
-  var rows = panel(@press(""), "Queue").map(row => unwrapped([row])), page = copy rows
-  loop {
-    next = panel(@press(page_down), "Queue").map(row => unwrapped([row]))
-    if next == page { return unwrapped(rows) }
-
-    // A page may begin with the end of the one before it.
-    overlap = List
-        .filled_by(next.size, size => size)
-        .last_where(size => page.last_items(size) == next.first_items(size))
-      else 0
-    rows.extend(next[overlap..])
-    page = next
-  }
-}
-
 test "paging shows every message in full and in order, until the next move" (seed: Int) {
   set_time_limit(120s)
   var rng = random.new(seed), screen = random_screen(edit rng)
@@ -521,7 +479,7 @@ test "paging shows every message in full and in order, until the next move" (see
 
 fn Screen.offers_to(edit self, name: Str) -> Text {
   @app.select(@app.scenario().find(name) else panic("it's in the scenario"))
-  unwrapped(panel(@press(""), "Offers"))
+  panel_words(@press(""), "Offers")
 }
 
 test "w restarts under the other rules, and r keeps them" {
@@ -562,19 +520,6 @@ fn Screen.detours(self) -> List<Text> {
     .map(id => copy networks[id].name)
 }
 
-// Each network's Loop and Drop, from the timeline of a screen that's showing the map.
-fn Screen.counts(edit self) -> Map<Text, (Int, Int)> {
-  shown = @press("v")
-  _ = @press("v")
-  Map.of(@app.scenario().networks, network => {
-    [looped, dropped] = row_of(shown, network.name).words().filter_map(word => word.to_int())
-      else panic("a row has two counts")
-    (copy network.name, (looped, dropped))
-  })
-}
-
-fn Screen.total_lost(edit self) -> Int { @counts().values().sum(each => each.0 + each.1) }
-
 test "x puts the proposal into effect, and the rehearsal goes on from there" {
   var screen = open(cases.outage_with_proposal())
   switched = screen.press("\rx")
@@ -583,8 +528,9 @@ test "x puts the proposal into effect, and the rehearsal goes on from there" {
   expect screen.read_queue() == "Fjord→Kite Fjord Grove Inlet Home"
 
   expect screen.press("\r").contains("SETTLED  Step 24.")
-  expect screen.detours() == ["Fjord", "Kite"] and screen.total_lost() == 0
-  expect screen.press("n\r").contains("SETTLED  Step 66.") and screen.total_lost() == 134
+  expect screen.detours() == ["Fjord", "Kite"] and total_lost(screen.read_timeline()) == 0
+  expect screen.press("n\r").contains("SETTLED  Step 66.")
+  expect total_lost(screen.read_timeline()) == 134
 }
 
 test "b undoes it" {
@@ -592,7 +538,7 @@ test "b undoes it" {
   undone = screen.press("\rxb")
   expect undone.contains("SETTLED  Step 23.") and undone.contains("Today's rules")
   expect screen.offers_to("Fjord").contains("▶ prov 100 Bolt Ember Haven Home")
-  expect screen.detours().is_empty() and screen.counts().get("Kite") == (0, 22)
+  expect screen.detours().is_empty() and row_of(screen.read_timeline(), "Kite").counts() == (0, 22)
 }
 
 test "neither x nor going back over it moves the selection or the probe" {
@@ -613,8 +559,8 @@ test "a filter that takes effect during a failure cuts off the detour" {
 
   ended = screen.press("\r")
   expect ended.contains("SETTLED  Step 14.") and ended.contains("next: link Main–Home comes up")
-  counts = screen.counts()
-  for name in ["Apex", "Main", "Juno"] { expect counts.get(name) == (0, 2) }
+  rows = screen.read_timeline()
+  for name in ["Apex", "Main", "Juno"] { expect row_of(rows, name).counts() == (0, 2) }
   expect screen.offers_to("Main").contains("Home (link down)")
 }
 
@@ -659,11 +605,13 @@ test "two networks that switch at once can loop, and never settle" {
 
 test "a switch that moves no route is still a change" {
   var screen = open("{cases.wedging}\nprobe Upper")
-  expect screen.press("\r").contains("SETTLED  Step 5.") and screen.counts().get("Upper") == (0, 3)
+  expect screen.press("\r").contains("SETTLED  Step 5.")
+  expect row_of(screen.read_timeline(), "Upper").counts() == (0, 3)
   switched = screen.press("x")
   expect switched.contains("SETTLED  Step 5.") and switched.contains("Proposed rules")
   expect switched.contains("ARRIVES  Upper → Spare → Home")
-  expect screen.offers_to("Spare").contains("cust 50 Home") and screen.total_lost() == 0
+  expect screen.offers_to("Spare").contains("cust 50 Home")
+  expect total_lost(screen.read_timeline()) == 0
 
   timeline = screen.press("v")
   expect timeline.lines()[3].contains(" R ") and timeline.contains("Usually Spare → Home")
