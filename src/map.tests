@@ -2,8 +2,9 @@ import random
 import ./cases { chain, fan, named }
 import ./generate
 import ./network { Export }
-import ./reader { reads_as }
+import ./reader { panel, reads_as }
 import ./scenario
+import ./typist { screen_after }
 
 fn drawn(app: App, size: (Int, Int)) -> Text {
   var frame = Frame.new(size)
@@ -32,6 +33,22 @@ test "a loop between peers has an arrow each way" {
   app.rehearsal.apply(:favor(1, 0))
   peers = drawn(app, (40, 5)).lines()[0]
   expect peers.contains("Ash") and peers.contains("→") and peers.contains("←")
+}
+
+test "a loop between peers with long names has an arrow each way" {
+  text = """
+    networks transit-provider-east transit-provider-west Home
+    origin Home
+    transit-provider-east provides Home
+    transit-provider-west provides Home
+    transit-provider-east peers transit-provider-west
+    transit-provider-east ranks from peers at 400
+    transit-provider-west ranks from peers at 400
+    """
+  screen = screen_after(text, "    ")
+  map = panel(screen, "Map").join("\n")
+  expect screen.contains("LOOPS") and map.count("→") == 1 and map.count("←") == 1
+  expect map.contains("…t-provider-east→•←…t-provider-west")
 }
 
 test "only the links that the probe crosses are drawn as its path" {
@@ -117,7 +134,7 @@ test "a dozen networks fit, with eleven side by side" {
   expect labels[1..].all(label => label.row > labels[0].row)
 }
 
-test "and with each above the next" {
+test "a dozen networks fit, with each above the next" {
   app = app_of(chain(named("A B C D E F G H I J K Home")))
   labels = find_labels(app, drawn(app, usual_size))
   for at in 1..12 { expect labels[at - 1].row < labels[at].row }
@@ -183,7 +200,9 @@ test "any dozen networks have a map that can be read, in 38 by 12 or more" (seed
   check_random_map(seed)
 }
 
-test "even where a link is nearly all behind wide labels" { check_random_map(each(-19, -2863)) }
+test "a map can be read even where a link is nearly all behind wide labels" {
+  check_random_map(each(-19, -2863))
+}
 
 // An arrow on a map, with the columns and rows by which it points.
 data Arrow { cell: Cell, heading: (Int, Int) }
@@ -292,7 +311,7 @@ test "every next hop has its own arrow at every step, and not only at a verdict"
   _ = check_stormy_run(seed)
 }
 
-test "so it has in runs where a loop is common" {
+test "every next hop has its own arrow in runs where a loop is common" {
   set_time_limit(120s)
   expect List.filled_by(200, seed => check_stormy_run(seed)).sum() >= 400
 }

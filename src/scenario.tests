@@ -1,4 +1,5 @@
 import random
+import ./cases { two_ways_home }
 
 const triangle = """
   networks Ash Birch Cove Home
@@ -66,6 +67,10 @@ test "a plan can't give the origin a favorite, wherever the origin is named" {
   why = "Home is the origin, so it has no routes to choose among"
   expect problem("then Home favors Ash") == "line 6: {why}"
   expect parse("then Home favors Ash\n{triangle}") fails Invalid { line: some(1), .. }
+}
+
+test "a plan in which the origin favors a neighbor is refused at that line" {
+  expect parse("{two_ways_home}\nthen Home favors Ash") fails Invalid { line: some(7), .. }
 }
 
 test "a link can start out down" {
@@ -242,4 +247,13 @@ test "a marked rule is checked like any other, and a mark isn't a name" {
   mark = each("today", "proposed")
   expect problem("{mark} Cove ranks from Birch at 400") == "line 6: Cove has no link to Birch"
   expect problem("networks {mark}") == "line 6: `{mark}` is a keyword, so it can't be a name"
+}
+
+test "a misplaced mark, or a marked rule about a stranger, is refused at that line" {
+  line = each(
+    "proposed Cove peers Birch",
+    "today down Ash Home",
+    "proposed Cove ranks from Birch at 400",
+  )
+  expect parse("{two_ways_home}\n{line}") fails Invalid { line: some(7), .. }
 }

@@ -1,8 +1,59 @@
 import random
-import ./cases { chain, dozen, fan }
+import ./cases { carousel, chain, dozen, fan, outage, two_ways_home }
 import ./generate
-import ./reader { reads_as, timeline_rows }
-import ./typist { Screen, left, open, page_down, page_up, right }
+import ./reader { reads_as, row_of, timeline_rows }
+import ./typist { Screen, left, open, page_down, page_up, right, screen_after, up }
+
+test "the timeline shows what a failure did to each network's traffic" {
+  var screen = open(outage, (160, 24))
+  rows = timeline_rows(screen.press("\rn\rv"))
+  (juno, inlet) = (row_of(rows, "Juno"), row_of(rows, "Inlet"))
+  expect juno.strip.contains("━·") and juno.strip.contains("o") and juno.strip.contains("┃≈")
+  expect juno.path.join(" ") == "Delta Apex Crest Grove Inlet Home"
+  expect inlet.counts() == (0, 0) and inlet.path == ["Home"]
+  expect screen.press("rv\rn\rv").contains("×")
+}
+
+test "each row has its own network's Loop and Drop" {
+  var screen = open(outage, (160, 24))
+  rows = timeline_rows(screen.press("\rn\rv"))
+  for id, network in screen.app.scenario().networks {
+    losses = screen.app.rehearsal.losses(id)
+    expect row_of(rows, network.name).counts() == (losses.looped, losses.dropped)
+  }
+}
+
+test "in the timeline the arrows choose a network, and no unseen link can be changed" {
+  var screen = open(outage)
+  expect screen.press("\rnv{up}").contains("Usually Juno → Delta → Haven → Home")
+  expect screen.press("f").contains("Press v to choose a link")
+  expect screen.app.rehearsal.act.cause == :change(:fail_link(8, 11))
+}
+
+test "the way around a link is the detour, even if it fails before routing has settled" {
+  var screen = open("{two_ways_home}\nthen fail Ash Home\nthen restore Ash Home")
+  around = screen.press("n\r")
+  expect around.contains("SETTLED  Step 3.")
+  expect around.contains("DETOUR  Cove → Ash → Birch → Home")
+  restored = screen.press("n\r")
+  expect restored.contains("SETTLED  Step 8.") and restored.contains("ARRIVES  Cove → Ash → Home")
+  screen.app.select(0)
+  expect screen.press("v").contains("Usually Ash → Home")
+}
+
+test "nothing is a detour if routing wouldn't have settled, and the timeline says so" {
+  var screen = open(carousel)
+  probed = screen.press("\rn\rn      ")
+  expect probed.contains("Step 83.") and probed.contains("ARRIVES  Dale → Ash → Home")
+  shown = screen.press("v")
+  expect shown.contains("No usual paths: routing wouldn't have settled.")
+  for network in screen.app.scenario().networks {
+    row = row_of(timeline_rows(shown), network.name)
+    expect row.strip.contains("━") and not row.strip.contains("≈")
+  }
+
+  expect not screen_after(carousel, "\rnbv").contains("No usual paths")
+}
 
 const three_providers = """
   networks transit-provider-east transit-provider-west transit-provider-core Home
@@ -21,7 +72,7 @@ test "names that begin alike are told apart" {
     == ["…t-provider-east 2", "…t-provider-west 0", "…t-provider-core 1", "Home 0"]
 }
 
-test "and they're whole where there's room" {
+test "the timeline's names are whole where there's room" {
   var screen = open(three_providers, (200, 24))
   expect timeline_rows(screen.press("\rn\rv")).map(row => copy row.label)
     == screen.app.scenario().networks.map(network => copy network.name)
@@ -67,7 +118,7 @@ test "no two labels are the same, even if the names can't be told apart" (seed: 
   expect Set.of(timeline_rows(screen.press("v")).map(row => copy row.label)).size == names.size
 }
 
-test "long paths in the lines below it don't crowd it out" {
+test "long paths in the lines below the timeline don't crowd it out" {
   var screen = open(chain(dozen("transit-provider-frankfurt-")))
   shown = screen.press("\rv")
   rows = timeline_rows(shown).map(row => "{row.label} {row.dropped}")
@@ -83,7 +134,7 @@ test "long paths in the lines below it don't crowd it out" {
   }
 }
 
-test "it has twelve rows and shows the selected network, after any keys" (seed: Int) {
+test "the timeline has twelve rows and the selected network, after any keys" (seed: Int) {
   set_time_limit(120s)
   var rng = random.new(seed)
   (before, after) = ("x".repeat(rng.below(3) * 25), "y".repeat(rng.below(3) * 25))
@@ -113,7 +164,7 @@ test "it has twelve rows and shows the selected network, after any keys" (seed: 
   }
 }
 
-test "it can be drawn at any size, however long the names" (columns: u8, rows: u8) {
+test "the timeline can be drawn at any size, however long the names" (columns: u8, rows: u8) {
   var screen = open(three_providers, (Int(columns), Int(rows)))
   _ = screen.press("\rn\rv")
 }

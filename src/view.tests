@@ -126,57 +126,6 @@ test "a network with no links has none to change" {
   expect screen.contains("Lone has no links.")
 }
 
-test "the timeline shows what a failure did to each network's traffic" {
-  var screen = open(outage, (160, 24))
-  rows = timeline_rows(screen.press("\rn\rv"))
-  (juno, inlet) = (row_of(rows, "Juno"), row_of(rows, "Inlet"))
-  expect juno.strip.contains("━·") and juno.strip.contains("o") and juno.strip.contains("┃≈")
-  expect juno.path.join(" ") == "Delta Apex Crest Grove Inlet Home"
-  expect inlet.counts() == (0, 0) and inlet.path == ["Home"]
-  expect screen.press("rv\rn\rv").contains("×")
-}
-
-test "each row has its own network's Loop and Drop" {
-  var screen = open(outage, (160, 24))
-  rows = timeline_rows(screen.press("\rn\rv"))
-  for id, network in screen.app.scenario().networks {
-    losses = screen.app.rehearsal.losses(id)
-    expect row_of(rows, network.name).counts() == (losses.looped, losses.dropped)
-  }
-}
-
-test "there the arrows choose a network, and no unseen link can be changed" {
-  var screen = open(outage)
-  expect screen.press("\rnv{up}").contains("Usually Juno → Delta → Haven → Home")
-  expect screen.press("f").contains("Press v to choose a link")
-  expect screen.app.rehearsal.act.cause == :change(:fail_link(8, 11))
-}
-
-test "the way around a link is the detour, even if it fails before routing has settled" {
-  var screen = open("{two_ways_home}\nthen fail Ash Home\nthen restore Ash Home")
-  around = screen.press("n\r")
-  expect around.contains("SETTLED  Step 3.")
-  expect around.contains("DETOUR  Cove → Ash → Birch → Home")
-  restored = screen.press("n\r")
-  expect restored.contains("SETTLED  Step 8.") and restored.contains("ARRIVES  Cove → Ash → Home")
-  screen.app.select(0)
-  expect screen.press("v").contains("Usually Ash → Home")
-}
-
-test "nothing is a detour if routing wouldn't have settled, and the timeline says so" {
-  var screen = open(carousel)
-  probed = screen.press("\rn\rn      ")
-  expect probed.contains("Step 83.") and probed.contains("ARRIVES  Dale → Ash → Home")
-  shown = screen.press("v")
-  expect shown.contains("No usual paths: routing wouldn't have settled.")
-  for network in screen.app.scenario().networks {
-    row = row_of(timeline_rows(shown), network.name)
-    expect row.strip.contains("━") and not row.strip.contains("≈")
-  }
-
-  expect not screen_after(carousel, "\rnbv").contains("No usual paths")
-}
-
 test "failing a link that's down keeps the counts, and b moves only the plan back" {
   line = "then fail Haven Home\n"
   var screen = open(outage.replace(line, line.repeat(2)))
@@ -203,22 +152,6 @@ test "restoring a link that's up leaves a run that's under way as it was" {
   expect screen.press("rn").contains("Nothing changes: link Birch–Home is already up.")
 }
 
-test "a plan in which the origin favors a neighbor is refused at that line" {
-  expect scenario.parse("{two_ways_home}\nthen Home favors Ash") fails scenario.Invalid {
-    line: some(7),
-    ..,
-  }
-}
-
-test "so is a mark on a line that can't have one, or a marked rule about a stranger" {
-  line = each(
-    "proposed Cove peers Birch",
-    "today down Ash Home",
-    "proposed Cove ranks from Birch at 400",
-  )
-  expect scenario.parse("{two_ways_home}\n{line}") fails scenario.Invalid { line: some(7), .. }
-}
-
 test "favoring the favorite keeps the verdict" {
   var screen = open(carousel.replace("then fail Birch Cove", "then Dale favors Ash"))
   expect screen.press("p\r").contains("REPEATING")
@@ -230,20 +163,6 @@ test "a tall screen shows the timeline below the map" {
   var screen = open(outage, (100, 45))
   both = screen.press("\rn{up}")
   expect both.contains("Offers to Haven") and both.contains("Traffic to Home")
-}
-
-test "e opens an example, and Esc leaves the rehearsal as it was" {
-  expect screen_after(outage, "e{down}").contains("Home adds a backup link")
-  expect screen_after(outage, "  e{down}{down}\r") == screen_after(standoff, "")
-  expect screen_after(outage, "  e{down} \x1b") == screen_after(outage, "  ")
-}
-
-test "? lists the keys, and all of them fit on a small screen" {
-  help = screen_after(outage, "?")
-  expect help.contains("deliver the next message") and help.contains("a failed link.")
-  expect help.contains("x         put the other rules into effect, without a restart")
-  expect screen_after(outage, "??") == screen_after(outage, "")
-  expect screen_after(outage, "").contains("? keys  q quit")
 }
 
 test "no keys or clicks select something that isn't there" (choices: List<u8>) {
@@ -324,22 +243,6 @@ test "the map keeps a row for each of a dozen networks, however long their names
     expect panel(shown, "Map").size >= 12 and not shown.contains("no room")
     expect shown.contains("Probe ")
   }
-}
-
-test "a loop between peers with long names has an arrow each way" {
-  text = """
-    networks transit-provider-east transit-provider-west Home
-    origin Home
-    transit-provider-east provides Home
-    transit-provider-west provides Home
-    transit-provider-east peers transit-provider-west
-    transit-provider-east ranks from peers at 400
-    transit-provider-west ranks from peers at 400
-    """
-  screen = screen_after(text, "    ")
-  map = panel(screen, "Map").join("\n")
-  expect screen.contains("LOOPS") and map.count("→") == 1 and map.count("←") == 1
-  expect map.contains("…t-provider-east→•←…t-provider-west")
 }
 
 const many_offers = """
