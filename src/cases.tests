@@ -15,6 +15,9 @@ pub const two_ways_home = """
   Ash peers Birch
   """
 
+// The origin chooses no route, so its rule can never apply.
+pub const ranking_origin = "{two_ways_home}\nHome ranks all at 7"
+
 pub fn swapped_filter() -> Text {
   "{two_ways_home}\ntoday Birch rejects from Ash\nproposed Ash rejects from Birch"
 }

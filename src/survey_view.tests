@@ -245,6 +245,27 @@ test "and so it is beside a `?`" {
   expect table_of(harmless).has("Ash–Birch 0 1 0 ? 0 0 0 0 better")
 }
 
+test "a proposal that settles is better than a repeat, even if it cuts off a network" {
+  text = """
+    networks Ash Birch Cove Home
+    origin Home
+    Ash provides Home
+    Birch provides Home
+    Home provides Cove
+    Ash peers Birch
+    today Ash ranks from Birch at 400
+    today Birch ranks from Ash at 400
+    proposed Home hides all from Cove
+    """
+  shown = screen_after(text, "s{right}")
+  expect shown.contains("0 worse and 1 better")
+  expect details_of(shown) == "No failure, under the proposal Cut: Cove Stuck: none"
+
+  rows = table_of(text)
+  expect rows[0] == "No failure REPEATING 1 0 0 0 better" and rows.size == 5
+  for row in rows[1..] { expect row.words().list() is [_, "–", _, _, _, _] }
+}
+
 test "a network isn't newly cut if it's cut today too, or if there's no proposal" {
   expect table_of(filter)[..4] == [
     "No failure 0 0 0 0 0 0 0 0",
@@ -267,6 +288,22 @@ test "names like AS64502 are shown whole" {
   all = names[..11].join(", ")
   expect details_of(screen_after(blocked_chain(names), "ws"))
     .ends_with("Cut: {all} Stuck: none Moved: {all} Newly cut: {all}")
+}
+
+test "the lists' names are whole if they fit, and are shortest when there are four lists" {
+  names = cases.dozen("transit-provider-frankfurt-")
+  today = screen_after("{cases.chain(names)}\ntoday {names[10]} rejects all", "s")
+  expect details_of(today).contains("Cut: …r-frankfurt-00, ")
+
+  var screen = open(blocked_chain(names))
+  lists = details_of(screen.press("ws"))
+  for heading in ["Cut:", "Moved:", "Newly cut:"] {
+    expect lists.contains("{heading} …ankfurt-00, ")
+  }
+
+  whole = details_of(screen.press("{down}{left}"))
+  expect not whole.contains("…") and whole.contains("Cut: {names[0]}, ")
+  expect whole.ends_with("Newly cut: transit-provider-frankfurt-10")
 }
 
 test "any dozen names leave the figures whole, the rows distinct and no network out" (seed: Int) {

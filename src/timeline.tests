@@ -23,6 +23,16 @@ test "each row has its own network's Loop and Drop" {
   }
 }
 
+test "a count of 10,000 or more is given in thousands" {
+  set_time_limit(120s)
+  var screen = open("{cases.storm}\nnetworks Lone")
+  expect screen.press("\r   ").contains("UNDECIDED  Step 5,003.")
+  expect screen.press("\r").contains("UNDECIDED  Step 10,000.")
+  rows = screen.read_timeline()
+  expect row_of(rows, "Ash").counts() == (2792, 1)
+  expect row_of(rows, "Lone").looped == "0" and row_of(rows, "Lone").dropped == "10k"
+}
+
 test "in the timeline the arrows choose a network, and no unseen link can be changed" {
   var screen = open(outage)
   expect screen.press("\rnv{up}").contains("Usually Juno → Delta → Haven → Home")

@@ -31,6 +31,10 @@ test "b goes back, and r goes back to the start" {
   expect screen_after(outage, "\rr") == screen_after(outage, "")
 }
 
+test "Backspace goes back as b does" {
+  expect screen_after(outage, "   \x7f") == screen_after(outage, "  ")
+}
+
 test "r leaves the probe where it was" {
   expect screen_after(standoff, "{right}t  r").contains("DROPPED  Birch, which has no route")
 }
@@ -147,6 +151,33 @@ test "a tall screen shows the timeline below the map" {
   var screen = open(outage, (100, 45))
   both = screen.press("\rn{up}")
   expect both.contains("Offers to Haven") and both.contains("Traffic to Home")
+}
+
+test "the timeline goes below the map once it can have all its rows, and leave the map 17" {
+  var short = open(outage, (80, 40)), tall = open(outage, (80, 41))
+  alone = short.press("")
+  expect alone.contains("╭ Map") and not alone.contains("Traffic to")
+
+  // A border takes two rows.
+  both = tall.press("")
+  expect panel(both, "Map").size + 2 == 17 and panel(both, "Traffic to").size + 2 == 17
+  expect both.cut_text("╭ Map").1?.contains("╭ Traffic to") == true
+    and timeline_rows(both).size == 12
+}
+
+test "a note shows three rows at most, and then comes the probe's line" {
+  words = List.filled_by(50, at => "word{at.zero_pad(2)}")
+  lines = screen_after("{cases.ranking_origin}\nnote {words.join(" ")}", "").lines()
+  top = lines.find_where(line => line.starts_with("word00")) else panic("it shows the note")
+  expect words_of(lines[top..top + 3].join(" ").replace("…", " …")) == "{words[..33].join(" ")} …"
+  expect lines[top + 3].starts_with("Probe ")
+}
+
+test "a rule that can never apply is accepted, and does nothing" {
+  var screen = open(cases.ranking_origin)
+  settled = screen.press("\r")
+  expect settled.contains("SETTLED  Step 5.") and settled == screen_after(two_ways_home, "\r")
+  expect words_of(screen.press("s").lines()[1]) == "4 links."
 }
 
 test "no keys or clicks select something that isn't there" (choices: List<u8>) {
