@@ -1,8 +1,9 @@
-// The layout of the screen, and what each key does.
+// The layout of the screen.
 import extra/term_ui as ui
 import extra/tui { Run, Style }
 import ./app { App }
 import ./dialogs
+import ./keys
 import ./look { accent, badge, span, strong }
 import ./map
 import ./panels
@@ -12,7 +13,6 @@ import ./story
 import ./timeline
 import ./wrapping
 
-const play_interval = 400ms
 const max_side_width = 52
 const min_map_rows = 17
 const narration_rows = 3
@@ -38,7 +38,7 @@ const common_keys = [
 
 // This runs again after every key or timer, so it changes the state only inside a handler.
 pub fn show(edit app: App) {
-  handle_keys(edit app)
+  keys.handle(edit app)
   title_line(app)
   ui.styled_text(verdict_line(app), wraps: false)
   ui.with_size((columns, rows) => {
@@ -84,50 +84,6 @@ fn map_and_offers(edit app: App, columns: Size, rows: Size) {
       panels.queue(app)
     })
   })
-}
-
-fn is_typed(letter: Char) -> Bool { ui.is_pressed(:char(letter)) }
-
-fn handle_keys(edit app: App) {
-  // A notice lasts until the next key, which then does its usual job.
-  ui.intercept_keys(_ => {
-    app.notice.clear()
-    false
-  })
-
-  if is_typed(' ') {
-    app.is_playing = false
-    app.step()
-  }
-
-  if is_typed('b') or ui.is_pressed(:backspace) { app.undo() }
-  if ui.is_pressed(:enter) { app.run_to_verdict() }
-  if is_typed('c') { app.run_until_probe_changes() }
-  if is_typed('a') {
-    app.is_playing = not app.is_playing and app.rehearsal.can_step()
-  }
-
-  if app.is_playing and app.dialog is none and ui.every("play", play_interval) { app.play_step() }
-  if is_typed('r') { app.restart(app.rehearsal.act.rules) }
-  if is_typed('w') { app.restart_under_other_rules() }
-  if is_typed('x') { app.switch_rules() }
-  if ui.is_pressed(:left) { app.select_by(-1) }
-  if ui.is_pressed(:right) { app.select_by(1) }
-  if is_typed('t') { app.probe = app.selected }
-  if is_typed('n') { app.apply_planned() }
-  if is_typed('v') { app.shows_timeline = not app.shows_timeline }
-  if is_typed('f') and can_see_link(edit app) { app.toggle_link() }
-  if is_typed('p') and can_see_link(edit app) { app.toggle_favorite() }
-  if is_typed('h') and can_see_link(edit app) { app.hurry() }
-  if is_typed('s') { app.open_survey() }
-  if is_typed('e') { app.show_dialog(:examples(0)) }
-  if is_typed('?') { app.show_dialog(:help) }
-  if is_typed('q') { ui.quit() }
-}
-
-fn can_see_link(edit app: App) -> Bool {
-  if app.shows_timeline { app.notice = "Press v to choose a link among the offers." }
-  not app.shows_timeline
 }
 
 fn title_line(app: App) {
