@@ -1,14 +1,13 @@
 // The layout of the screen.
 import extra/term_ui as ui
-import extra/tui { Run, Style }
 import ./app { App }
 import ./dialogs
 import ./keys
-import ./look { accent, badge, span, strong }
+import ./look { span }
 import ./map
 import ./panels
-import ./short_names
 import ./slots
+import ./status
 import ./story
 import ./timeline
 import ./wrapping
@@ -20,10 +19,8 @@ const narration_rows = 3
 // The map keeps this many rows with its border, and so does the timeline when it takes its place.
 const min_panel_rows = slots.min_rows + 2
 
-// A screen of 80 by 24 has this many rows below a map of a dozen rows. The probe's line can have
-// four of them, which is enough for a dozen names of this width.
+// A screen of 80 by 24 has this many rows below a map of a dozen rows.
 const min_text_rows = 8
-const probe_name_width = 15
 
 const common_keys = [
   ("space", "step"),
@@ -39,8 +36,8 @@ const common_keys = [
 // This runs again after every key or timer, so it changes the state only inside a handler.
 pub fn show(edit app: App) {
   keys.handle(edit app)
-  title_line(app)
-  ui.styled_text(verdict_line(app), wraps: false)
+  status.title_line(app)
+  ui.styled_text(status.verdict_line(app), wraps: false)
   ui.with_size((columns, rows) => {
     ui.with_size((_, body_rows) => body(edit app, columns, body_rows))
     text_below(app, columns, max(rows - min_panel_rows, min_text_rows))
@@ -51,7 +48,7 @@ pub fn show(edit app: App) {
 
 // Long names and paths wrap, but only as far as there's room. The probe keeps all of its hops.
 fn text_below(app: App, columns: Size, room: Int) {
-  probe = fitted_probe_line(app, columns, room - narration_rows - 1)
+  probe = status.fitted_probe_line(app, columns, room - narration_rows - 1)
   spare = room - wrapping.rows_for(probe, columns)
   notice_rows = wrapping.rows_for([span(app.notice)], columns)
   footer_rows = max(min(notice_rows, spare - narration_rows), 1)
@@ -86,40 +83,6 @@ fn map_and_offers(edit app: App, columns: Size, rows: Size) {
   })
 }
 
-fn title_line(app: App) {
-  ui.row(gap: 2, () => {
-    ui.label(app.scenario().title, style: strong, width: :fill)
-    if app.rules_title() is some(title) {
-      ui.label(title, style: accent, width: :fixed(tui.display_width(title)))
-    }
-
-    if app.rehearsal.next_planned() is some(change) {
-      plan = story.change_text(app.scenario(), change)
-      ui.styled_text([span("n", accent), span(" next: {plan}")], wraps: false)
-    }
-  })
-}
-
-fn verdict_line(app: App) -> List<Run> {
-  run = app.rehearsal.act.run
-  (word, style, detail): (Str, Style, Text) = match run.verdict {
-    :running => (if app.is_playing { "PLAYING" } else { "RUNNING" }, accent, "")
-    :settled => ("SETTLED", Style { color: :green }, "No message is left.")
-    :repeating(step) => (
-      "REPEATING",
-      Style { color: :magenta },
-      "The entire state is as it was {(run.steps() - step).with_commas()} steps ago.",
-    )
-    :undecided => (
-      "UNDECIDED",
-      Style { color: :yellow },
-      "No repeat in {run.steps().with_commas()} steps. Enter tries more.",
-    )
-  }
-
-  [badge(word, style), span(" Step {app.rehearsal.steps().with_commas()}. ", strong), span(detail)]
-}
-
 // This keeps its height from step to step, so that the panels above it stay still.
 fn narration(app: App, columns: Size, room: Int) {
   var lines = story.latest(app.rehearsal)
@@ -133,25 +96,4 @@ fn narration(app: App, columns: Size, room: Int) {
   for at, line in lines {
     ui.column(height: :at_most(heights[at]), () => ui.text(line))
   }
-}
-
-fn fitted_probe_line(app: App, columns: Size, room: Int) -> List<Run> {
-  names = app.scenario().networks.map(each => each.name[..])
-  whole = probe_line(app, names)
-  if wrapping.rows_for(whole, columns) <= room { return whole }
-  short = short_names.fit(names, names.map(_ => probe_name_width)) else panic("a number fits")
-  probe_line(app, short.map(name => name[..]))
-}
-
-fn probe_line(app: App, names: [Str]) -> List<Run> {
-  fate = app.rehearsal.fate(app.probe)
-  style = look.fate_style(fate)
-  hops = app.rehearsal.traces[app.probe].hops.map(hop => names[hop]).join(" → ")
-  remark: Text = match fate {
-    :loops => " → …"
-    :dropped => ", which has no route"
-    :arrives | :detour => ""
-  }
-
-  [span("Probe ", strong), badge(look.fate_word(fate), style), span(" {hops}{remark}", style)]
 }

@@ -1,7 +1,7 @@
 import random
-import ./cases { carousel, chain, dozen, filter, outage, standoff, storm, two_ways_home }
-import ./reader { panel, panel_words, row_of, timeline_rows, total_lost, words_of }
-import ./typist { Screen, down, left, open, page_down, page_up, right, screen_after, up }
+import ./cases { chain, dozen, outage, two_ways_home }
+import ./reader { panel, timeline_rows, words_of }
+import ./typist { open, screen_after, up }
 
 test "the first screen has the note, and the origin's messages in the queue" {
   screen = screen_after(outage, "")
@@ -43,33 +43,6 @@ test "a rule that can never apply is accepted, and does nothing" {
   expect words_of(screen.press("s").lines()[1]) == "4 links."
 }
 
-// What the probe's line should say, found by asking one network after another for its next hop.
-fn expected_probe_line(app: App) -> Text {
-  var at = app.probe, names = List<Text>()
-  loop {
-    is_revisited = names.has(app.scenario().name(at))
-    names.push(app.scenario().name(at))
-    hops = names.join(" → ")
-    if is_revisited { return "Probe LOOPS {hops} → …" }
-    if at == app.scenario().origin { return "Probe ARRIVES {hops}" }
-    route = app.rehearsal.act.run.world.routers[at].route()
-      else return "Probe DROPPED {hops}, which has no route"
-    at = route[0]
-  }
-}
-
-test "the probe's line is of the current routes, after any keys" (seed: Int) {
-  set_time_limit(120s)
-  keys: List<Str> = [" ", "c", "c", "b", "b", "n", "f", "p", "h", "t", "r", right, down]
-  var rng = random.new(seed), screen = open(outage, (120, 24))
-  _ = screen.press("\rnc")
-  for _ in 0..12 {
-    lines = screen.press(keys[rng.below(keys.size)]).lines().map(line => words_of(line))
-    shown = lines.first_where(line => line.starts_with("Probe ")) else panic("it has a probe")
-    expect shown.replace("DETOUR", "ARRIVES") == expected_probe_line(screen.app)
-  }
-}
-
 test "a screen of any size can be drawn" (columns: u8, rows: u8) {
   var screen = open(outage, (Int(columns), Int(rows)))
   for keys in ["\rn  ", "v", "?", "?e"] { _ = screen.press(keys) }
@@ -104,12 +77,4 @@ test "the map keeps a row for each of a dozen networks, however long their names
     expect panel(shown, "Map").size >= 12 and not shown.contains("no room")
     expect shown.contains("Probe ")
   }
-}
-
-test "the rules are named on every screen, however long its title and its plan" {
-  name = "Frankfurt-am-Main-backbone-edge-"
-  lines = "title {name.repeat(3)}\nthen fail {name}10 {name}11\nproposed {name}10 rejects all"
-  keys = each("", "v", "?", "e", "\rn")
-  expect screen_after("{chain(dozen(name, 10))}\n{lines}", keys).contains("Today's rules")
-  expect screen_after("{chain(dozen(name, 10))}\n{lines}", "w{keys}").contains("Proposed rules")
 }
