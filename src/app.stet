@@ -24,9 +24,9 @@ pub data App {
   // Whether the timeline takes the place of the map and the offers.
   shows_timeline: Bool = false,
   dialog: Dialog? = none,
-  // Why the last key did nothing, or an empty text.
+  // Why the last key did nothing, or an empty text. `refuse` sets it.
   notice: Text = "",
-  // How many times a scenario has been opened or started again.
+  // How many times a scenario has been opened or started again. It's only here for `instant`.
   restarts: Size = 0,
 }
 
@@ -43,6 +43,12 @@ pub fn App.open(edit self, take scenario: Scenario, rules: Rules) {
     shows_timeline: @shows_timeline,
     restarts: @restarts + 1,
   }
+}
+
+// Returns a text that changes with every step, change, going back and restart, for a widget to
+// watch. Without the count of restarts, it would miss one that comes before the first step.
+pub fn App.instant(self) -> Text {
+  "{@restarts} {@rehearsal.timeline.size} {@rehearsal.act.planned}"
 }
 
 pub fn App.show_dialog(edit self, dialog: Dialog) {
@@ -202,7 +208,10 @@ pub fn App.apply_planned(edit self) {
   if not @rehearsal.has_just_skipped() { @follow_latest() }
 }
 
-fn App.refuse(edit self, why: Str) { @notice = why }
+// Tells the user why a key did nothing.
+pub fn App.refuse(edit self, why: Str) { @notice = why }
+
+pub fn App.dismiss_notice(edit self) { @notice.clear() }
 
 fn App.selected_link(edit self) -> Session? {
   link = copy @router().sessions.get(@session)

@@ -8,7 +8,7 @@ const play_interval = 400ms
 pub fn handle(edit app: App) {
   // A notice lasts until the next key, which then does its usual job.
   ui.intercept_keys(_ => {
-    app.notice.clear()
+    app.dismiss_notice()
     false
   })
 
@@ -45,6 +45,6 @@ pub fn handle(edit app: App) {
 fn is_typed(letter: Char) -> Bool { ui.is_pressed(:char(letter)) }
 
 fn can_see_link(edit app: App) -> Bool {
-  if app.shows_timeline { app.notice = "Press v to choose a link among the offers." }
+  if app.shows_timeline { app.refuse("Press v to choose a link among the offers.") }
   not app.shows_timeline
 }

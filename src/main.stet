@@ -52,12 +52,9 @@ fn parse(file: cli.File, text: Str) -> Scenario fails Invalid {
 
 // A mistake in the file leaves the rehearsal as it was.
 fn reload(edit app: App, file: cli.File?) {
-  named = file else {
-    app.notice = "There's no file to load. Name one when you start the program."
-    return
-  }
-
-  app.open(load_again(named), app.rehearsal.act.rules) catch e { app.notice = e.message }
+  named =
+    file else return app.refuse("There's no file to load. Name one when you start the program.")
+  app.open(load_again(named), app.rehearsal.act.rules) catch e { app.refuse(e.message) }
 }
 
 // Takes over the terminal, runs the view until it ends, and then puts the terminal back.

@@ -129,7 +129,9 @@ pub fn queue(app: App) {
       })
 
       if app.dialog is none { handle_paging(rows) }
-      if ui.has_changed("instant", instant(app)) { ui.scroll_to("queue", 0) }
+
+      // The queue shows its front again whenever the rehearsal moves.
+      if ui.has_changed("instant", app.instant()) { ui.scroll_to("queue", 0) }
     })
   })
 }
@@ -145,11 +147,6 @@ fn handle_paging(rows: Size) {
 
     true
   })
-}
-
-// This changes with every step, change, going back and restart.
-fn instant(app: App) -> Text {
-  "{app.restarts} {app.rehearsal.timeline.size} {app.rehearsal.act.planned}"
 }
 
 fn message_row(app: App, message: Message, style: Style) -> List<Run> {
