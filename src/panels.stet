@@ -8,13 +8,28 @@ import ./router { Message }
 import ./story
 import ./wrapping
 
+// A panel's border takes this many rows, and as many columns.
+pub const border_size = 2
+
+// The list of offers leaves room for its border and its "Why" line, and then for the queue's border
+// and one row of it.
+const rows_around_offers = (border_size + 1) + (border_size + 1)
+
+// The offers take the rows that they need, and the queue has the rest.
+pub fn show(edit app: App, columns: Size, rows: Size) {
+  ui.column(width: :fixed(columns), () => {
+    offers(edit app, max(columns - border_size, 0), max(rows - rows_around_offers, 1))
+    queue(app)
+  })
+}
+
 table relation_label(relation: Relation) -> Str {
   :customer => "cust"
   :peer     => "peer"
   :provider => "prov"
 }
 
-pub fn offers(edit app: App, columns: Size, max_rows: Size) {
+fn offers(edit app: App, columns: Size, max_rows: Size) {
   name = copy app.scenario().name(app.selected)
   rows = List.filled_by(app.router().sessions.size, at => offer_row(app, at))
   move_selection(edit app.session, rows.size)
@@ -120,7 +135,7 @@ fn was_just_refused(app: App, at: Size) -> Bool {
     and delivery.reception is :contains_itself | :rejected_by_policy
 }
 
-pub fn queue(app: App) {
+fn queue(app: App) {
   messages = app.rehearsal.act.run.world.queue
   ui.panel("Queue: {messages.size.with_noun("message", "messages")}", height: :fill, () => {
     ui.with_size((_, rows) => {

@@ -12,11 +12,13 @@ import ./story
 // The counts, the borders, the gaps and the scroll bar take this many columns.
 const fixed_columns = 15
 
-// The rows' labels can always be this wide, and wider if that leaves this much for the paths.
+// The rows' labels can always be this wide, and wider if that leaves this much for the paths. The
+// two just fill the names' share of 80 columns.
 const usual_label_width = 16
 const usual_path_width = 23
 
-// The rows that the panel needs besides one for each network.
+// Besides a row for each network, the panel has its border, the headings, the usual path and the
+// legend.
 pub const extra_rows = 5
 
 table glyph(fate: Fate, is_rerouted: Bool) -> Str {
@@ -60,9 +62,11 @@ fn Naming.path(self, app: App, id: Id) -> Text {
 }
 
 pub fn show(edit app: App, width: Size, height: ui.Length) {
-  strip_width = max(width * 2 / 5 - 6, 1)
+  // The strip has two fifths of the columns that can stretch, and the names have the rest.
+  room = width - fixed_columns
+  strip_width = max(room * 2 / 5, 1)
   recent = copy app.rehearsal.timeline.last_items(strip_width)
-  naming = Naming.of(app, width - strip_width - fixed_columns)
+  naming = Naming.of(app, room - strip_width)
   changes = recent.map(column => if column.cause is some(cause) { cause_glyph(cause) } else { " " })
   axis = changes.join("")
   columns = [

@@ -1,4 +1,9 @@
-// The layout of the screen.
+// The layout of the screen. From the top, it has:
+// - the heading, which is the title and the verdict
+// - the body, which is the map beside the offers and the queue, or the timeline, or both
+// - the text, which is the account of the last step, the probe's line and the footer.
+//
+// The text takes the rows that it needs, up to a limit, and the body has the rest.
 import extra/term_ui as ui
 import ./app { App }
 import ./dialogs
@@ -12,15 +17,25 @@ import ./story
 import ./timeline
 import ./wrapping
 
-const max_side_width = 52
-const min_map_rows = 17
+// The screen is laid out for this height or more.
+const usual_screen_rows = 24
+const heading_rows = 2
+
+// Each part of the text has this many rows until it wraps.
 const narration_rows = 3
+const probe_rows = 1
+const footer_rows = 1
 
-// The map keeps this many rows with its border, and so does the timeline when it takes its place.
-const min_panel_rows = slots.min_rows + 2
+// The body's height on the usual screen, which is 17 while none of the text wraps.
+const usual_body_rows = usual_screen_rows - heading_rows - narration_rows - probe_rows - footer_rows
 
-// A screen of 80 by 24 has this many rows below a map of a dozen rows.
-const min_text_rows = 8
+// Text that wraps can squeeze the body down to 14 rows, which still hold a map of a dozen networks.
+const min_body_rows = slots.min_rows + panels.border_size
+
+// On a screen that's too short for both, the text keeps the limit that it has on the usual one.
+const usual_text_limit = usual_screen_rows - heading_rows - min_body_rows
+
+const max_side_width = 52
 
 const common_keys = [
   ("space", "step"),
@@ -40,22 +55,23 @@ pub fn show(edit app: App) {
   ui.styled_text(status.verdict_line(app), wraps: false)
   ui.with_size((columns, rows) => {
     ui.with_size((_, body_rows) => body(edit app, columns, body_rows))
-    text_below(app, columns, max(rows - min_panel_rows, min_text_rows))
+    text_below(app, columns, max(rows - min_body_rows, usual_text_limit))
   })
 
   dialogs.show(edit app)
 }
 
-// Long names and paths wrap, but only as far as there's room. The probe keeps all of its hops.
+// Shares up to `room` rows among the parts of the text. The probe chooses first, since it keeps all
+// of its hops, then a notice, and then the account of the step. Each leaves the rest their least.
 fn text_below(app: App, columns: Size, room: Int) {
-  probe = status.fitted_probe_line(app, columns, room - narration_rows - 1)
+  probe = status.fitted_probe_line(app, columns, room - narration_rows - footer_rows)
   spare = room - wrapping.rows_for(probe, columns)
   notice_rows = wrapping.rows_for([span(app.notice)], columns)
-  footer_rows = max(min(notice_rows, spare - narration_rows), 1)
+  footer_room = max(min(notice_rows, spare - narration_rows), footer_rows)
 
-  narration(app, columns, spare - footer_rows)
+  narration(app, columns, spare - footer_room)
   ui.styled_text(probe)
-  ui.column(height: :at_most(footer_rows), () => footer(app))
+  ui.column(height: :at_most(footer_room), () => footer(app))
 }
 
 fn footer(app: App) {
@@ -63,11 +79,11 @@ fn footer(app: App) {
   ui.styled_text(look.hints(common_keys), wraps: false)
 }
 
-// A tall screen has room for the timeline below the map.
+// A tall screen has the timeline below the map, if that leaves the map its usual height.
 fn body(edit app: App, columns: Size, rows: Size) {
   if app.shows_timeline { return timeline.show(edit app, columns, :fill) }
   timeline_rows = app.scenario().networks.size + timeline.extra_rows
-  if rows < min_map_rows + timeline_rows { return map_and_offers(edit app, columns, rows) }
+  if rows < usual_body_rows + timeline_rows { return map_and_offers(edit app, columns, rows) }
   map_and_offers(edit app, columns, rows - timeline_rows)
   timeline.show(edit app, columns, :fixed(timeline_rows))
 }
@@ -75,11 +91,7 @@ fn body(edit app: App, columns: Size, rows: Size) {
 fn map_and_offers(edit app: App, columns: Size, rows: Size) {
   ui.row(height: :fill, () => {
     ui.panel("Map", width: :fill, () => ui.canvas((edit frame) => map.draw(edit frame, app)))
-    side_width = min(columns / 2, max_side_width)
-    ui.column(width: :fixed(side_width), () => {
-      panels.offers(edit app, max(side_width - 2, 0), max(rows - 6, 1))
-      panels.queue(app)
-    })
+    panels.show(edit app, min(columns / 2, max_side_width), rows)
   })
 }
 
