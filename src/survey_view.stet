@@ -11,7 +11,7 @@ import ./short_names
 import ./story
 import ./survey { Mark, Row, Survey }
 import ./trial { Figures, Outcome }
-import ./wrapping
+import ./wrapping { Passage }
 
 const keys = [("↑↓", "row"), ("←→", "side"), ("enter", "rehearse it"), ("esc", "close")]
 const headings: List<Text> = ["Cut", "Detour", "Lost", "Stuck"]
@@ -184,22 +184,14 @@ fn details(scenario: Scenario, row: Row, side: Rules, columns: Size, room: Int) 
   names = scenario.networks.map(each => each.name[..])
   heading = span("{row_name(scenario, row)}, {side_phrase(side)}", strong)
   var lines = [heading] + findings(row, side, names)
-  if rows_needed(lines, columns).sum() > room {
+  if wrapping.rows_for_each(lines, columns).sum() > room {
     short =
       short_names.fit(names, names.map(_ => detail_name_width(row))) else panic("a number fits")
     lines = [heading] + findings(row, side, short.map(name => name[..]))
   }
 
-  heights = wrapping.share(rows_needed(lines, columns), room)
-  ui.column(height: :fixed(max(heights.sum(), min_detail_rows)), () => {
-    for at, line in lines {
-      ui.column(height: :at_most(heights[at]), () => ui.styled_text([line]))
-    }
-  })
-}
-
-fn rows_needed(lines: [Run], columns: Size) -> List<Size> {
-  lines.map(line => wrapping.rows_for([line], columns))
+  passage = Passage.new(lines, columns, room)
+  ui.column(height: :fixed(max(passage.rows(), min_detail_rows)), () => passage.show())
 }
 
 fn findings(row: Row, side: Rules, names: [Str]) -> List<Run> {

@@ -15,7 +15,7 @@ import ./slots
 import ./status
 import ./story
 import ./timeline
-import ./wrapping
+import ./wrapping { Passage }
 
 // The screen is laid out for this height or more.
 const usual_screen_rows = 24
@@ -104,8 +104,5 @@ fn narration(app: App, columns: Size, room: Int) {
   }
 
   lines.grow_to(narration_rows, " ")
-  heights = wrapping.share(lines.map(line => wrapping.rows_for([span(line)], columns)), room)
-  for at, line in lines {
-    ui.column(height: :at_most(heights[at]), () => ui.text(line))
-  }
+  Passage.new(lines.map(line => span(line)), columns, room).show()
 }
