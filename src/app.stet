@@ -5,6 +5,7 @@ import ./router { Router, Session }
 import ./rules { Rules }
 import ./run { patience }
 import ./scenario { Scenario }
+import ./short_names { Names }
 import ./survey { Survey }
 import ./world { Change }
 
@@ -15,6 +16,8 @@ pub type Dialog = help | examples(selected: Size) | survey(SurveyPage)
 
 pub data App {
   rehearsal: Rehearsal,
+  // Every part of the screen that shortens the scenario's names asks this.
+  names: Frozen<Names>,
   // The network whose offers are shown, and the position of one of its sessions.
   selected: Id,
   session: Size = 0,
@@ -33,7 +36,12 @@ pub data App {
 // A scenario that has no proposal is always under today's rules.
 pub fn App.new(take scenario: Scenario, wanted: Rules = :today) -> App {
   rules: Rules = if scenario.proposal is none { :today } else { wanted }
-  App { selected: scenario.probe, probe: scenario.probe, rehearsal: Rehearsal.new(scenario, rules) }
+  App {
+    names: Frozen.of(Names.new(scenario.networks.map(network => copy network.name))),
+    selected: scenario.probe,
+    probe: scenario.probe,
+    rehearsal: Rehearsal.new(scenario, rules),
+  }
 }
 
 // Starts a scenario from its beginning, in the view that's showing.

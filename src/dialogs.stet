@@ -77,7 +77,7 @@ fn survey(edit app: App) {
   title = with_rules(app, "Survey of link failures")
   ui.dialog("survey", title, width: :fill, height: :fill, () => {
     if edit app.dialog is some(:survey(page)) {
-      survey_view.show(edit page, app.rehearsal.scenario.value)
+      survey_view.show(edit page, app.rehearsal.scenario.value, app.names.value)
     }
 
     if ui.is_pressed(:enter) { app.rehearse_selected() }

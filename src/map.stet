@@ -3,7 +3,6 @@ import extra/tui { Frame, Style }
 import ./app { App }
 import ./look
 import ./network { Id }
-import ./short_names
 import ./slots
 
 // A column and a row of the frame.
@@ -86,14 +85,13 @@ fn Sheet.free_cell(self, sign: Sign, taken: Set<Cell>) -> Cell? {
 }
 
 fn place_labels(app: App, columns: Int, height: Int) -> List<Label>? {
-  networks = app.scenario().networks
-  places = try slots.place(networks, columns, height)
-  texts = try short_names.fit(networks.map(each => each.name[..]), places.map(each => each.width))
-  List.filled_by(places.size, id => Label {
-    text: texts[id],
-    column: places[id].middle - tui.display_width(texts[id]) / 2,
-    row: places[id].row,
-  })
+  var labels = List<Label>()
+  for id, slot in try slots.place(app.scenario().networks, columns, height) {
+    text = try app.names.label(id, slot.width)
+    labels.push(Label { column: slot.middle - tui.display_width(text) / 2, row: slot.row, text })
+  }
+
+  labels
 }
 
 fn label_style(app: App, id: Id) -> Style {

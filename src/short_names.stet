@@ -1,33 +1,41 @@
-// Shortens names to the room that each has, so that they can still be told apart.
+// Fits the networks' names to the room that each has, so that they can still be told apart.
 import unicode
 import extra/tui { Frame, Style }
+import ./network { Id }
 
-// Shortens one name at a time, so that a long list only pays for those that are in sight.
-pub type Shortener { names: List<Text> }
+// A scenario's names. They're shortened only on request, so that a long list only pays for those
+// that are in sight.
+pub type Names { whole: List<Text>, drawn: List<Text> }
 
-pub fn Shortener.new(names: [Str]) -> Shortener {
-  Shortener { names: names.map(name => as_drawn(name)) }
+pub fn Names.new(take whole: List<Text>) -> Names {
+  Names { drawn: whole.map(name => as_drawn(name)), whole }
 }
 
-// Returns a different text for each name. Where no part of a name that fits would tell it from the
-// others, it's given its number. The result is none if there's no room even for that.
-pub fn Shortener.fit(self, at: Size, width: Int) -> Text? {
-  telling_part(@names, at, width) else numbered(@names[at], at + 1, width)
+pub fn Names.all_ids(self) -> List<Id> { List.filled_by(@whole.size, id => Id(id)) }
+
+// Returns these networks' whole names if `fits` accepts them, and otherwise their labels of this
+// width. If that has no room for one of them, they all stay whole, and the screen cuts them off.
+pub fn Names.fit(self, ids: [Id], width: Int, fits: fn([Text]) -> Bool) -> List<Text> {
+  whole = ids.map(id => copy @whole[id])
+  if fits(whole) { return whole }
+
+  var labels = List<Text>()
+  for id in ids { labels.push(@label(id, width) else return whole) }
+  labels
 }
 
-// In this width, every name is whole, with its number if it needs one.
-pub fn Shortener.full_width(self) -> Size {
-  longest = @names.map(name => tui.display_width(name)).max() else 0
-  are_distinct = Set.of(@names).size == @names.size and not @names.has("")
-  if are_distinct { longest } else { longest + "#{@names.size}".size }
+// Returns a different text for each network, which is as much of its name as fits. Where no part
+// that fits would tell it from the others, it's given its number. The result is none if there's no
+// room even for that.
+pub fn Names.label(self, id: Id, width: Int) -> Text? {
+  telling_part(@drawn, id, width) else numbered(@drawn[id], id + 1, width)
 }
 
-// Shortens every name, each to its own width.
-pub fn fit(names: [Str], widths: [Int]) -> List<Text>? {
-  shortener = Shortener.new(names)
-  var texts = List<Text>()
-  for at, width in widths { texts.push(try shortener.fit(at, width)) }
-  texts
+// In this width, every label is a whole name, with its number if it needs one.
+pub fn Names.full_width(self) -> Size {
+  longest = @drawn.map(name => tui.display_width(name)).max() else 0
+  are_distinct = Set.of(@drawn).size == @drawn.size and not @drawn.has("")
+  if are_distinct { longest } else { longest + "#{@drawn.size}".size }
 }
 
 // Different names can look the same, since a frame leaves out or replaces some characters.

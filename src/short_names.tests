@@ -1,9 +1,12 @@
-fn fitted(names: Str, width: Int) -> Text {
-  words = names.words().list()
-  (fit(words, words.map(_ => width)) else return "no room").join(" ")
+import ./cases { named }
+
+fn labels(words: Str, width: Int) -> Text {
+  names = Names.new(named(words))
+  found = names.all_ids().filter_map(id => names.label(id, width))
+  if found.size < names.all_ids().size { "no room" } else { found.join(" ") }
 }
 
-test fitted {
+test labels {
   "Ash Barcelona Bucharest", 4                         => "Ash Bar… Buc…"
   "AS64502 AS64512 Home", 4                            => "…502 …512 Home"
   "Frankfurt Frankfurt2 Oslo", 5                       => "…furt …urt2 Oslo"
@@ -18,4 +21,16 @@ test fitted {
   "AS… AS64502", 3                                     => "AS… …02"
   "aaa aaaa", 2                                        => "#1 #2"
   "aaa aaaa", 1                                        => "no room"
+}
+
+test "names are whole if they fit, and otherwise told from all the others" {
+  names = Names.new(named("Barcelona Bucharest Barnsley"))
+  expect names.fit([1, 0], 5, whole => whole.join(" ").size <= 19) == ["Bucharest", "Barcelona"]
+  expect names.fit([1, 0], 5, whole => whole.join(" ").size <= 18) == ["Buch…", "Barc…"]
+}
+
+test "names all stay whole if one has no room even for its number" {
+  names = Names.new(named("Ash Birch Cove Dale Elm Fir Grove Haven aaa aaaa"))
+  expect names.fit([1, 8], 2, _ => false) == ["B…", "#9"]
+  expect names.fit([1, 9], 2, _ => false) == ["Birch", "aaaa"]
 }

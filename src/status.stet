@@ -4,7 +4,6 @@ import extra/term_ui as ui
 import extra/tui { Run, Style }
 import ./app { App }
 import ./look { accent, badge, span, strong }
-import ./short_names
 import ./story
 import ./wrapping
 
@@ -45,23 +44,24 @@ pub fn verdict_line(app: App) -> List<Run> {
   [badge(word, style), span(" Step {app.rehearsal.steps().with_commas()}. ", strong), span(detail)]
 }
 
-pub fn fitted_probe_line(app: App, columns: Size, room: Int) -> List<Run> {
-  names = app.scenario().networks.map(each => each.name[..])
-  whole = probe_line(app, names)
-  if wrapping.rows_for(whole, columns) <= room { return whole }
-  short = short_names.fit(names, names.map(_ => probe_name_width)) else panic("a number fits")
-  probe_line(app, short.map(name => name[..]))
+// It shortens its names if whole ones would take more than `room` rows.
+pub fn probe_line(app: App, columns: Size, room: Int) -> List<Run> {
+  hops = app.names.fit(app.rehearsal.traces[app.probe].hops, probe_name_width, whole => {
+    wrapping.rows_for(probe_runs(app, whole), columns) <= room
+  })
+
+  probe_runs(app, hops)
 }
 
-fn probe_line(app: App, names: [Str]) -> List<Run> {
+fn probe_runs(app: App, hops: [Text]) -> List<Run> {
   fate = app.rehearsal.fate(app.probe)
   style = look.fate_style(fate)
-  hops = app.rehearsal.traces[app.probe].hops.map(hop => names[hop]).join(" → ")
+  path = hops.join(" → ")
   remark: Text = match fate {
     :loops => " → …"
     :dropped => ", which has no route"
     :arrives | :detour => ""
   }
 
-  [span("Probe ", strong), badge(look.fate_word(fate), style), span(" {hops}{remark}", style)]
+  [span("Probe ", strong), badge(look.fate_word(fate), style), span(" {path}{remark}", style)]
 }

@@ -7,7 +7,7 @@ import ./network { Id }
 import ./rules { Rules }
 import ./run
 import ./scenario { Scenario }
-import ./short_names
+import ./short_names { Names }
 import ./story
 import ./survey { Mark, Row, Survey }
 import ./trial { Figures, Outcome }
@@ -46,13 +46,14 @@ table mark_style(mark: Mark) -> Style {
   :better => Style { color: :green, bold: true }
 }
 
-// The widths of the table's columns, and the names for a link that's too long for its own.
-data Layout { sides: List<Rules>, link: Size, figures: List<Size>, short_names: List<Text> }
+// The widths of the table's columns, and the names for the ends of a link that's too long for its
+// own.
+data Layout { sides: List<Rules>, link: Size, figures: List<Size>, end_names: List<Text> }
 
-pub fn show(edit page: SurveyPage, scenario: Scenario) {
+pub fn show(edit page: SurveyPage, scenario: Scenario, names: Names) {
   if not page.survey.is_done() and ui.every("work", 1ms) { page.survey.work() }
   if not page.survey.is_done() { return progress(page.survey) }
-  ui.with_size((columns, height) => results(edit page, scenario, columns, height))
+  ui.with_size((columns, height) => results(edit page, scenario, names, columns, height))
 }
 
 fn progress(survey: Survey) {
@@ -65,8 +66,8 @@ fn progress(survey: Survey) {
   ui.styled_text(look.hints([("esc", "stop")]), wraps: false)
 }
 
-fn results(edit page: SurveyPage, scenario: Scenario, columns: Size, height: Size) {
-  layout = Layout.of(page.survey.rows, scenario, columns)
+fn results(edit page: SurveyPage, scenario: Scenario, names: Names, columns: Size, height: Size) {
+  layout = Layout.of(page.survey.rows, scenario, names, columns)
   ui.label(summary(page, scenario), style: strong)
   ui.styled_text(layout.side_headings(page.side), wraps: false)
   ui.label(layout.headings(), style: faint)
@@ -78,7 +79,7 @@ fn results(edit page: SurveyPage, scenario: Scenario, columns: Size, height: Siz
   })
 
   ui.separator()
-  details(scenario, rows[page.row].value, page.side, columns, height - min_other_rows)
+  details(scenario, names, rows[page.row].value, page.side, columns, height - min_other_rows)
   ui.styled_text(look.hints(keys), wraps: false)
   if ui.is_pressed(:left) { page.side = :today }
   if ui.is_pressed(:right) and scenario.proposal is not none { page.side = :proposed }
@@ -106,7 +107,7 @@ fn padded(text: Str, width: Size) -> Text {
   tui.truncate(text, width) + " ".repeat(max(width - tui.display_width(text), 0))
 }
 
-fn Layout.of(rows: [Frozen<Row>], scenario: Scenario, columns: Size) -> Layout {
+fn Layout.of(rows: [Frozen<Row>], scenario: Scenario, names: Names, columns: Size) -> Layout {
   sides = scenario.sides()
   var figures = headings.map(heading => Size(heading.size)), longest: Size = 0
   for row in rows {
@@ -120,19 +121,10 @@ fn Layout.of(rows: [Frozen<Row>], scenario: Scenario, columns: Size) -> Layout {
   // A list always keeps a column for its scroll bar.
   side_width = side_margin + figures.sum() + figures.size - 1
   room = max(columns - sides.size * side_width - mark_width - 1, top_name.size)
-  names = scenario.networks.map(each => each.name[..])
-  short = if longest <= room {
-    none
-  } else {
-    short_names.fit(names, names.map(_ => (room - 1) / 2))
-  }
 
-  Layout {
-    sides,
-    link: min(longest, room),
-    figures,
-    short_names: short else names.map(name => copy name),
-  }
+  // A link's two ends share its column with the dash.
+  end_names = names.fit(names.all_ids(), (room - 1) / 2, _ => longest <= room)
+  Layout { sides, link: min(longest, room), figures, end_names }
 }
 
 fn Layout.aligned(self, texts: [Text]) -> Text {
@@ -155,7 +147,7 @@ fn Layout.headings(self) -> Text {
 fn Layout.line(self, scenario: Scenario, row: Row, selected: Rules?) -> List<Run> {
   var name = row_name(scenario, row)
   if tui.display_width(name) > @link and row.link is some((id, other)) {
-    name = "{@short_names[id]}–{@short_names[other]}"
+    name = "{@end_names[id]}–{@end_names[other]}"
   }
 
   var runs: List<Run> = [span(padded(name, @link))]
@@ -180,21 +172,17 @@ fn Layout.side(self, outcome: Outcome) -> Run {
 }
 
 // Names the selected trial's networks. The names are shortened before any list is cut short.
-fn details(scenario: Scenario, row: Row, side: Rules, columns: Size, room: Int) {
-  names = scenario.networks.map(each => each.name[..])
+fn details(scenario: Scenario, names: Names, row: Row, side: Rules, columns: Size, room: Int) {
   heading = span("{row_name(scenario, row)}, {side_phrase(side)}", strong)
-  var lines = [heading] + findings(row, side, names)
-  if wrapping.rows_for_each(lines, columns).sum() > room {
-    short =
-      short_names.fit(names, names.map(_ => detail_name_width(row))) else panic("a number fits")
-    lines = [heading] + findings(row, side, short.map(name => name[..]))
-  }
+  fitted = names.fit(names.all_ids(), detail_name_width(row), whole => {
+    wrapping.rows_for_each([heading] + findings(row, side, whole), columns).sum() <= room
+  })
 
-  passage = Passage.new(lines, columns, room)
+  passage = Passage.new([heading] + findings(row, side, fitted), columns, room)
   ui.column(height: :fixed(max(passage.rows(), min_detail_rows)), () => passage.show())
 }
 
-fn findings(row: Row, side: Rules, names: [Str]) -> List<Run> {
+fn findings(row: Row, side: Rules, names: [Text]) -> List<Run> {
   figures = match row.outcome(side) {
     :settled(found) => found
     :untried => return [span("It isn't tried, since routing doesn't settle at the start.")]
@@ -218,6 +206,6 @@ fn findings(row: Row, side: Rules, names: [Str]) -> List<Run> {
   lines
 }
 
-fn listed(ids: [Id], names: [Str]) -> Text {
-  if ids.is_empty() { "none" } else { ids.map(id => names[id]).join(", ") }
+fn listed(ids: [Id], names: [Text]) -> Text {
+  if ids.is_empty() { "none" } else { ids.map(id => names[id][..]).join(", ") }
 }

@@ -324,7 +324,8 @@ test "any dozen names leave the figures whole, the rows distinct and no network 
 test "nor is a network left out when all four lists are as long as they can be" (seed: Int) {
   var rng = random.new(seed), session = ui.Session.new((76, 22))
   padding = "x".repeat(rng.below(3) * 40)
-  played = scenario.parse(blocked_chain(generate.names(edit rng, 12).map(name => padding + name)))
+  names = generate.names(edit rng, 12).map(name => padding + name)
+  played = scenario.parse(blocked_chain(names))
   all = List.filled_by(11, id => Id(id))
   harmless = Figures { cut: [], detours: 0, lost: 0, stuck: [] }
   worst = Figures { ..harmless, cut: all, stuck: all }
@@ -332,7 +333,7 @@ test "nor is a network left out when all four lists are as long as they can be" 
 
   // That's the inside of the survey on a screen of 80 by 24.
   frame = session.render((edit provider) => with ui.View = edit provider {
-    details(played, row, :proposed, 76, 22 - min_other_rows)
+    details(played, Names.new(names), row, :proposed, 76, 22 - min_other_rows)
   })
 
   lists = frame.text().cut_text("Cut: ").1 else panic("it names the cut networks")

@@ -6,7 +6,6 @@ import ./app { App }
 import ./look { faint, span }
 import ./network { Id }
 import ./rehearsal { Cause, Column, Fate, Mark }
-import ./short_names { Shortener }
 import ./story
 
 // The counts, the borders, the gaps and the scroll bar take this many columns.
@@ -38,27 +37,29 @@ table cause_glyph(cause: Cause) -> Str {
 }
 
 // The two columns that hold names, which share the room that the others leave.
-data Naming { shortener: Shortener, label_width: Size, path_width: Int }
+data NameWidths { label: Size, path: Int }
 
-fn Naming.of(app: App, room: Int) -> Naming {
-  shortener = Shortener.new(app.scenario().networks.map(each => each.name[..]))
-  label_width = min(shortener.full_width(), max(room - usual_path_width, usual_label_width))
-  Naming { shortener, label_width, path_width: room - label_width }
+fn NameWidths.of(app: App, room: Int) -> NameWidths {
+  label = min(app.names.full_width(), max(room - usual_path_width, usual_label_width))
+  NameWidths { label, path: room - label }
 }
 
-fn Naming.label(self, id: Id) -> Text {
-  @shortener.fit(id, @label_width) else panic("a number fits")
+// The column is either wide enough for every label in full, or at least `usual_label_width`, which
+// holds a # and 15 digits.
+fn label(app: App, id: Id, widths: NameWidths) -> Text {
+  app.names.label(id, widths.label) else panic("the labels' column has room for any number")
 }
 
 // A path that's too long will end in " …", and its next hop has to be told from the others by then.
-fn Naming.path(self, app: App, id: Id) -> Text {
+fn path(app: App, id: Id, widths: NameWidths) -> Text {
   hops = app.rehearsal.traces[id].hops[1..]
-  var names = hops.map(hop => copy app.scenario().name(hop))
-  if hops.first() is some(next) and tui.display_width(names.join(" ")) > @path_width {
-    if @shortener.fit(next, @path_width - 2) is some(short) { names[0] = short }
-  }
+  if hops.is_empty() { return "" }
+  rest = hops[1..].map(hop => " {app.scenario().name(hop)}").join("")
+  next = app.names.fit(hops[..1], widths.path - tui.display_width(" …"), whole => {
+    tui.display_width(whole[0] + rest) <= widths.path
+  })
 
-  names.join(" ")
+  next[0] + rest
 }
 
 pub fn show(edit app: App, width: Size, height: ui.Length) {
@@ -66,11 +67,11 @@ pub fn show(edit app: App, width: Size, height: ui.Length) {
   room = width - fixed_columns
   strip_width = max(room * 2 / 5, 1)
   recent = copy app.rehearsal.timeline.last_items(strip_width)
-  naming = Naming.of(app, room - strip_width)
+  widths = NameWidths.of(app, room - strip_width)
   changes = recent.map(column => if column.cause is some(cause) { cause_glyph(cause) } else { " " })
   axis = changes.join("")
   columns = [
-    ui.TableColumn { title: "", width: :fixed(naming.label_width) },
+    ui.TableColumn { title: "", width: :fixed(widths.label) },
     ui.TableColumn { title: axis, width: :fixed(strip_width) },
     ui.TableColumn { title: "Loop", width: :fixed(4), align: :right },
     ui.TableColumn { title: "Drop", width: :fixed(4), align: :right },
@@ -88,7 +89,7 @@ pub fn show(edit app: App, width: Size, height: ui.Length) {
         count,
         app.selected,
         takes_focus: false,
-        (id, column) => { cell(app, naming, recent, id, column) },
+        (id, column) => { cell(app, widths, recent, id, column) },
       )
       app.select(selected)
       ui.label(usual_path(app))
@@ -97,13 +98,13 @@ pub fn show(edit app: App, width: Size, height: ui.Length) {
   )
 }
 
-fn cell(app: App, naming: Naming, recent: [Frozen<Column>], id: Id, column: Size) {
+fn cell(app: App, widths: NameWidths, recent: [Frozen<Column>], id: Id, column: Size) {
   match column {
-    0 => ui.label(naming.label(id))
+    0 => ui.label(label(app, id, widths))
     1 => ui.styled_text(recent.map(each => mark_span(each.marks[id])), wraps: false)
     2 => loss_label(app.rehearsal.losses(id).looped, :loops)
     3 => loss_label(app.rehearsal.losses(id).dropped, :dropped)
-    else => ui.label(naming.path(app, id), style: look.fate_style(app.rehearsal.fate(id)))
+    else => ui.label(path(app, id, widths), style: look.fate_style(app.rehearsal.fate(id)))
   }
 }
 

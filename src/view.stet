@@ -64,7 +64,7 @@ pub fn show(edit app: App) {
 // Shares up to `room` rows among the parts of the text. The probe chooses first, since it keeps all
 // of its hops, then a notice, and then the account of the step. Each leaves the rest their least.
 fn text_below(app: App, columns: Size, room: Int) {
-  probe = status.fitted_probe_line(app, columns, room - narration_rows - footer_rows)
+  probe = status.probe_line(app, columns, room - narration_rows - footer_rows)
   spare = room - wrapping.rows_for(probe, columns)
   notice_rows = wrapping.rows_for([span(app.notice)], columns)
   footer_room = max(min(notice_rows, spare - narration_rows), footer_rows)
