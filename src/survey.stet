@@ -28,7 +28,7 @@ pub type Row {
         and not before.cut.has(id))
   }
 
-pub fn Row.new(link: Link?, today: Outcome, proposed: Outcome?, moved: List<Id>?) -> Row {
+pub fn Row.of_outcomes(link: Link?, today: Outcome, proposed: Outcome?, moved: List<Id>?) -> Row {
   newly_cut: List<Id> = if today is :settled(before) and proposed is some(:settled(after)) {
     after.cut.filter(id => not before.cut.has(id))
   } else {
@@ -43,14 +43,22 @@ pub fn Row.outcome(self, side: Rules) -> read Outcome {
   if side is :proposed and @proposed is some(outcome) { outcome } else { @today }
 }
 
-// Whether it fails to settle, and then its Cut and its Stuck. More is worse.
-fn badness(outcome: Outcome) -> (Bool, Size, Size) {
+// How badly a trial went. The fields are compared in this order, and more is worse.
+data Badness { is_unsettled: Bool = false, cut: Size = 0, stuck: Size = 0, lost: Size = 0 }
+
+Badness is Ordered
+
+// A trial settles fully if both its failure and its restoring do. All the others are equally bad.
+fn Badness.of(outcome: Outcome) -> Badness {
   if outcome is :settled(figures) and figures.stuck is some(stuck) {
-    (false, figures.cut.size, stuck.size)
+    Badness { cut: figures.cut.size, stuck: stuck.size, lost: figures.lost }
   } else {
-    (true, 0, 0)
+    Badness { is_unsettled: true }
   }
 }
+
+// Lost helps to put the rows in order, but doesn't make a proposal worse or better.
+fn Badness.without_lost(self) -> Badness { Badness { ..self, lost: 0 } }
 
 spec fn is_worse(outcome: Outcome, other: Outcome) -> Bool {
   :settled(second) = other else return false
@@ -89,19 +97,26 @@ pub fn Row.mark(self) -> Mark? {
   if not @newly_cut.is_empty() { return :worse }
   proposed = try @proposed
   if @today is :untried or proposed is :untried { return none }
-  (before, after) = (badness(@today), badness(proposed))
+  (before, after) = (Badness.of(@today).without_lost(), Badness.of(proposed).without_lost())
   if after > before { :worse } else if after < before { :better } else { none }
 }
 
-// A row with a higher urgency comes first.
-fn Row.urgency(self) -> (Bool, Bool, (Bool, Size, Size), Size) {
-  lost = if @today is :settled(figures) and figures.stuck is not none { figures.lost } else { 0 }
-  (@link is none, @mark() == some(Mark.worse), badness(@today), lost)
+// The fields are compared in this order, and a row with a higher urgency comes first.
+data Urgency { is_top: Bool, is_worse: Bool, today: Badness }
+
+Urgency is Ordered
+
+fn Row.urgency(self) -> Urgency {
+  Urgency {
+    is_top: @link is none,
+    is_worse: @mark() == some(Mark.worse),
+    today: Badness.of(@today),
+  }
 }
 
-fn Row.of(link: Link?, trials: [Trial]) -> Row {
+fn Row.of_trials(link: Link?, trials: [Trial]) -> Row {
   outcomes = trials.map(trial => trial.outcome() else panic("the trial is over"))
-  Row.new(link, outcomes[0], outcomes.get(1), moved(trials))
+  Row.of_outcomes(link, outcomes[0], outcomes.get(1), moved(trials))
 }
 
 fn moved(trials: [Trial]) -> List<Id>? {
@@ -156,7 +171,7 @@ fn Survey.advance(edit self) {
 
   is_top = @rows.is_empty()
   if is_top { @starts = @trials.map(trial => Frozen.of(trial.rehearsal)) }
-  @rows.push(Frozen.of(Row.of(if is_top { none } else { @links[@rows.size - 1] }, @trials)))
+  @rows.push(Frozen.of(Row.of_trials(if is_top { none } else { @links[@rows.size - 1] }, @trials)))
 
   if @links.get(@rows.size - 1) is some(link) {
     @trials = @starts.map(start => Trial.of_link(start.value, link))

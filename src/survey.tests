@@ -61,7 +61,9 @@ fn ladder() -> List<List<Outcome>> {
   ]
 }
 
-fn row_of(today: Outcome, proposed: Outcome) -> Row { Row.new((0, 1), today, proposed, none) }
+fn row_of(today: Outcome, proposed: Outcome) -> Row {
+  Row.of_outcomes((0, 1), today, proposed, none)
+}
 
 test "a row is marked by settling, then Cut and then Stuck, and never beside an untried side" {
   rungs = ladder()

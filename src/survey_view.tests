@@ -329,7 +329,7 @@ test "nor is a network left out when all four lists are as long as they can be" 
   all = List.filled_by(11, id => Id(id))
   harmless = Figures { cut: [], detours: 0, lost: 0, stuck: [] }
   worst = Figures { ..harmless, cut: all, stuck: all }
-  row = Row.new((10, 11), :settled(harmless), Outcome.settled(worst), all)
+  row = Row.of_outcomes((10, 11), :settled(harmless), Outcome.settled(worst), all)
 
   // That's the inside of the survey on a screen of 80 by 24.
   frame = session.render((edit provider) => with ui.View = edit provider {

@@ -15,8 +15,11 @@ pub data Figures {
 // A link is untried if the start didn't settle.
 pub type Outcome = untried | repeating | undecided | settled(Figures)
 
+// The figures that are read once the failure has settled, before the link is restored.
+data Damage { cut: List<Id>, detours: Size, lost: Size }
+
 // What a trial's run is following. A trial of no failure has only the start.
-type Stage = starting | failing(Link) | restoring(Figures) | over(Outcome)
+type Stage = starting | failing(Link) | restoring(Damage) | over(Outcome)
 
 pub type Trial {
   pub readonly rehearsal: Rehearsal,
@@ -61,12 +64,14 @@ pub fn Trial.advance(edit self) {
     }
     :failing((id, other)) => {
       @paths = @rehearsal.traces
-      @stage = :restoring(after_failure(@rehearsal))
+      @stage = :restoring(Damage.of(@rehearsal))
       @rehearsal.apply(:restore_link(id, other))
     }
-    :restoring(figures) => {
+    :restoring(damage) => {
       @stage = :over(:settled(Figures {
-        ..figures,
+        cut: damage.cut,
+        detours: damage.detours,
+        lost: damage.lost,
         stuck: if is_settled { stuck(@rehearsal) } else { none },
       }))
     }
@@ -76,13 +81,12 @@ pub fn Trial.advance(edit self) {
 
 fn ids(rehearsal: Rehearsal) -> List<Id> { List.filled_by(rehearsal.traces.size, id => Id(id)) }
 
-fn after_failure(rehearsal: Rehearsal) -> Figures {
+fn Damage.of(rehearsal: Rehearsal) -> Damage {
   losses = ids(rehearsal).map(id => rehearsal.losses(id))
-  Figures {
+  Damage {
     cut: cut(rehearsal),
     detours: ids(rehearsal).count(id => rehearsal.fate(id) is :detour),
     lost: losses.sum(each => each.looped + each.dropped),
-    stuck: none,
   }
 }
 
