@@ -20,10 +20,20 @@ fn Label.center(self) -> Point { (F64(2 * @column + @width()), F64(4 * @row) + 1
 // Where two lines share a cell, the later kind is the one that's drawn.
 type Ink = idle | down | used | probed
 
-// A character on a link, and the cells that it may go in, best first.
-data Sign { text: Text, style: Style, cells: List<Cell> }
+// A sign is the arrow to a next hop, the cross on a failed link or the dot of a waiting message.
+type SignKind = arrow | cross | message
 
-const message_sign = "•"
+data Sign {
+  kind: SignKind,
+  text: Text,
+  style: Style,
+  // The visible cells of its link, and the open ones to their left and right, each with the best
+  // first.
+  on_link: List<Cell>,
+  beside_link: List<Cell>,
+}
+
+fn Sign.cell_count(self) -> Size { @on_link.size + @beside_link.size }
 
 type Sheet {
   columns: Int,
@@ -65,19 +75,21 @@ pub fn draw(edit frame: Frame, app: App) {
 // Messages come last, since the queue shows them too.
 fn Sheet.put_signs(self, edit frame: Frame) {
   var taken = Set<Cell>()
-  for sign in @signs.sorted_by(each => (each.text == message_sign, each.cells.size)) {
+  for sign in @signs.sorted_by(each => (each.kind is :message, each.cell_count())) {
     (column, row) = @free_cell(sign, taken) else continue
     taken.add((column, row))
     frame.put(column, row, sign.text, sign.style)
   }
 }
 
-// If its link is full, a message is left out, but an arrow or a cross goes as near as it can.
+// A sign goes on its link, or beside it if other signs have taken all that's visible. If those
+// cells are full too, a message is left out, but an arrow or a cross goes as near as it can.
 fn Sheet.free_cell(self, sign: Sign, taken: Set<Cell>) -> Cell? {
-  if sign.cells.first_where(cell => not taken.has(cell)) is some(cell) { return cell }
-  if sign.text == message_sign { return none }
+  if sign.on_link.first_where(cell => not taken.has(cell)) is some(cell) { return cell }
+  if sign.beside_link.first_where(cell => not taken.has(cell)) is some(cell) { return cell }
+  if sign.kind is :message { return none }
 
-  best = sign.cells[0]
+  best = sign.on_link[0]
   List
     .filled_by(@columns * @rows, at => (at % @columns, at / @columns))
     .filter(cell => @is_open(cell) and not taken.has(cell))
@@ -170,13 +182,14 @@ fn Sheet.plot(edit self, point: Point, ink: Ink) {
   if ink == spot.0 { spot.1 |= bit }
 }
 
-fn Sheet.add_sign(edit self, text: Str, style: Style, line: [Point], best: Size) {
+// `best` is the point of the line where the sign would go if it had the link to itself.
+fn Sheet.add_sign(edit self, kind: SignKind, text: Str, style: Style, line: [Point], best: Size) {
   nearest = List.filled_by(line.size, at => at).sorted_by(at => (at - best).abs())
-  on_line = Set.of(nearest.map(at => cell_of(line[at]))).keys()
-
-  // Other signs can take up all that's visible of a link.
-  beside = on_line.flat_map(((column, row)) => [(column - 1, row), (column + 1, row)])
-  @signs.push(Sign { text, style, cells: on_line + beside.filter(cell => @is_open(cell)) })
+  on_link = Set.of(nearest.map(at => cell_of(line[at]))).keys()
+  beside_link = on_link
+    .flat_map(((column, row)) => [(column - 1, row), (column + 1, row)])
+    .filter(cell => @is_open(cell))
+  @signs.push(Sign { kind, text, style, on_link, beside_link })
 }
 
 fn traffic_ink(app: App, from: Id, to: Id) -> Ink {
@@ -188,7 +201,7 @@ fn Sheet.add_link(edit self, app: App, id: Id, other: Id, line: [Point]) {
   if line.is_empty() { return }
   if not app.rehearsal.act.run.world.routers[id].is_link_up(other) {
     for at in 0..line.size by 3 { @plot(line[at], :down) }
-    return @add_sign("×", look.alarm, line, line.size / 2)
+    return @add_sign(:cross, "×", look.alarm, line, line.size / 2)
   }
 
   @add_direction(app, id, other, line)
@@ -199,14 +212,14 @@ fn Sheet.add_link(edit self, app: App, id: Id, other: Id, line: [Point]) {
 // Draws the traffic and the messages that go one way along a link.
 fn Sheet.add_direction(edit self, app: App, from: Id, to: Id, line: [Point]) {
   if app.rehearsal.act.run.world.queue.any(message => message.from == from and message.to == to) {
-    @add_sign(message_sign, look.accent, line, line.size * 3 / 5)
+    @add_sign(:message, "•", look.accent, line, line.size * 3 / 5)
   }
 
   ink = traffic_ink(app, from, to)
   if ink is :idle { return }
   for point in line { @plot(point, ink) }
   sign = arrow(line[0], line[line.size / 2])
-  @add_sign(sign, Style { ..ink_style(app, ink), bold: true }, line, line.size / 4)
+  @add_sign(:arrow, sign, Style { ..ink_style(app, ink), bold: true }, line, line.size / 4)
 }
 
 fn arrow(from: Point, to: Point) -> Str {
