@@ -89,7 +89,7 @@ fn offer_heights(needs: [Size], selected: Size, in_use: Size?, max_rows: Size) -
   heights
 }
 
-// The heading has the mark, the relation and the preference, and the offer wraps beside it.
+// The heading has the ▶, the relation and the preference, and the offer wraps beside it.
 data OfferRow { heading: Run, offer: Run }
 
 // Besides the gap after the heading, a list always keeps a column for its scroll bar.

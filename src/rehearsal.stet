@@ -48,10 +48,11 @@ pub data Act {
 // What becomes of a network's traffic. A detour arrives, but not by its usual path.
 pub type Fate = arrives | detour | loops | dropped
 
-pub data Mark { fate: Fate, is_rerouted: Bool }
+// One network's traffic at one instant, and whether its path has just changed.
+pub data Sample { fate: Fate, is_rerouted: Bool }
 
-// One instant of the timeline, with a mark for each network.
-pub data Column { cause: Cause?, marks: List<Mark> }
+// One instant of the timeline, with a sample for each network.
+pub data Column { cause: Cause?, samples: List<Sample> }
 
 pub type Rehearsal {
   pub readonly scenario: Frozen<Scenario>,
@@ -253,12 +254,12 @@ pub fn switched_and_undone(take rehearsal: Rehearsal) -> Rehearsal {
 
 // Adds this instant to the timeline. `before` is where traffic went at the last one.
 fn Rehearsal.record(edit self, cause: Cause?, before: [Trace]) {
-  marks = List.filled_by(before.size, id => Mark {
+  samples = List.filled_by(before.size, id => Sample {
     fate: @fate(id),
     is_rerouted: @traces[id] != before[id],
   })
 
-  @timeline.push(Frozen.of(Column { cause, marks }))
+  @timeline.push(Frozen.of(Column { cause, samples }))
 }
 
 // A network whose traffic wouldn't have arrived has no usual path.
@@ -298,7 +299,7 @@ pub fn Rehearsal.losses(self, id: Id) -> Losses {
       none => {}
     }
 
-    fate = @timeline[at - 1].marks[id].fate
+    fate = @timeline[at - 1].samples[id].fate
     if fate is :loops { losses.looped += 1 }
     if fate is :dropped { losses.dropped += 1 }
   }

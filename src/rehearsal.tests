@@ -278,12 +278,12 @@ test "the timeline, the losses and the plan agree with an onlooker's ledger" (se
   for _ in 0..60 {
     before = copy rehearsal.traces
     cause = random_move(edit rng, edit rehearsal, edit ledger)
-    marks = List.filled_by(before.size, id => Mark {
+    samples = List.filled_by(before.size, id => Sample {
       fate: ledger.fate(id, rehearsal.traces[id]),
       is_rerouted: rehearsal.traces[id] != before[id],
     })
 
-    expect rehearsal.timeline.last()?.value == Column { cause, marks }
+    expect rehearsal.timeline.last()?.value == Column { cause, samples }
       and rehearsal.act.rules == ledger.rules
     expect List.filled_by(before.size, id => rehearsal.losses(id)) == ledger.losses
     expect rehearsal.next_planned() == rehearsal.scenario.plan.get(ledger.planned)

@@ -8,7 +8,7 @@ import ./trial { Outcome, Trial }
 const time_slice = 100ms
 
 // How the proposal's trial compares with today's.
-pub type Mark = worse | better
+pub type Comparison = worse | better
 
 pub type Row {
   // The top row has none.
@@ -17,7 +17,7 @@ pub type Row {
   pub readonly proposed: Outcome?,
   // The networks whose paths differ between the sides, if both have figures.
   pub readonly moved: List<Id>?,
-  // This is kept, since every row's mark is read for every frame.
+  // This is kept, since every row's comparison is read for every frame.
   pub readonly newly_cut: List<Id>,
 }
   claim every id: Id {
@@ -69,19 +69,19 @@ spec fn is_worse(outcome: Outcome, other: Outcome) -> Bool {
     or (first.cut.size == second.cut.size and first_stuck.size > second_stuck.size)
 }
 
-pub fn Row.mark(self) -> Mark? {
+pub fn Row.comparison(self) -> Comparison? {
   claim if not @newly_cut.is_empty() {
-    result == some(Mark.worse)
+    result == some(Comparison.worse)
   } else if @proposed is some(proposed) and proposed != :untried and @today != :untried {
-    (result == some(Mark.worse)) == is_worse(proposed, @today)
-      and (result == some(Mark.better)) == is_worse(@today, proposed)
+    (result == some(Comparison.worse)) == is_worse(proposed, @today)
+      and (result == some(Comparison.better)) == is_worse(@today, proposed)
   } else {
     result is none
   }
 
   // The user is never told that a proposal is better when it cuts off more networks than a trial
   // that ends well today, or when it leaves routing unsettled.
-  claim if result == some(Mark.better) {
+  claim if result == some(Comparison.better) {
     @proposed is some(:settled(after))
       and after.stuck is not none
       and if @today is :settled(before) and before.stuck is not none {
@@ -91,7 +91,7 @@ pub fn Row.mark(self) -> Mark? {
 
   // Nothing that a proposal gains makes up for cutting off a network that has a route today.
   claim if @today is :settled(before) and @proposed is some(:settled(after)) {
-    every id in after.cut { before.cut.has(id) or result == some(Mark.worse) }
+    every id in after.cut { before.cut.has(id) or result == some(Comparison.worse) }
   }
 
   if not @newly_cut.is_empty() { return :worse }
@@ -109,7 +109,7 @@ Urgency is Ordered
 fn Row.urgency(self) -> Urgency {
   Urgency {
     is_top: @link is none,
-    is_worse: @mark() == some(Mark.worse),
+    is_worse: @comparison() == some(Comparison.worse),
     today: Badness.of(@today),
   }
 }
@@ -153,7 +153,9 @@ pub fn Survey.size(self) -> Size { @links.size + 1 }
 // How far the next row's trials have come.
 pub fn Survey.steps(self) -> Size { @trials.sum(trial => trial.rehearsal.steps()) }
 
-pub fn Survey.count(self, mark: Mark) -> Size { @rows.count(row => row.mark() == some(mark)) }
+pub fn Survey.count(self, comparison: Comparison) -> Size {
+  @rows.count(row => row.comparison() == some(comparison))
+}
 
 // Goes on until it's done, or until the screen is due a turn.
 pub fn Survey.work(edit self) {

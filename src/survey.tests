@@ -11,26 +11,26 @@ fn surveyed(played: Scenario) -> Survey {
   survey
 }
 
-// Returns the name of each row's link, in order, with its mark.
-fn marked_links(text: Str) -> List<Text> {
+// Returns the name of each row's link, in order, with its comparison.
+fn compared_links(text: Str) -> List<Text> {
   played = scenario.parse(text)
   surveyed(played).rows[1..].map(row => {
     (id, other) = row.link else panic("only the top row has no link")
     name = story.names(played, [id, other], "–")
-    if row.mark() is some(mark) { "{name} {mark.name}" } else { name }
+    if row.comparison() is some(comparison) { "{name} {comparison.name}" } else { name }
   })
 }
 
 test "the worse rows come first, and then today's worst" {
-  expect marked_links(cases.swapped_filter())
+  expect compared_links(cases.swapped_filter())
     == ["Ash–Home worse", "Birch–Home better", "Ash–Cove", "Ash–Birch"]
-  expect marked_links(cases.two_ways_home) == ["Ash–Cove", "Ash–Home", "Birch–Home", "Ash–Birch"]
+  expect compared_links(cases.two_ways_home) == ["Ash–Cove", "Ash–Home", "Birch–Home", "Ash–Birch"]
 }
 
 test "a link is named as its line has it, and has no row if it's down, by either end" {
   links = "networks A B C\norigin C\nC peers B A\nB provides A\ndown {each("A B", "B A")}"
-  expect marked_links(links) == ["C–B", "C–A"]
-  expect marked_links("networks Alone\norigin Alone").is_empty()
+  expect compared_links(links) == ["C–B", "C–A"]
+  expect compared_links("networks Alone\norigin Alone").is_empty()
 }
 
 test "a network has moved if its path differs, or it has a route on only one side" {
@@ -68,13 +68,22 @@ fn row_of(today: Outcome, proposed: Outcome) -> Row {
 test "a row is marked by settling, then Cut and then Stuck, and never beside an untried side" {
   rungs = ladder()
   (before, after) = (each(0..rungs.size), each(0..rungs.size))
-  expected: Mark? = if after > before { :worse } else if after < before { :better } else { none }
+  expected: Comparison? = if after > before {
+    :worse
+  } else if after < before {
+    :better
+  } else {
+    none
+  }
+
   for today in rungs[before] {
-    expect row_of(today, :untried).mark() is none and row_of(:untried, today).mark() is none
+    expect row_of(today, :untried).comparison() is none
+      and row_of(:untried, today).comparison() is none
     for proposed in rungs[after] {
       cuts_more =
         today is :settled(was) and proposed is :settled(now) and now.cut.size > was.cut.size
-      expect row_of(today, proposed).mark() == if cuts_more { some(Mark.worse) } else { expected }
+      expect row_of(today, proposed).comparison()
+        == if cuts_more { some(Comparison.worse) } else { expected }
     }
   }
 }
@@ -145,7 +154,8 @@ fn compare_with_model(played: Scenario) -> List<Frozen<Row>> {
     if today.routes is some(before) and proposed.routes is some(after) {
       ids = List.filled_by(before.size, id => Id(id))
       cut_off = ids.filter(id => before[id] is not none and after[id] is none)
-      expect row.newly_cut == cut_off and (cut_off.is_empty() or row.mark() == some(Mark.worse))
+      expect row.newly_cut == cut_off
+        and (cut_off.is_empty() or row.comparison() == some(Comparison.worse))
     } else {
       expect row.newly_cut.is_empty()
     }
@@ -176,5 +186,7 @@ test "the model has an answer for most generated rows, and they vary" {
   set_time_limit(120s)
   rows = List.filled_by(200, seed => compare_with_model(generated(seed))).flat_map(each => each)
   expect rows.size >= 1000 and rows.count(row => row.today is :untried) >= 10
-  expect Mark.all.all(mark => rows.count(row => row.mark() == some(mark)) >= 10)
+  expect Comparison.all.all(
+    comparison => rows.count(row => row.comparison() == some(comparison)) >= 10
+  )
 }

@@ -9,14 +9,14 @@ import ./run
 import ./scenario { Scenario }
 import ./short_names { Names }
 import ./story
-import ./survey { Mark, Row, Survey }
+import ./survey { Comparison, Row, Survey }
 import ./trial { Figures, Outcome }
 import ./wrapping { Passage }
 
 const keys = [("↑↓", "row"), ("←→", "side"), ("enter", "rehearse it"), ("esc", "close")]
 const headings: List<Text> = ["Cut", "Detour", "Lost", "Stuck"]
 const top_name = "No failure"
-const mark_width = 8
+const comparison_width = 8
 
 // The lines below the table keep this many rows, so that it seldom changes height. They can have
 // all the rest but these.
@@ -41,7 +41,7 @@ table side_phrase(side: Rules) -> Str {
   :proposed => "under the proposal"
 }
 
-table mark_style(mark: Mark) -> Style {
+table comparison_style(comparison: Comparison) -> Style {
   :worse  => alarm
   :better => Style { color: :green, bold: true }
 }
@@ -120,7 +120,7 @@ fn Layout.of(rows: [Frozen<Row>], scenario: Scenario, names: Names, columns: Siz
 
   // A list always keeps a column for its scroll bar.
   side_width = side_margin + figures.sum() + figures.size - 1
-  room = max(columns - sides.size * side_width - mark_width - 1, top_name.size)
+  room = max(columns - sides.size * side_width - comparison_width - 1, top_name.size)
 
   // A link's two ends share its column with the dash.
   end_names = names.fit(names.all_ids(), (room - 1) / 2, _ => longest <= room)
@@ -156,7 +156,10 @@ fn Layout.line(self, scenario: Scenario, row: Row, selected: Rules?) -> List<Run
     runs.push(@side(row.outcome(side)))
   }
 
-  if row.mark() is some(mark) { runs.push(span("  {mark.name}", mark_style(mark))) }
+  if row.comparison() is some(comparison) {
+    runs.push(span("  {comparison.name}", comparison_style(comparison)))
+  }
+
   runs
 }
 
@@ -200,7 +203,7 @@ fn findings(row: Row, side: Rules, names: [Text]) -> List<Run> {
   var lines: List<Run> = [span("Cut: {listed(figures.cut, names)}"), span("Stuck: {stuck}")]
   if row.moved is some(ids) { lines.push(span("Moved: {listed(ids, names)}")) }
   if not row.newly_cut.is_empty() {
-    lines.push(span("Newly cut: {listed(row.newly_cut, names)}", mark_style(:worse)))
+    lines.push(span("Newly cut: {listed(row.newly_cut, names)}", comparison_style(:worse)))
   }
 
   lines

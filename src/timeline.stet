@@ -5,7 +5,7 @@ import extra/tui { Run }
 import ./app { App }
 import ./look { faint, span }
 import ./network { Id }
-import ./rehearsal { Cause, Column, Fate, Mark }
+import ./rehearsal { Cause, Column, Fate, Sample }
 import ./story
 
 // The counts, the borders, the gaps and the scroll bar take this many columns.
@@ -101,15 +101,15 @@ pub fn show(edit app: App, width: Size, height: ui.Length) {
 fn cell(app: App, widths: NameWidths, recent: [Frozen<Column>], id: Id, column: Size) {
   match column {
     0 => ui.label(label(app, id, widths))
-    1 => ui.styled_text(recent.map(each => mark_span(each.marks[id])), wraps: false)
+    1 => ui.styled_text(recent.map(each => sample_span(each.samples[id])), wraps: false)
     2 => loss_label(app.rehearsal.losses(id).looped, :loops)
     3 => loss_label(app.rehearsal.losses(id).dropped, :dropped)
     else => ui.label(path(app, id, widths), style: look.fate_style(app.rehearsal.fate(id)))
   }
 }
 
-fn mark_span(mark: Mark) -> Run {
-  span(glyph(mark.fate, mark.is_rerouted), look.fate_style(mark.fate))
+fn sample_span(sample: Sample) -> Run {
+  span(glyph(sample.fate, sample.is_rerouted), look.fate_style(sample.fate))
 }
 
 fn loss_label(steps: Size, fate: Fate) {
@@ -135,6 +135,6 @@ fn legend() -> List<Run> {
     (:dropped, false, "dropped"),
   ]
   entries.flat_map(((fate, is_rerouted, meaning)) => {
-    [mark_span(Mark { fate, is_rerouted }), span(" {meaning}  ", faint)]
+    [sample_span(Sample { fate, is_rerouted }), span(" {meaning}  ", faint)]
   })
 }
