@@ -10,7 +10,7 @@ import ./survey { Survey }
 import ./world { Change }
 
 // A survey, and which of its trials is selected.
-pub data SurveyPage { survey: Survey, row: Size = 0, side: Rules }
+pub data SurveyPage { survey: Survey, row: Size = 0, rules: Rules }
 
 pub type Dialog = help | examples(selected: Size) | survey(SurveyPage)
 
@@ -70,7 +70,7 @@ pub fn App.open_survey(edit self) {
 
   var survey = Survey.new(@scenario())
   survey.work()
-  @dialog = :survey(SurveyPage { survey, side: @rehearsal.act.rules })
+  @dialog = :survey(SurveyPage { survey, rules: @rehearsal.act.rules })
 }
 
 pub fn App.scenario(self) -> read Scenario { @rehearsal.scenario.value }
@@ -200,10 +200,10 @@ pub fn App.rehearse_selected(edit self) {
   some(:survey(page)) = @dialog else return
   if not page.survey.is_done() { return }
   row = copy page.survey.rows[page.row]
-  side = page.side
-  @restart(side)
+  rules = page.rules
+  @restart(rules)
   (id, other) = row.link else return
-  if row.outcome(side) is :untried { return }
+  if row.outcome(rules) is :untried { return }
 
   @run_to_verdict()
   @rehearsal.apply(:fail_link(id, other))

@@ -70,7 +70,7 @@ pub fn with_proposal(edit rng: Rng, count: Size) -> Scenario {
 }
 
 // Returns a network and one of its neighbors.
-pub fn link(edit rng: Rng, networks: [Network]) -> (Id, Id) {
+pub fn link(edit rng: Rng, networks: [Network]) -> Link {
   id = rng.below(networks.size)
   (id, rng.choice(networks[id].neighbors.keys()) else panic("every network has a link"))
 }

@@ -1,7 +1,7 @@
 import random
 import ./cases { chain, fan, named }
 import ./generate
-import ./network { Export }
+import ./network { Export, Link }
 import ./reader { panel, reads_as }
 import ./scenario
 import ./typist { screen_after }
@@ -150,7 +150,7 @@ fn Label.touches(self, other: Label) -> Bool {
 fn random_app(edit rng: random.Rng) -> App {
   count = if rng.chance(0.7) { 12 } else { rng.between(1, 12) }
   networks = generate.tiered(edit rng, count)
-  var down = List<(Id, Id)>()
+  var down = List<Link>()
   for _ in 0..rng.below(4) {
     id = rng.below(count)
     other = rng.choice(networks[id].neighbors.keys()) else continue

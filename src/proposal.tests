@@ -5,7 +5,8 @@ import ./reader { panel_words, row_of, total_lost }
 import ./typist { Screen, down, open, right }
 
 fn Screen.offers_to(edit self, name: Str) -> Text {
-  @app.select(@app.scenario().find(name) else panic("it's in the scenario"))
+  id = @app.scenario().networks.find_where(network => network.name == name)
+  @app.select(id else panic("it's in the scenario"))
   panel_words(@press(""), "Offers")
 }
 

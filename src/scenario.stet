@@ -19,22 +19,20 @@ pub data Scenario {
   // Every link, as the file's lines give them and in that order.
   links: List<Link>,
   // The links that are down at the start.
-  down: List<(Id, Id)>,
+  down: List<Link>,
   // The changes to rehearse, in order.
   plan: List<Change>,
 }
 
-pub fn Scenario.under(self, set: Rules) -> [Network] {
-  if set is :proposed and @proposal is some(networks) { networks } else { @networks }
+pub fn Scenario.under(self, rules: Rules) -> [Network] {
+  if rules is :proposed and @proposal is some(networks) { networks } else { @networks }
 }
 
-pub fn Scenario.sides(self) -> List<Rules> {
+pub fn Scenario.rule_sets(self) -> List<Rules> {
   if @proposal is none { [:today] } else { [:today, :proposed] }
 }
 
 pub fn Scenario.name(self, id: Id) -> Str { @networks[id].name }
-
-pub fn Scenario.find(self, name: Str) -> Id? { @networks.find_where(each => each.name == name) }
 
 // Why a text isn't a scenario. Something that's missing has no line.
 pub data Invalid { line: Int? = none, message: Text }
@@ -85,10 +83,10 @@ type Draft {
   // These have their links, but no policies.
   networks: List<Network> = [],
   links: List<Link> = [],
-  rules: List<Rule> = [],
+  rule_lines: List<Rule> = [],
   origin: Id? = none,
   probe: Id? = none,
-  down: List<(Id, Id)> = [],
+  down: List<Link> = [],
   plan: List<Change> = [],
 }
   claim are_wired(@networks)
@@ -97,8 +95,8 @@ type Draft {
 pub fn parse(text: Str) -> Scenario {
   // A file can't describe networks that World.new would refuse.
   claim if succeeds {
-    every set: Rules {
-      are_wired(result.under(set)) and result.origin < result.under(set).size
+    every rules: Rules {
+      are_wired(result.under(rules)) and result.origin < result.under(rules).size
     }
   }
 
@@ -125,9 +123,9 @@ pub fn parse(text: Str) -> Scenario {
     note: draft.notes.join(" "),
     origin,
     probe: draft.probe else if origin == 0 { draft.networks.size - 1 } else { 0 },
-    networks: rules.apply(draft.networks, draft.rules, :today),
-    proposal: if draft.rules.any(rule => rule.mark is not none) {
-      rules.apply(draft.networks, draft.rules, :proposed)
+    networks: rules.apply(draft.networks, draft.rule_lines, :today),
+    proposal: if draft.rule_lines.any(rule => rule.mark is not none) {
+      rules.apply(draft.networks, draft.rule_lines, :proposed)
     } else {
       none
     },
@@ -214,7 +212,7 @@ fn Draft.change(self, words: [Str]) -> Change {
 
 fn Draft.add_rule(edit self, mark: Rules?, words: [Str]) {
   id = @id(words[0])
-  @rules.push(Rule { mark, id, policy: @policy(id, words[1..]) })
+  @rule_lines.push(Rule { mark, id, policy: @policy(id, words[1..]) })
 }
 
 fn Draft.policy(self, id: Id, words: [Str]) -> Policy {

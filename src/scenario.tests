@@ -18,7 +18,7 @@ fn problem(line: Str) -> Text {
 test "networks and links" {
   scenario = parse(triangle)
   expect scenario.networks.map(each => each.name) == ["Ash", "Birch", "Cove", "Home"]
-  expect scenario.origin == 3 and scenario.find("Cove") == 2 and scenario.name(1) == "Birch"
+  expect scenario.origin == 3 and scenario.name(1) == "Birch"
   expect scenario.networks[0].neighbors.keys() == [1, 3, 2]
   expect scenario.networks[0].neighbors.values() == [:customer, :customer, :peer]
   expect scenario.networks[3].neighbors.values() == [:provider, :provider]

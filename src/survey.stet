@@ -38,9 +38,9 @@ pub fn Row.of_outcomes(link: Link?, today: Outcome, proposed: Outcome?, moved: L
   Row { link, today, proposed, moved, newly_cut }
 }
 
-// A side that the scenario doesn't have is today's.
-pub fn Row.outcome(self, side: Rules) -> read Outcome {
-  if side is :proposed and @proposed is some(outcome) { outcome } else { @today }
+// With no proposal, it's today's outcome under either set of rules.
+pub fn Row.outcome(self, rules: Rules) -> read Outcome {
+  if rules is :proposed and @proposed is some(outcome) { outcome } else { @today }
 }
 
 // How badly a trial went. The fields are compared in this order, and more is worse.
@@ -141,7 +141,7 @@ pub fn Survey.new(scenario: Scenario) -> Survey {
     links: scenario.links.filter(((id, other)) => {
       not scenario.down.has((id, other)) and not scenario.down.has((other, id))
     }),
-    trials: scenario.sides().map(side => Trial.of_start(Rehearsal.new(scenario, side))),
+    trials: scenario.rule_sets().map(rules => Trial.of_start(Rehearsal.new(scenario, rules))),
   }
 }
 

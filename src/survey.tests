@@ -100,8 +100,8 @@ const model_steps = 150
 // A trial as the plain model has it, with the routes once the failure has settled.
 data Answer { outcome: Outcome, routes: List<List<Id>?>? = none }
 
-fn model_trial(played: Scenario, side: Rules, link: Link?) -> Answer? {
-  var model = Model.new(played.under(side), played.origin)
+fn model_trial(played: Scenario, rules: Rules, link: Link?) -> Answer? {
+  var model = Model.new(played.under(rules), played.origin)
   for (id, other) in played.down { model.set_link(id, other, false) }
   start = model.run(model_steps)
   if start is :goes_on { return none }

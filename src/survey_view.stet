@@ -1,4 +1,5 @@
-// The survey's table. It's given no rehearsal, so no key in it can alter one.
+// The survey's table, which has a side for each set of rules. It's given no rehearsal, so no key in
+// it can alter one.
 import extra/term_ui as ui
 import extra/tui { Run, Style }
 import ./app { SurveyPage }
@@ -31,12 +32,12 @@ fn detail_name_width(row: Row) -> Int {
 // A side's figures come after this many columns, which hold the ▶ if it's selected.
 const side_margin = 3
 
-table side_heading(side: Rules) -> Str {
+table side_heading(rules: Rules) -> Str {
   :today    => "Today"
   :proposed => "Proposed"
 }
 
-table side_phrase(side: Rules) -> Str {
+table side_phrase(rules: Rules) -> Str {
   :today    => "today"
   :proposed => "under the proposal"
 }
@@ -48,7 +49,7 @@ table comparison_style(comparison: Comparison) -> Style {
 
 // The widths of the table's columns, and the names for the ends of a link that's too long for its
 // own.
-data Layout { sides: List<Rules>, link: Size, figures: List<Size>, end_names: List<Text> }
+data Layout { rule_sets: List<Rules>, link: Size, figures: List<Size>, end_names: List<Text> }
 
 pub fn show(edit page: SurveyPage, scenario: Scenario, names: Names) {
   if not page.survey.is_done() and ui.every("work", 1ms) { page.survey.work() }
@@ -69,20 +70,20 @@ fn progress(survey: Survey) {
 fn results(edit page: SurveyPage, scenario: Scenario, names: Names, columns: Size, height: Size) {
   layout = Layout.of(page.survey.rows, scenario, names, columns)
   ui.label(summary(page, scenario), style: strong)
-  ui.styled_text(layout.side_headings(page.side), wraps: false)
+  ui.styled_text(layout.side_headings(page.rules), wraps: false)
   ui.label(layout.headings(), style: faint)
 
   rows = page.survey.rows
   page.row = ui.list("trials", rows.size, page.row, at => {
-    selected: Rules? = if at == page.row { page.side } else { none }
+    selected: Rules? = if at == page.row { page.rules } else { none }
     ui.styled_text(layout.line(scenario, rows[at].value, selected), wraps: false)
   })
 
   ui.separator()
-  details(scenario, names, rows[page.row].value, page.side, columns, height - min_other_rows)
+  details(scenario, names, rows[page.row].value, page.rules, columns, height - min_other_rows)
   ui.styled_text(look.hints(keys), wraps: false)
-  if ui.is_pressed(:left) { page.side = :today }
-  if ui.is_pressed(:right) and scenario.proposal is not none { page.side = :proposed }
+  if ui.is_pressed(:left) { page.rules = :today }
+  if ui.is_pressed(:right) and scenario.proposal is not none { page.rules = :proposed }
 }
 
 fn summary(page: SurveyPage, scenario: Scenario) -> Text {
@@ -108,23 +109,23 @@ fn padded(text: Str, width: Size) -> Text {
 }
 
 fn Layout.of(rows: [Frozen<Row>], scenario: Scenario, names: Names, columns: Size) -> Layout {
-  sides = scenario.sides()
+  rule_sets = scenario.rule_sets()
   var figures = headings.map(heading => Size(heading.size)), longest: Size = 0
   for row in rows {
     longest = max(longest, tui.display_width(row_name(scenario, row.value)))
-    for side in sides {
-      :settled(found) = row.outcome(side) else continue
+    for rules in rule_sets {
+      :settled(found) = row.outcome(rules) else continue
       for at, cell in cells(found) { figures[at] = max(figures[at], cell.size) }
     }
   }
 
   // A list always keeps a column for its scroll bar.
   side_width = side_margin + figures.sum() + figures.size - 1
-  room = max(columns - sides.size * side_width - comparison_width - 1, top_name.size)
+  room = max(columns - rule_sets.size * side_width - comparison_width - 1, top_name.size)
 
   // A link's two ends share its column with the dash.
   end_names = names.fit(names.all_ids(), (room - 1) / 2, _ => longest <= room)
-  Layout { sides, link: min(longest, room), figures, end_names }
+  Layout { rule_sets, link: min(longest, room), figures, end_names }
 }
 
 fn Layout.aligned(self, texts: [Text]) -> Text {
@@ -134,14 +135,14 @@ fn Layout.aligned(self, texts: [Text]) -> Text {
 fn Layout.side_width(self) -> Size { @aligned(headings).size }
 
 fn Layout.side_headings(self, selected: Rules) -> List<Run> {
-  [span(" ".repeat(@link))] + @sides.map(side => {
-    heading = " ".repeat(side_margin) + padded(side_heading(side), @side_width())
-    span(heading, if side == selected { accent } else { plain })
+  [span(" ".repeat(@link))] + @rule_sets.map(rules => {
+    heading = " ".repeat(side_margin) + padded(side_heading(rules), @side_width())
+    span(heading, if rules == selected { accent } else { plain })
   })
 }
 
 fn Layout.headings(self) -> Text {
-  padded("Link", @link) + (" ".repeat(side_margin) + @aligned(headings)).repeat(@sides.size)
+  padded("Link", @link) + (" ".repeat(side_margin) + @aligned(headings)).repeat(@rule_sets.size)
 }
 
 fn Layout.line(self, scenario: Scenario, row: Row, selected: Rules?) -> List<Run> {
@@ -151,9 +152,9 @@ fn Layout.line(self, scenario: Scenario, row: Row, selected: Rules?) -> List<Run
   }
 
   var runs: List<Run> = [span(padded(name, @link))]
-  for side in @sides {
-    runs.push(span(if selected == some(side) { " ▶ " } else { "   " }))
-    runs.push(@side(row.outcome(side)))
+  for rules in @rule_sets {
+    runs.push(span(if selected == some(rules) { " ▶ " } else { "   " }))
+    runs.push(@side(row.outcome(rules)))
   }
 
   if row.comparison() is some(comparison) {
@@ -175,18 +176,18 @@ fn Layout.side(self, outcome: Outcome) -> Run {
 }
 
 // Names the selected trial's networks. The names are shortened before any list is cut short.
-fn details(scenario: Scenario, names: Names, row: Row, side: Rules, columns: Size, room: Int) {
-  heading = span("{row_name(scenario, row)}, {side_phrase(side)}", strong)
+fn details(scenario: Scenario, names: Names, row: Row, rules: Rules, columns: Size, room: Int) {
+  heading = span("{row_name(scenario, row)}, {side_phrase(rules)}", strong)
   fitted = names.fit(names.all_ids(), detail_name_width(row), whole => {
-    wrapping.rows_for_each([heading] + findings(row, side, whole), columns).sum() <= room
+    wrapping.rows_for_each([heading] + findings(row, rules, whole), columns).sum() <= room
   })
 
-  passage = Passage.new([heading] + findings(row, side, fitted), columns, room)
+  passage = Passage.new([heading] + findings(row, rules, fitted), columns, room)
   ui.column(height: :fixed(max(passage.rows(), min_detail_rows)), () => passage.show())
 }
 
-fn findings(row: Row, side: Rules, names: [Text]) -> List<Run> {
-  figures = match row.outcome(side) {
+fn findings(row: Row, rules: Rules, names: [Text]) -> List<Run> {
+  figures = match row.outcome(rules) {
     :settled(found) => found
     :untried => return [span("It isn't tried, since routing doesn't settle at the start.")]
     :repeating => return [span("Routing repeats, and never settles.")]

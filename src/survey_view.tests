@@ -394,8 +394,8 @@ fn Screen.toggle(edit self, id: Id, other: Id) {
 fn verdict_word(screen: Str) -> Text { screen.lines()[1].words().first() else "" }
 
 // Rehearses a failure with the keys alone, and reads the survey's figures off the timeline.
-fn by_hand(played: Scenario, side: Rules, id: Id, other: Id) -> Text {
-  var screen = Screen { app: App.new(played, side), session: ui.Session.new((120, 24)) }
+fn by_hand(played: Scenario, rules: Rules, id: Id, other: Id) -> Text {
+  var screen = Screen { app: App.new(played, rules), session: ui.Session.new((120, 24)) }
   if not screen.settles() { return "–" }
   usual = screen.read_timeline().map(row => copy row.path)
 

@@ -98,7 +98,7 @@ fn check_rows(app: App, screen: Str) {
   names = app.scenario().networks.map(network => copy network.name)
   ids = timeline_rows(screen).map(row => {
     [name] = names.filter(name => reads_as(row.label, name)) else panic("whose is {row.label}?")
-    id = app.scenario().find(name) else panic("it's in the scenario")
+    id = names.find(name) else panic("it's in the scenario")
     losses = app.rehearsal.losses(id)
     expect row.counts() == (losses.looped, losses.dropped)
     if app.rehearsal.traces[id].hops.get(1) is some(next) {
