@@ -30,7 +30,7 @@ test "each example ends as its note says" {
   ]
 }
 
-test "the last one's proposal moves nobody, until a link fails" {
+test "the last example's proposal moves nobody, until a link fails" {
   var filter = Survey.new(all()[5])
   while not filter.is_done() { filter.work() }
   expect filter.rows[0].moved == some([]) and filter.rows[0].comparison() is none

@@ -33,7 +33,7 @@ test "the terminal is put back after SIGTERM" {
   expect Terminal.mode is :normal and Signals.exit_signal == :term
 }
 
-test "it says so if there's no terminal" {
+test "the program says so if there's no terminal" {
   Terminal.attached = false
   expect main() == 1 and Log.lines.any(line => line.contains("can't use the terminal"))
 }
@@ -43,7 +43,7 @@ fn give_file(text: Str) {
   Fs.files["mine.routes"] = copy text.bytes
 }
 
-test "it shows the scenario in a file" {
+test "the program shows the scenario in a file" {
   run_as_written()
   give_file("networks Ash Home\norigin Home\nAsh provides Home\ntitle Mine")
   Stdin.after(1s, "q")
@@ -57,7 +57,7 @@ test "a mistake in the file is reported by its line, before the screen opens" {
   expect Log.lines == ["routes: mine.routes: line 3: no `networks` line has the name Hmoe"]
 }
 
-test "so is a file that's missing" {
+test "a file that's missing is reported before the screen opens" {
   run_as_written()
   Env.arguments = ["gone.routes"]
   expect main() == 1 and Log.lines == ["routes: gone.routes: no such file or folder"]

@@ -7,13 +7,13 @@ test "traffic follows next hops, and not the path that its source was told" {
   expect follow(routes, 3) == Trace { hops: [3], ending: :arrives }
 }
 
-test "it's dropped by the first network with no route" {
+test "traffic is dropped by the first network with no route" {
   routes: List<List<Id>?> = [[1, 2], none, []]
   expect follow(routes, 0) == Trace { hops: [0, 1], ending: :dropped }
   expect follow(routes, 1) == Trace { hops: [1], ending: :dropped }
 }
 
-test "it can be caught in a loop that its source isn't part of" {
+test "traffic can be caught in a loop that its source isn't part of" {
   routes: List<List<Id>?> = [[1, 3], [2, 3], [1, 3], []]
   expect follow(routes, 0) == Trace { hops: [0, 1, 2, 1], ending: :loops }
 }

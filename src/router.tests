@@ -46,7 +46,7 @@ test "a path that contains the receiver is refused, and the sender's last offer 
   expect router.route() is none
 }
 
-test "so is a path that the policy rejects" {
+test "a path that the policy rejects is refused, and the sender's last offer goes too" {
   var router = ash_with("Ash rejects via Dune")
   expect router.hear([birch, home]) == :accepted
   expect router.hear([birch, dune, home]) == :rejected_by_policy

@@ -34,7 +34,7 @@ test "a standoff repeats while its messages keep crossing" {
   }
 }
 
-test "and settles if one message is hurried" {
+test "a standoff settles if one message is hurried" {
   var world = replay(start(standoff), 1)
   world.apply(:hurry(0, 1))
   expect finished(world).verdict == :settled
@@ -177,7 +177,7 @@ fn compare_with_model(seed: Int) -> List<Verdict> {
 
 test "a run agrees with the plain model at every step" (seed: Int) { _ = compare_with_model(seed) }
 
-test "such runs both settle and repeat" {
+test "the runs that are compared with the model both settle and repeat" {
   set_time_limit(120s)
   verdicts = List.filled_by(200, seed => compare_with_model(seed)).flat_map(each => each)
   expect verdicts.count(verdict => verdict is :settled) >= 100
@@ -206,9 +206,11 @@ fn switch_beside_model(seed: Int) -> List<Int> {
   gains
 }
 
-test "a run whose rules change agrees with it too" (seed: Int) { _ = switch_beside_model(seed) }
+test "a run whose rules change agrees with the plain model" (seed: Int) {
+  _ = switch_beside_model(seed)
+}
 
-test "such switches both drop offers and bring them back" {
+test "the switches that are compared with the model both drop offers and bring them back" {
   set_time_limit(120s)
   gains = List.filled_by(200, seed => switch_beside_model(seed)).flat_map(each => each)
   expect gains.count(gain => gain < 0) >= 10 and gains.count(gain => gain > 0) >= 10

@@ -218,7 +218,7 @@ test "each set of rules is what a file with just its own lines would give" (seed
   expect scenario.under(:proposed) == parse("{triangle}{proposed}{unmarked}").networks
 }
 
-test "no other line can be marked" {
+test "only a ranks, rejects, shares or hides line can be marked" {
   mark = each("today", "proposed")
   others: List<Str> = [
     "",

@@ -176,7 +176,7 @@ test "every row agrees with the plain model" (seed: Int) {
   _ = compare_with_model(generated(seed))
 }
 
-test "so do the rows that are seldom generated: stuck, repeating or with a `?`" {
+test "rows that are seldom generated agree with the model: stuck, repeating or with a `?`" {
   texts: List<Text> = [cases.wedging, cases.hidden_carousel, cases.outage_with_proposal()]
   played = scenario.parse(texts[each(0..texts.size)])
   expect compare_with_model(played).size == played.links.size + 1

@@ -76,7 +76,7 @@ test "a failure that doesn't settle shows its verdict" {
     and rows[3..].all(row => not row.ends_with("worse") and not row.ends_with("better"))
 }
 
-test "so does a start that doesn't, and that side's other rows are blank" {
+test "a start that doesn't settle shows its verdict, and that side's other rows are blank" {
   text = "{cases.hidden_carousel}\ndown Edge Home"
   rows = table_of(text)
   expect rows[0] == "No failure 0 0 0 0 REPEATING worse" and rows.size == 8
@@ -120,7 +120,7 @@ test "the side that's selected is at first the rules in use" {
   expect selected_row(screen_after(cases.wedging, each("ws", "s{right}{right}"))) == proposed
 }
 
-test "after x, it has the same table and begins on the side in use, and x does nothing there" {
+test "after x, the survey has the same table and begins on the side in use, and ignores x" {
   var screen = open(cases.outage_with_proposal())
   opened = screen.press("\rxbxs")
   expect selected_row(opened) == "No failure 0 0 0 0 ▶ 0 0 0 0"
@@ -143,7 +143,7 @@ test "the survey begins afresh, and leaves the screen as it was" {
   expect screen.press("b").contains("Step 26.")
 }
 
-test "it leaves the queue scrolled, and a run that's playing waits for it" {
+test "the survey leaves the queue scrolled, and a run that's playing waits for it" {
   var screen = open(cases.hub())
   front = screen.press(" a")
   scrolled = screen.press(page_down)
@@ -175,7 +175,7 @@ test "the selected trial's cut, stuck and moved networks are named" {
   expect details_of(screen_after(cases.outage_with_proposal(), "s")).ends_with("Moved: Fjord, Kite")
 }
 
-test "none is named as moved unless both sides have figures" {
+test "no network is named as moved unless both sides have figures" {
   expect details_of(screen_after(cases.two_ways_home, "s{down}"))
     == "Ash–Cove, today Cut: Cove Stuck: none"
   expect details_of(screen_after(cases.hidden_carousel, "s{down}"))
@@ -225,7 +225,7 @@ fn newly_cut_lines(text: Str) -> List<Text?> {
   lines
 }
 
-test "and so it is beside a `?`" {
+test "a proposal that cuts off a network is worse even beside a `?`" {
   harmless = """
     networks Ash Birch Mid Cove Home
     origin Home
@@ -321,7 +321,7 @@ test "any dozen names leave the figures whole, the rows distinct and no network 
   expect rows[1].1 == "10 0 90 0 11 0 0 0 worse"
 }
 
-test "nor is a network left out when all four lists are as long as they can be" (seed: Int) {
+test "no network is left out when all four lists are as long as they can be" (seed: Int) {
   var rng = random.new(seed), session = ui.Session.new((76, 22))
   padding = "x".repeat(rng.below(3) * 40)
   names = generate.names(edit rng, 12).map(name => padding + name)
@@ -351,7 +351,7 @@ test "Enter rehearses the selected failure, under the selected side's rules" {
   expect shown.contains("DROPPED  Cove, which has no route")
 }
 
-test "the run is then ready to step, and ends with the table's figures" {
+test "after Enter, the run is ready to step, and ends with the table's figures" {
   var screen = open(cases.outage_with_proposal())
   ready = screen.press("s{down.repeat(3)}{right}\r")
   expect ready.contains("RUNNING  Step 22.") and ready.contains("Queue: 2 messages")
@@ -366,7 +366,7 @@ test "for the top row or an untried link, Enter only restarts" {
   expect screen_after(text, "   s{right}{each("", down)}\r") == screen_after(text, "w")
 }
 
-test "no other key or click in the survey alters anything" (choices: List<u8>) {
+test "no click in the survey, and no key but Enter, alters anything" (choices: List<u8>) {
   set_time_limit(120s)
   var screen = open(cases.outage_with_proposal(), (100, 45))
   shown = screen.press("\rn   a")
@@ -459,7 +459,7 @@ test "a slow survey shows its progress, and ends with the same table" {
   expect screen.read_table() == expected
 }
 
-test "Esc stops it, and leaves the screen as it was" {
+test "Esc stops a slow survey, and leaves the screen as it was" {
   var screen = slow_survey()
   expect screen.wait().contains("Surveying")
   expect screen.press(each(escape, "s")) == screen_after(cases.outage_with_proposal(), "\rn")

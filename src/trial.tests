@@ -42,7 +42,7 @@ test "a failure that sets off a quarrel is repeating" {
   expect outcome_of("{way_out}\n{carousel}\nnetworks Edge", (0, 5)) == :repeating
 }
 
-test "one that takes over 5,000 steps to settle is undecided" {
+test "a failure that takes over 5,000 steps to settle is undecided" {
   set_time_limit(120s)
   expect outcome_of(cases.eight_peers(), (1, 0)) == :undecided
 }

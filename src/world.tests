@@ -149,7 +149,7 @@ test "under new rules, a network drops an offer that it now rejects, and says wh
   ]
 }
 
-test "it takes an offer that it no longer rejects, though the sender has nothing new to say" {
+test "under new rules, a network takes an offer that it had rejected, with no new message" {
   var world = start("Birch rejects all")
   world.settle()
   world = world.under(networks_with(""))
@@ -159,7 +159,7 @@ test "it takes an offer that it no longer rejects, though the sender has nothing
   expect world == settled()
 }
 
-test "but not one that was lost with its link" {
+test "new rules don't bring back an offer that was lost with its link" {
   var world = start("Birch rejects from Home")
   world.settle()
   world.apply(:fail_link(birch, home))
@@ -167,7 +167,7 @@ test "but not one that was lost with its link" {
   expect world.routes()[birch] == [ash, home] and world.queue.is_empty()
 }
 
-test "networks choose from what they'd been told, and then speak in the order of `networks`" {
+test "under new rules, all networks choose, and then speak in the order of `networks`" {
   world = settled().under(networks_with("Birch rejects from Home\nAsh hides all from Birch"))
   expect world.routes()[birch] == [ash, home]
   expect world.queue.map(message => message.from) == [ash, birch, birch, birch]
