@@ -26,15 +26,14 @@
 - `c` also stops when the run reaches a verdict. In a run that's already repeating it goes on to the probe's next change, and if there's none in a whole cycle, it says so and takes no step.
 - `n` works whether or not routing has settled. A planned change that alters nothing adds nothing to the timeline, moves no selection and sets no usual paths, and `b` moves the plan back over it.
 - A hurry sets no usual paths, and going back over the change that set them forgets them. If there are none, a later change that lets the run settle doesn't bring any, and the timeline says so. A network that would settle with no route has no usual path.
-- The timeline's Loop and Drop count steps, since the last change to a link, a favorite or the rules.
 - Every restart, by `r`, `w` or Enter in the survey, keeps the probe where it is. So does going back over `x`, which keeps the selection too.
 
 ### The screen
-- On the map a provider is above its customer, unless their link is part of a circle of providers. A wide tier is folded into staggered rows, and a tall stack zigzags. More than twelve networks may get "There's no room for the map."
+- On the map a provider is always above its customer, unless their link is part of a circle of providers. A wide tier is folded into staggered rows, and a tall stack zigzags. More than twelve networks may get "There's no room for the map."
 - An arrow or a `×` that has no room on or beside its link goes in the nearest free cell. A `•` is left out then, since the queue shows the message too.
 - At 80 by 24 and above, the lines below the map leave it twelve rows, and do the same for the timeline when it takes the map's place. If they'd need more room, the account of the step and any notice are cut short with a …, and the probe shortens its names but keeps every hop.
 - At those sizes, the offers panel says how many offers are out of sight. If the one in use and the selected one alone are too long for it, they share its rows and end in a ….
-- A long message in the queue wraps. A restart or a planned change that alters nothing shows the queue's front again. While the timeline takes the queue's place, Page Down and Page Up move through its networks.
+- A long message in the queue wraps, and scrolling changes nothing in the run. A restart or a planned change that alters nothing shows the queue's front again. While the timeline takes the queue's place, Page Down and Page Up move through its networks.
 
 ### Long names
 - A shortened name keeps its start if that tells it from the others, or else its end, or else the places where it differs. It gets its number if none of those fits, or if two names look the same.
@@ -53,4 +52,3 @@
 - A line is refused with its number if it names an unknown network, a neighbor that isn't one or a path that can't exist, whichever set of rules it's in. So is a `then` line in which the origin favors a neighbor.
 - A name can't be a word that begins a line, such as `today` or `proposed`, a word for a group of neighbors, `provides` or `favors`.
 - A file that can't be loaded ends the program with code 1 at the start. Later, with `l`, it only shows the reason. A pipe or a device can be read at the start, but `l` refuses it at once.
-- A scenario has one destination, and nothing is saved.

@@ -1,16 +1,69 @@
 # Routes That Won't Settle
 
-A full-screen terminal program for rehearsing link failures and routing preferences. You describe some invented networks as customers, providers and peers. Each step delivers one announcement or withdrawal, and shows the receiver choosing among its offers. A probe traces where traffic would go at that instant.
+This is a full-screen terminal program for rehearsing a link failure, or a change of routing preferences, before you try it on a real network. You describe some invented networks as customers, providers and peers. The program delivers their announcements and withdrawals one at a time, and shows each receiver choosing among its offers. A probe traces where traffic would go at that instant.
+
+## A first rehearsal
+
+Save this as `first.routes`. Every route leads to Home, which is a customer of both Ash and Birch. The probe follows the traffic from Ash's other customer, Cove.
+
+```
+title Two ways home
+networks Ash Birch Cove Home
+origin Home
+probe Cove
+
+Ash provides Home Cove
+Birch provides Home
+Ash peers Birch
+
+then fail Ash Home
+```
+
+Build the program and open the file, in a terminal of 80 by 24.
 
     stet build
-    tmp/main                              # six examples are built in
-    tmp/main examples/4-carousel.routes   # or name a scenario file
+    tmp/main first.routes
 
-It's laid out for 80 by 24 or more, where any dozen networks fit on the map. A name that's too long for the map or the timeline keeps a part that tells it from the others, or failing that gets its position in `networks`, as in `edge…#7`. A note shows three rows at most, and very long names can be cut short in the top line and in a panel's title. For a first look, press Enter to let the routes settle, `n` to fail a link, `c` a few times to watch traffic loop, Enter again, and `v` to see what that cost each network.
+Press Enter to let the routes settle, and then `n` to fail the link. This appears:
+
+```
+Two ways home
+ RUNNING  Step 5.
+╭ Map ─────────────────────────────────╮╭ Offers to Ash ───────────────────────╮
+│                                      ││  cust   – Home (link down)           │
+│        Ash⠒⠒⠒→⠒⠒⠒⠒⠒•⠒⠒⠒⠒⠒Birch       ││  cust   – Cove (no offer)            │
+│         ⡇⠈⢀                ⡇         ││▶ peer 200 Birch Home                 │
+│         ⡇  ⠠               ⡇         ││Why: the only offer                   │
+│         ⡇   ⠐              ⡇         │╰──────────────────────────────────────╯
+│         ⡇    ⠈⢀            ↓         │╭ Queue: 2 messages ───────────────────╮
+│         ⡇      ⠠           ⡇         ││Ash→Cove    Ash Birch Home            │
+│         ⡇        ⠂         ⡇         ││Ash→Birch   withdrawal                │
+│         ⡇         ×⡀       ⡇         ││                                      │
+│         •           ⠄      ⡇         ││                                      │
+│         ↑            ⠂     ⡇         ││                                      │
+│         ⡇             ⠁⡀   ⡇         ││                                      │
+│         ⡇               ⠠  ⡇         ││                                      │
+│         ⡇                ⠐ ⡇         ││                                      │
+│       Cove               Home        ││                                      │
+╰──────────────────────────────────────╯╰──────────────────────────────────────╯
+Change: link Ash–Home fails.
+Ash uses [Birch Home]: the only offer.
+Home is the origin, and needs no route.
+Probe  DETOUR  Cove → Ash → Birch → Home
+space step  b back  enter run  ←→ select  v timeline  e examples  ? keys  q quit
+```
+
+The map has providers above their customers. An arrow points to a network's next hop, a `×` is a failed link and a `•` is a waiting message. On the right, `▶` marks the offer that Ash now uses, and the queue holds the two messages that it has just sent. The probe's line says that Cove's traffic now takes a detour through Birch.
+
+Press Space twice to deliver those messages, and the run settles at step 7. Then press `v` for a timeline of what the failure cost each network, or `s` to survey the failure of every link. `q` quits.
+
+With no file, `tmp/main` opens the first of six built-in examples, which are also in examples/. There, press Enter, `n`, and `c` a few times to watch traffic loop.
+
+## Keys
 
 | Key | What it does |
 |-|-|
-| Space, `b` | Deliver the next message, or go back one step or change |
+| Space, `b` or Backspace | Deliver the next message, or go back one step or change |
 | Enter, `c`, `a` | Run to a verdict, continue until the probe's path changes, or play and pause |
 | `n` | Make the scenario's next planned change. If that would alter nothing, it says so and only moves the plan on |
 | ← →, `t` | Select a network, and trace from it with the probe |
@@ -24,14 +77,22 @@ It's laid out for 80 by 24 or more, where any dozen networks fit on the map. A n
 | `r`, `e`, `l` | Restart, open an example, or load the file again after editing it. A pipe can't be loaded again |
 | `?`, `q` | List the keys, or quit |
 
+## Reading the screen
+
 A run ends in one of three ways:
-- **Settled:** no message is left.
-- **Repeating:** the entire state, queued messages included, is exactly what it was at an earlier step, so it would go on for ever. The oldest message always goes next, and another timing (`h`) may settle.
-- **Undecided:** neither has happened in 5,000 steps since the last change. Enter then goes on to the next multiple of 5,000 steps since that change.
+- It's **settled** when no message is left.
+- It's **repeating** when the entire state, queued messages included, is exactly what it was at an earlier step, so it would go on for ever. The oldest message always goes next, and another timing (`h`) may settle.
+- It's **undecided** when neither has happened in 5,000 steps since the last change. Enter then goes on to the next multiple of 5,000 steps since that change.
 
 Traffic is on a **detour** when it arrives by another path than its usual one. That's the path on which the run would have settled, if it had been left alone from just before your first change to a link, a favorite or the rules. If it wouldn't have settled within 5,000 further steps, there are no usual paths.
 
+The **timeline** has a row for each network, with a mark for what became of its traffic at each recent step or change. Loop and Drop count the steps for which that traffic looped or was dropped, since the last change to a link, a favorite or the rules. A count of 10,000 or more is given in thousands, as `10k`. "Goes by" is the path that the traffic takes now. A tall screen shows the timeline below the map, from 41 rows for a dozen networks.
+
+The screen is laid out for 80 by 24 or more, where any dozen networks fit on the map. A name that's too long for the map or the timeline keeps a part that tells it from the others, or failing that gets its position in `networks`, as in `edge…#7`. A note shows three rows at most, and very long names can be cut short in the top line and in a panel's title.
+
 ## Describing networks
+
+A scenario is a text file with one statement on each line. It has one destination, the origin. The program only reads the file, and saves nothing.
 
     title A cheaper way home
     note Ash would rather use its peer.   # shown before the first step
@@ -109,47 +170,26 @@ When `x` lifts a `rejects` line, the network takes the offer back at once, with 
 
 The step number, failed links, favorites, the place in the plan, the selection and where the probe starts all stay. It counts as a change even if no route moves: it's an `R` on the timeline, Loop and Drop count from it, and `b` undoes it. In the sixth example, press Enter, `n`, Enter and `x` to see the filter cut off Juno's detour.
 
-## What's proved, checked and tested
+## What's proved, and what's only tested
 
-Proved, for any networks, steps and changes:
-- **Offers.** A network never holds a path that contains itself or that its policy rejects, and it accepts every other path that it's sent. An offer begins with the neighbor that made it.
-- **Choosing.** A network that has offers uses its favorite's, or else goes by preference, then length, then the order of `networks`. A preference comes from the first `ranks` rule that matches, or else is 300, 200 or 100.
-- **Announcing.** Each announcement is the route that its sender was using when it was sent, with the sender in front. None goes against a `hides` rule, or from one peer or provider to another without a `shares` rule. Within those limits, a network tells its neighbors of any change at once, but never offers a route to that route's next hop.
-- **A step** takes just the front message off the queue, and new ones wait behind the rest. Its receiver takes it in place of that neighbor's last offer, and no other network changes.
-- **A change** other than `x` fails, restores, favors or hurries what it names. It reorders no link's messages, and loses no message or offer unless that link fails. No step or such change alters a policy or the origin.
-- **Putting rules into effect** happens exactly when there's a proposal and the run is settled. Every network then has the other set's policy, and holds what it had last been told, less what it now refuses. Only what has changed is sent, in the order of `networks`. The step number, links, favorites, the place in the plan, the selection and the probe's start stay.
-- **A planned change that would alter nothing** leaves the routes, the queue, the verdict, the timeline and the usual paths as they were.
-- **A link that's down** is down at both ends, holds no offer and carries no message.
-- **Verdicts.** A run is called settled exactly when no message is left. Every network then holds just what its neighbors would now tell it, less what it refuses. A run has some verdict by 5,000 steps after the last change, and isn't called undecided sooner.
-- **The probe** is of the current routes, after every step, change and going back. Each network hands traffic to the neighbor whose offer it's using, and never over a failed link. Traffic arrives only at the origin, is dropped only by a network with no route, and loops only if it comes back to a network that it has crossed.
-- **Settled traffic** never loops. A network that has a route reaches the origin by exactly that route.
-- **Detours.** The first change to a link, a favorite or the rules sets the usual paths to those that the run would have settled on, or to none if that would take over 5,000 steps. No step or other change moves them. Traffic is a detour exactly when it arrives, and has a usual path that's different.
-- **Going back** a step gives every network and the queue exactly as they were a step earlier. Going back straight after `x` gives the rules, routes, verdict, usual paths and timeline exactly as they were.
-- **Two sets of rules.** Each set has the unmarked lines and its own, with the proposed ones first. Taking away a line that's marked for one set leaves the other exactly as it was. At every instant, all networks have the policies of the set in use, which changes only with `x`, going back over it, or a restart.
-- **Worse and better.** Given a row's figures, it's marked just as described above, and its newly cut networks are exactly those that are cut under the proposal and not today. If both sides show a Cut, a row with such a network is always worse. A proposal's trial is called better only if both its failure and its restoring settle.
-- **Opening the survey** alters nothing in the rehearsal.
+These are proved, for any networks, steps and changes:
+- **Policy is obeyed.** A network never holds a path that contains itself or that it rejects. It uses the best of its offers, as described above. It announces only the route that it's using, never against its policy, and holds back no update that's due.
+- **Messages keep their order.** A step delivers just the front message, and changes no network but its receiver. A change doesn't reorder a link's messages, and loses none unless that link fails. A link that's down holds no offer and carries no message.
+- **Verdicts are true.** A run is called settled exactly when no message is left, and its traffic then never loops. It has some verdict by 5,000 steps after the last change, and isn't called undecided sooner.
+- **The probe is true.** It follows the current routes hop by hop, and reports a loop, a drop or a detour only when there is one. The usual paths are as described above.
+- **Only the rules in use apply.** A line that's marked for one set never affects the other. `x` works exactly when there's a proposal and the run is settled, and every network then holds what it had been told, less what it now refuses.
+- **Nothing is disturbed.** Going back over a step gives the earlier routes and queue, and going back straight after `x` gives the earlier rules, routes, verdict and timeline. Opening the survey, or a planned change that would alter nothing, leaves the run as it was.
+- **Worse and better are as described,** given a row's figures, and so are its newly cut networks.
 
-Checked at run time, on every call: before a run is called repeating, it's replayed to the earlier step, and the two entire states are compared. It's proved that the replay gives the state that the run really had then.
+A repeat is checked on every call. Before a run is called repeating, it's replayed to the earlier step, and the two entire states are compared.
 
-Where the proofs stop:
-- They begin with a scenario that has been read. Of the reading, it's only proved that the origin exists, that each link joins two different networks that both know of it, and that both sets of rules have the same neighbors.
-- They don't show that a network's `ranks` lines keep the file's order, or that a scenario's two sets of rules go under the right names, today's and proposed.
-- They take on trust which routes and neighbors a rule matches, since the claims and the code share that test.
-- They cover each step and change, but not all of how a rehearsal starts: that its `down` links are down, and that it has no usual paths yet.
-- They end at the rehearsal's state, and don't cover which action a key takes, or the drawing.
-- They're about calls that return, and don't show that the program never panics.
+The proofs begin with a scenario that has been read, and end at the rehearsal's state. They take on trust which routes and neighbors a rule matches. They're about calls that return, and don't show that the program never panics.
 
-Only tested:
-- Which routes and neighbors a rule matches, and that a repeat is noticed the first time. For those, generated networks are compared step by step with a separate, plain model, also while their rules go back and forth.
-- The timeline's marks, the Loop and Drop counts, the order of planned changes and that none is skipped if it would alter something. Those are compared with a plain ledger over generated steps and changes, `x` among them.
-- That a dozen networks have a map whose labels all differ and don't touch, with providers above customers, a cross for each failed link, and an arrow along the link to each next hop. It's read back from the picture, for generated names and shapes, in runs that have settled and in ones that are looping.
-- That the timeline of a dozen networks keeps twelve rows, shows the selected network's row and counts, and has labels that all differ and next hops that can be told apart. It's read back from the screen, for generated names and keys.
-- That the offer in use and the selected one are in sight, and that paging shows every waiting message, for generated networks and keys.
-- That the survey's figures are what you'd see by hand. A trial uses the same rehearsal as the keys do, and which of its networks are cut or stuck at an instant is proved, but not that it's read at the right instants. For generated scenarios, rows are compared with the plain model, and with the timeline after pressing the keys.
-- Which rows the survey has, their order, the moved networks, the lists below the table, its progress, and that closing it or any key in it but Enter leaves the rehearsal and its screen as they were.
-- Where `c` stops, which is compared with taking one step at a time.
-- That the probe's line on the screen shows the proved trace, after generated keys.
-- Reading scenarios, with their marks and the order of their links and ranks, and how a rehearsal starts.
-- That `l` refuses a pipe at once, and leaves the rehearsal as it was if it can't load the file.
-- Going back over any change but `x`.
-- The reason that's given for a choice, the keys and the rest of the screen.
+These are only tested:
+- Reading a file is tested with examples and generated lines. That includes the order of its links and ranks, which set of rules is today's, and loading it again with `l`. How a rehearsal starts is tested with examples.
+- Which routes and neighbors a rule matches, and that a repeat is noticed the first time, are compared with a separate, plain model on generated networks.
+- The timeline's marks and counts, and the order of planned changes, are compared with a plain ledger. Going back over any change but `x`, and where `c` stops, are tested on generated runs.
+- The survey's figures and moved networks are compared with the plain model, and its figures also with a rehearsal by hand. Its rows, their order, its lists and its progress are tested, as is closing it.
+- The keys and all of the drawing are tested by typing and reading the screen back, often with generated names, networks and keys. That covers the map's labels and arrows, the timeline, the offers, the queue, the probe's line and the reason that's given for a choice.
+
+`stet prove` checks the proofs, `stet prove --list-claims` gives their exact terms, and `stet test --scripts` runs the tests.
