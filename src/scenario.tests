@@ -1,5 +1,7 @@
 import random
 import ./cases { two_ways_home }
+import ./reader { words_of }
+import ./typist { open, screen_after }
 
 const triangle = """
   networks Ash Birch Cove Home
@@ -111,6 +113,13 @@ test problem {
 test "a rule needs a verb and routes" {
   expect problem("Ash likes Cove").starts_with("line 6: expected provides, peers, ranks")
   expect problem("Ash hides from Cove").starts_with("line 6: expected routes")
+}
+
+test "a rule that can never apply is accepted, and does nothing" {
+  var screen = open(cases.ranking_origin)
+  settled = screen.press("\r")
+  expect settled.contains("SETTLED  Step 5.") and settled == screen_after(two_ways_home, "\r")
+  expect words_of(screen.press("s").lines()[1]) == "4 links."
 }
 
 test "a scenario needs an origin" {

@@ -1,5 +1,5 @@
 import random
-import ./cases { chain, dozen, outage, two_ways_home }
+import ./cases { chain, dozen, outage }
 import ./reader { panel, timeline_rows, words_of }
 import ./typist { open, screen_after, up }
 
@@ -34,13 +34,6 @@ test "a note shows three rows at most, and then comes the probe's line" {
   top = lines.find_where(line => line.starts_with("word00")) else panic("it shows the note")
   expect words_of(lines[top..top + 3].join(" ").replace("…", " …")) == "{words[..33].join(" ")} …"
   expect lines[top + 3].starts_with("Probe ")
-}
-
-test "a rule that can never apply is accepted, and does nothing" {
-  var screen = open(cases.ranking_origin)
-  settled = screen.press("\r")
-  expect settled.contains("SETTLED  Step 5.") and settled == screen_after(two_ways_home, "\r")
-  expect words_of(screen.press("s").lines()[1]) == "4 links."
 }
 
 test "a screen of any size can be drawn" (columns: u8, rows: u8) {
